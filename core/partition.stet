@@ -1,0 +1,82 @@
+// Which cluster each record is in. This is the only module that gives out cluster numbers or
+// retires them. It knows nothing of identifiers.
+
+import ./slots { Slot }
+
+// A record with a lower serial is older.
+pub data Place { cluster: Int, serial: Int }
+
+pub type Partition {
+  pub readonly places: List<Place?> = [],
+  pub readonly members: Map<Int, Set<Slot>> = Map(),
+  pub readonly last_number: Int = 0,
+  last_serial: Int = 0,
+}
+
+pub fn Partition.new() -> Partition { Partition {} }
+
+pub fn Partition.has(self, record: Slot) -> Bool { @places.get(record) is some(some(_)) }
+
+pub fn Partition.place(self, record: Slot) -> Place {
+  @places[record] else panic("the record is in no cluster")
+}
+
+pub fn Partition.cluster_of(self, record: Slot) -> Int { @place(record).cluster }
+
+pub fn Partition.is_retired(self, cluster: Int) -> Bool {
+  1 <= cluster <= @last_number and not @members.has(cluster)
+}
+
+pub fn Partition.oldest_first(self, take records: List<Slot>) -> List<Slot> {
+  records.sort_by_int(record => @place(record).serial)
+  records
+}
+
+// Adds a new record to a cluster, or else to one of its own, and returns that cluster's number.
+pub fn Partition.add(edit self, record: Slot, cluster: Int?) -> Int {
+  require not @has(record)
+
+  number = cluster else @open()
+  @members[number].add(record)
+  @last_serial += 1
+  @places.grow_to(record + 1, none)
+  @places[record] = Place { cluster: number, serial: @last_serial }
+  number
+}
+
+// Removes a record, and retires its cluster if that leaves it empty.
+pub fn Partition.remove(edit self, record: Slot) {
+  cluster = @cluster_of(record)
+  @places[record] = none
+  @members[cluster].swap_remove(record)
+  if @members[cluster].is_empty() { @members.swap_remove(cluster) }
+}
+
+// Moves some of a cluster's records to a new cluster, and returns its number.
+pub fn Partition.split_off(edit self, records: [Slot]) -> Int {
+  number = @open()
+  for record in records { @move(record, number) }
+  number
+}
+
+// Moves all of a cluster's records to another, and retires it. Returns them, oldest first.
+pub fn Partition.absorb(edit self, cluster: Int, into: Int) -> List<Slot> {
+  require cluster != into
+
+  records = @oldest_first(@members[cluster].keys())
+  for record in records { @move(record, into) }
+  records
+}
+
+fn Partition.move(edit self, record: Slot, cluster: Int) {
+  serial = @place(record).serial
+  @remove(record)
+  @members[cluster].add(record)
+  @places[record] = Place { cluster, serial }
+}
+
+fn Partition.open(edit self) -> Int {
+  @last_number += 1
+  @members[@last_number] = Set()
+  @last_number
+}
