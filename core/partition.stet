@@ -17,6 +17,10 @@ pub fn Partition.new() -> Partition { Partition {} }
 
 pub fn Partition.has(self, record: Slot) -> Bool { @places.get(record) is some(some(_)) }
 
+pub fn Partition.is_in(self, record: Slot, cluster: Int) -> Bool {
+  @places.get(record) is some(some(place)) and place.cluster == cluster
+}
+
 pub fn Partition.place(self, record: Slot) -> Place {
   @places[record] else panic("the record is in no cluster")
 }
