@@ -8,3 +8,33 @@ pub data Split<K> { cluster: Int, parts: List<Group<K>> }
 
 // Each absorbed cluster's records moved to `cluster`, and its number was retired.
 pub data Merge<K> { cluster: Int, absorbed: List<Group<K>> }
+
+// To follow a change, apply its splits and then its merges. A removed record is gone before either,
+// and an inserted one arrives after both, so neither is ever listed in them.
+pub data Changes<K> {
+  // The cluster that the record is in now, or for a removal, the one that it was in.
+  cluster: Int,
+  splits: List<Split<K>> = [],
+  merges: List<Merge<K>> = [],
+  // The numbers that the change retired, in order: those of the absorbed clusters, and that of a
+  // cluster whose last record was removed.
+  retired: List<Int> = [],
+}
+
+// Returns the same changes, with each record known by another key.
+pub fn with_keys<A, B>(changes: Changes<A>, key: fn(A) -> B) -> Changes<B> {
+  Changes {
+    cluster: changes.cluster,
+    splits: changes.splits.map(split => {
+      Split { cluster: split.cluster, parts: groups_with_keys(split.parts, key) }
+    }),
+    merges: changes.merges.map(merge => {
+      Merge { cluster: merge.cluster, absorbed: groups_with_keys(merge.absorbed, key) }
+    }),
+    retired: changes.retired,
+  }
+}
+
+fn groups_with_keys<A, B>(groups: [Group<A>], key: fn(A) -> B) -> List<Group<B>> {
+  groups.map(group => Group { cluster: group.cluster, records: group.records.map(key) })
+}

@@ -1,0 +1,88 @@
+// Each case is worked out by hand, and uses the package as a program would.
+
+import clusters { Changes, Collection, Group, Limit, Merge, Split }
+
+type Records = Collection<Text, Text>
+
+// Each record is its key and then its identifiers, with spaces between them.
+fn collection_of(limit: Limit, lines: [Str]) -> Records {
+  var records = Records.new(limit)
+  for line in lines {
+    words = line.words().map(word => copy word)
+    _ = records.insert(words[0], words[1..])
+  }
+
+  records
+}
+
+fn split(from: Int, to: Int, take records: List<Text>) -> Split<Text> {
+  Split { cluster: from, parts: [Group { cluster: to, records }] }
+}
+
+fn merge(from: Int, to: Int, take records: List<Text>) -> Merge<Text> {
+  Merge { cluster: to, absorbed: [Group { cluster: from, records }] }
+}
+
+test "a record that joins one cluster merges nothing" {
+  var records = Records.new(9)
+  expect records.insert("a", ["x"]) == Changes<Text> { cluster: 1 }
+  expect records.insert("b", ["x", "y"]) == Changes<Text> { cluster: 1 }
+  expect records.insert("c", []) == Changes<Text> { cluster: 2 }
+}
+
+test "a record that bridges two clusters merges them, and removing it splits them" {
+  var records = collection_of(9, ["a x", "b y", "c y"])
+  expect records.insert("d", ["x", "y"])
+    == Changes { cluster: 2, merges: [merge(1, 2, ["a"])], retired: [1] }
+  expect records.remove("d") == Changes { cluster: 2, splits: [split(2, 3, ["a"])] }
+  expect records.cluster_of("a") == 3 and records.cluster_of("d") is none
+}
+
+test "an insertion over the limit splits, and a removal back to it merges" {
+  var records = collection_of(2, ["a x", "b x"])
+  expect records.insert("c", ["x"]) == Changes { cluster: 3, splits: [split(1, 2, ["b"])] }
+  expect records.remove("a")
+    == Changes { cluster: 1, merges: [merge(3, 2, ["c"])], retired: [1, 3] }
+}
+
+test "an edited record keeps its age, and one that's inserted again doesn't" {
+  var records = collection_of(9, ["a x", "b x"])
+  expect records.update("a", []).splits == [split(1, 2, ["b"])]
+  _ = records.update("a", ["x"])
+  _ = records.remove("a")
+  _ = records.insert("a", ["x"])
+  expect records.update("b", []).splits == [split(1, 3, ["a"])]
+}
+
+test "a record that moves to another cluster takes that cluster's number" {
+  var records = collection_of(9, ["a x", "b x", "c x", "d y"])
+  expect records.update("a", ["y"]) == Changes {
+    cluster: 2,
+    splits: [split(1, 3, ["a"])],
+    merges: [merge(3, 2, ["a"])],
+    retired: [3],
+  }
+}
+
+test "swapping one link for another within a cluster changes nothing" {
+  var records = collection_of(9, ["a x y", "b x"])
+  expect records.update("b", ["y"]) == Changes<Text> { cluster: 1 }
+}
+
+test "a cluster doesn't split if the record that breaks its link also holds it together" {
+  var records = collection_of(2, ["a x p", "b x q"])
+  expect records.insert("c", ["x", "p", "q"]) == Changes<Text> { cluster: 1 }
+}
+
+test "an identifier that a record lists twice counts once" {
+  records = collection_of(2, ["a x x x", "b x x"])
+  expect records.cluster_of("b") == 1
+}
+
+test "a refused change changes nothing" {
+  var records = collection_of(9, ["a x"])
+  expect records.insert("a", ["y"]) fails :duplicate_record
+  expect records.update("b", ["x"]) fails :unknown_record
+  expect records.remove("b") fails :unknown_record
+  expect records.insert("b", ["y"]) == Changes<Text> { cluster: 2 }
+}
