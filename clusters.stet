@@ -72,11 +72,66 @@ pub fn Collection.remove(edit self, key: read K) -> Changes<K> fails Problem {
   @with_keys(changed)
 }
 
+pub fn Collection.record_count(self) -> Size { @keys.size() }
+
 pub fn Collection.has(self, key: read K) -> Bool { @keys.find(key) is not none }
 
 // Returns the number of a record's cluster. A record that's linked to no other is a cluster too.
 pub fn Collection.cluster_of(self, key: read K) -> Int? {
   @clustering.partition.cluster_of(try @keys.find(key))
+}
+
+// Returns a record's identifiers in the order that they were given, without repeats.
+pub fn Collection.identifiers_of(self, key: read K) -> List<I>? {
+  carried = @clustering.links.carried[try @keys.find(key)]
+  carried.map(identifier => copy @identifiers.value(identifier))
+}
+
+pub fn Collection.cluster_count(self) -> Size { @clustering.partition.members.size }
+
+// Returns the number of every cluster, in order.
+pub fn Collection.cluster_numbers(self) -> List<Int> {
+  @clustering.partition.members.keys().sorted()
+}
+
+// Returns a cluster's records, oldest first, or none if no cluster has that number now.
+pub fn Collection.members(self, cluster: Int) -> List<K>? {
+  @oldest_first(try @clustering.partition.members.get(cluster))
+}
+
+// Counts a cluster's records without listing them.
+pub fn Collection.size_of(self, cluster: Int) -> Size? {
+  @clustering.partition.members.get(cluster)?.size
+}
+
+// Whether a cluster once had this number, and no longer does.
+pub fn Collection.is_retired(self, cluster: Int) -> Bool {
+  @clustering.partition.is_retired(cluster)
+}
+
+// Returns the records that carry an identifier, oldest first, even if it's a placeholder.
+pub fn Collection.carriers(self, identifier: read I) -> List<K> {
+  slot = @identifiers.find(identifier) else return []
+  @oldest_first(@clustering.links.carriers[slot])
+}
+
+// Whether more records carry an identifier than the limit.
+pub fn Collection.is_placeholder(self, identifier: read I) -> Bool {
+  @identifiers.find(identifier) is some(slot) and @clustering.links.is_placeholder(slot)
+}
+
+// Returns every placeholder, in no particular order. It looks at each identifier.
+pub fn Collection.placeholders(self) -> List<I> {
+  var found = List<I>()
+  for slot in 0..@clustering.links.carriers.size {
+    if @clustering.links.is_placeholder(slot) { found.push(@identifiers.value(slot)) }
+  }
+
+  found
+}
+
+fn Collection.oldest_first(self, records: Set<Slot>) -> List<K> {
+  @clustering.partition.oldest_first(records.keys()).map(record => copy @keys.value(record))
 }
 
 fn Collection.slots_for(edit self, identifiers: [I]) -> Set<Slot> {

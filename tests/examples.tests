@@ -86,3 +86,26 @@ test "a refused change changes nothing" {
   expect records.remove("b") fails :unknown_record
   expect records.insert("b", ["y"]) == Changes<Text> { cluster: 2 }
 }
+
+test "clusters can be listed, with their records oldest first" {
+  records = collection_of(9, ["d x", "b y", "c y", "e", "a y x y"])
+  expect records.record_count() == 5 and records.cluster_count() == 2
+  expect records.cluster_numbers() == [2, 3]
+  expect records.members(2) == ["d", "b", "c", "a"] and records.size_of(2) == 4
+  expect records.members(1) is none and records.size_of(1) is none
+  expect [-1, 0, 1, 2, 3, 4].filter(cluster => records.is_retired(cluster)) == [1]
+  expect records.identifiers_of("a") == ["y", "x"] and records.identifiers_of("z") is none
+}
+
+test "placeholders can be listed, and still have their carriers" {
+  records = collection_of(2, ["c n/a x", "b n/a x", "a n/a"])
+  expect records.placeholders() == ["n/a"] and records.carriers("n/a") == ["c", "b", "a"]
+  expect records.is_placeholder("n/a")
+  expect not records.is_placeholder("x") and not records.is_placeholder("unseen")
+  expect records.carriers("unseen").is_empty()
+}
+
+test "a limit under two links nothing, and the largest one links everything" {
+  expect collection_of(each(0, 1), ["a x", "b x"]).cluster_count() == 2
+  expect collection_of(Int.max_value(), ["a x", "b x", "c x"]).cluster_count() == 1
+}

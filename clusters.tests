@@ -1,0 +1,11 @@
+test "an identifier is forgotten with its last carrier, so churn doesn't use up memory" {
+  var records = Collection<Int, Int>.new(2)
+  for round in 0..100 {
+    _ = records.insert(round, [round, -1])
+    _ = records.update(round, [round + 1000])
+    _ = records.remove(round)
+  }
+
+  expect records.identifiers.size() == 0
+  expect records.clustering.links.carriers.size == 3 and records.clustering.links.carried.size == 1
+}
