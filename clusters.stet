@@ -3,6 +3,7 @@
 
 pub module
 
+import ./core/chains
 import ./core/changes
 import ./core/clustering { Clustering }
 import ./core/links
@@ -15,6 +16,7 @@ pub type Changes<K> = changes.Changes<K>
 pub type Split<K> = changes.Split<K>
 pub type Merge<K> = changes.Merge<K>
 pub type Group<K> = changes.Group<K>
+pub type Link<K, I> = chains.Link<K, I>
 
 pub type Problem = duplicate_record | unknown_record
 
@@ -70,6 +72,21 @@ pub fn Collection.remove(edit self, key: read K) -> Changes<K> fails Problem {
   @forget_unused(before)
   @keys.release(record)
   @with_keys(changed)
+}
+
+// Returns a shortest chain of links from one record to another, or none if they're in different
+// clusters. The chain from a record to itself is empty.
+pub fn Collection.explain(self, from: read K, to: read K) -> List<Link<K, I>>? fails Problem {
+  start = @keys.find(from) else fail :unknown_record
+  end = @keys.find(to) else fail :unknown_record
+  if @cluster_of(from) != @cluster_of(to) { return none }
+
+  chain = chains.shortest(@clustering.links, start, end) else panic("a cluster is connected")
+  chain.map(link => Link {
+    from: copy @keys.value(link.from),
+    identifier: copy @identifiers.value(link.identifier),
+    to: copy @keys.value(link.to),
+  })
 }
 
 pub fn Collection.record_count(self) -> Size { @keys.size() }

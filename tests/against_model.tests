@@ -89,6 +89,27 @@ fn Pair.compare(self, identifier_count: Size) {
   expect @real.placeholders().sorted() == placeholders
 }
 
+// Checks the explanation from one record to each of the others.
+fn Pair.compare_chains(self, start: Int) {
+  if @model.find(start) is none { return }
+  distances = @model.distances(start)
+  for record in @model.records {
+    explained = @real.explain(start, record.key)
+    expect explained?.size == distances.get(record.key)
+    chain = explained else continue
+
+    var at = start
+    for link in chain {
+      carriers = @model.carriers(link.identifier)
+      expect link.from == at and carriers.has(link.from) and carriers.has(link.to)
+      expect carriers.size <= @model.limit
+      at = link.to
+    }
+
+    expect at == record.key
+  }
+}
+
 type Small = Int where 0 <= it < 6
 type Step = put(Small, List<Small>) | remove(Small)
 
@@ -101,6 +122,7 @@ test "generated steps agree with the model" (limit: Small, steps: List<Step>) {
     }
 
     pair.compare(6)
+    for key in 0..6 { pair.compare_chains(key) }
   }
 }
 
@@ -137,6 +159,7 @@ fn random_run(seed: u64, limit: Limit, identifier_count: Size) -> List<Changes<I
     }
 
     pair.compare(identifier_count)
+    pair.compare_chains(key)
   }
 
   history

@@ -1,6 +1,6 @@
 // Each case is worked out by hand, and uses the package as a program would.
 
-import clusters { Changes, Collection, Group, Limit, Merge, Split }
+import clusters { Changes, Collection, Group, Limit, Link, Merge, Split }
 
 type Records = Collection<Text, Text>
 
@@ -108,4 +108,14 @@ test "placeholders can be listed, and still have their carriers" {
 test "a limit under two links nothing, and the largest one links everything" {
   expect collection_of(each(0, 1), ["a x", "b x"]).cluster_count() == 2
   expect collection_of(Int.max_value(), ["a x", "b x", "c x"]).cluster_count() == 1
+}
+
+test "a link is explained by a chain that goes around placeholders" {
+  records = collection_of(2, ["a n/a x", "b x y", "c n/a y", "d n/a"])
+  expect records.explain("a", "c")
+    == [Link { from: "a", identifier: "x", to: "b" }, Link { from: "b", identifier: "y", to: "c" }]
+  expect records.explain("a", "a") == []
+  expect records.explain("a", "d") is none
+  expect records.explain("a", "z") fails :unknown_record
+  expect records.explain("z", "a") fails :unknown_record
 }
