@@ -43,7 +43,7 @@ pub fn Collection.new(limit: Limit) -> Collection<K, I> {
 }
 
 // Adds a record. That can split clusters too, if it takes an identifier over the limit.
-pub fn Collection.insert(edit self, key: read K, identifiers: [I]) -> Changes<K> fails Problem {
+pub fn Collection.insert(edit self, key: K, identifiers: [I]) -> Changes<K> fails Problem {
   if @has(key) { fail :duplicate_record }
 
   record = @keys.find_or_add(key)
@@ -53,7 +53,7 @@ pub fn Collection.insert(edit self, key: read K, identifiers: [I]) -> Changes<K>
 }
 
 // Replaces all of a record's identifiers, as one change. The record keeps its age.
-pub fn Collection.update(edit self, key: read K, identifiers: [I]) -> Changes<K> fails Problem {
+pub fn Collection.update(edit self, key: K, identifiers: [I]) -> Changes<K> fails Problem {
   record = @keys.find(key) else fail :unknown_record
 
   before = @clustering.links.carried[record].keys()
@@ -64,7 +64,7 @@ pub fn Collection.update(edit self, key: read K, identifiers: [I]) -> Changes<K>
 }
 
 // Removes a record. That can merge clusters too, if it brings an identifier back to the limit.
-pub fn Collection.remove(edit self, key: read K) -> Changes<K> fails Problem {
+pub fn Collection.remove(edit self, key: K) -> Changes<K> fails Problem {
   record = @keys.find(key) else fail :unknown_record
 
   before = @clustering.links.carried[record].keys()
@@ -76,7 +76,7 @@ pub fn Collection.remove(edit self, key: read K) -> Changes<K> fails Problem {
 
 // Returns a shortest chain of links from one record to another, or none if they're in different
 // clusters. The chain from a record to itself is empty.
-pub fn Collection.explain(self, from: read K, to: read K) -> List<Link<K, I>>? fails Problem {
+pub fn Collection.explain(self, from: K, to: K) -> List<Link<K, I>>? fails Problem {
   start = @keys.find(from) else fail :unknown_record
   end = @keys.find(to) else fail :unknown_record
   if @cluster_of(from) != @cluster_of(to) { return none }
@@ -91,15 +91,15 @@ pub fn Collection.explain(self, from: read K, to: read K) -> List<Link<K, I>>? f
 
 pub fn Collection.record_count(self) -> Size { @keys.size() }
 
-pub fn Collection.has(self, key: read K) -> Bool { @keys.find(key) is not none }
+pub fn Collection.has(self, key: K) -> Bool { @keys.find(key) is not none }
 
 // Returns the number of a record's cluster. A record that's linked to no other is a cluster too.
-pub fn Collection.cluster_of(self, key: read K) -> Int? {
+pub fn Collection.cluster_of(self, key: K) -> Int? {
   @clustering.partition.cluster_of(try @keys.find(key))
 }
 
 // Returns a record's identifiers in the order that they were given, without repeats.
-pub fn Collection.identifiers_of(self, key: read K) -> List<I>? {
+pub fn Collection.identifiers_of(self, key: K) -> List<I>? {
   carried = @clustering.links.carried[try @keys.find(key)]
   carried.map(identifier => copy @identifiers.value(identifier))
 }
@@ -127,13 +127,13 @@ pub fn Collection.is_retired(self, cluster: Int) -> Bool {
 }
 
 // Returns the records that carry an identifier, oldest first, even if it's a placeholder.
-pub fn Collection.carriers(self, identifier: read I) -> List<K> {
+pub fn Collection.carriers(self, identifier: I) -> List<K> {
   slot = @identifiers.find(identifier) else return []
   @oldest_first(@clustering.links.carriers[slot])
 }
 
 // Whether more records carry an identifier than the limit.
-pub fn Collection.is_placeholder(self, identifier: read I) -> Bool {
+pub fn Collection.is_placeholder(self, identifier: I) -> Bool {
   @identifiers.find(identifier) is some(slot) and @clustering.links.is_placeholder(slot)
 }
 
