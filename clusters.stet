@@ -36,6 +36,17 @@ pub type Collection<K: Key + Copy + Owned, I: Key + Copy + Owned> {
   identifiers: Slots<I>,
   clustering: Clustering,
 }
+  // A number that falls out of use is retired, and stays retired.
+  claim every pub method {
+    every number: Int {
+      if (old self).is_retired(number) { @is_retired(number) }
+    }
+  }
+  claim every pub method {
+    every number: Int {
+      if (old self).size_of(number) is not none and @size_of(number) is none { @is_retired(number) }
+    }
+  }
 
 // An identifier on more than `limit` records is a placeholder, and links nothing.
 pub fn Collection.new(limit: Limit) -> Collection<K, I> {
@@ -44,6 +55,9 @@ pub fn Collection.new(limit: Limit) -> Collection<K, I> {
 
 // Adds a record. That can split clusters too, if it takes an identifier over the limit.
 pub fn Collection.insert(edit self, key: K, identifiers: [I]) -> Changes<K> fails Problem {
+  claim fails == (old self).has(key)
+  claim if fails { identical(self, old self) }
+
   if @has(key) { fail :duplicate_record }
 
   record = @keys.find_or_add(key)
@@ -54,6 +68,9 @@ pub fn Collection.insert(edit self, key: K, identifiers: [I]) -> Changes<K> fail
 
 // Replaces all of a record's identifiers, as one change. The record keeps its age.
 pub fn Collection.update(edit self, key: K, identifiers: [I]) -> Changes<K> fails Problem {
+  claim succeeds == (old self).has(key)
+  claim if fails { identical(self, old self) }
+
   record = @keys.find(key) else fail :unknown_record
 
   before = @clustering.links.carried[record].keys()
@@ -65,6 +82,9 @@ pub fn Collection.update(edit self, key: K, identifiers: [I]) -> Changes<K> fail
 
 // Removes a record. That can merge clusters too, if it brings an identifier back to the limit.
 pub fn Collection.remove(edit self, key: K) -> Changes<K> fails Problem {
+  claim succeeds == (old self).has(key)
+  claim if fails { identical(self, old self) }
+
   record = @keys.find(key) else fail :unknown_record
 
   before = @clustering.links.carried[record].keys()
@@ -95,6 +115,8 @@ pub fn Collection.has(self, key: K) -> Bool { @keys.find(key) is not none }
 
 // Returns the number of a record's cluster. A record that's linked to no other is a cluster too.
 pub fn Collection.cluster_of(self, key: K) -> Int? {
+  claim if result is some(number) { @size_of(number) is not none and not @is_retired(number) }
+
   @clustering.partition.cluster_of(try @keys.find(key))
 }
 
@@ -123,6 +145,8 @@ pub fn Collection.size_of(self, cluster: Int) -> Size? {
 
 // Whether a cluster once had this number, and no longer does.
 pub fn Collection.is_retired(self, cluster: Int) -> Bool {
+  claim if result { @size_of(cluster) is none }
+
   @clustering.partition.is_retired(cluster)
 }
 

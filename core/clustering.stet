@@ -3,11 +3,12 @@
 import ./changes { Changes, Merge, Split }
 import ./links { Disturbance, Limit, Links }
 import ./merging
-import ./partition { Partition }
+import ./partition { Partition, retires_for_good }
 import ./slots { Slot }
 import ./splitting
 
 pub type Clustering { pub readonly links: Links, pub readonly partition: Partition }
+  claim every method { retires_for_good(old @partition, @partition) }
 
 pub fn Clustering.new(limit: Limit) -> Clustering {
   Clustering { links: Links.new(limit), partition: Partition.new() }

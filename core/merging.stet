@@ -2,7 +2,7 @@
 
 import ./changes { Group, Merge }
 import ./components { Components }
-import ./partition { Partition }
+import ./partition { Partition, retires_for_good }
 import ./slots { Slot }
 
 // Merges the clusters of each pair of records. Numbers above `last_known` belong to parts that the
@@ -12,6 +12,8 @@ pub fn merge_all(
   new_links: [(Slot, Slot)],
   last_known: Int,
 ) -> List<Merge<Slot>> {
+  claim retires_for_good(old partition, partition)
+
   var merges = List<Merge<Slot>>()
   for clusters in connected_clusters(partition, new_links) {
     // A record that moves to another cluster should take that cluster's number, and not retire it.

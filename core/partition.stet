@@ -12,6 +12,23 @@ pub type Partition {
   pub readonly last_number: Int = 0,
   last_serial: Int = 0,
 }
+  // A number that's in use has been given out, so it's retired as soon as it falls out of use.
+  claim @last_number >= 0
+  claim every cluster, _ in @members { 1 <= cluster <= @last_number }
+  // A record is always in a cluster that's in use, and that lists it.
+  claim every record, place in @places {
+    if place is some(at) {
+      @members.has(at.cluster) and @members[at.cluster].has(record)
+    }
+  }
+  claim every method { retires_for_good(old self, self) }
+
+// Each number that had been retired still is.
+pub spec fn retires_for_good(before: Partition, after: Partition) -> Bool {
+  before.last_number <= after.last_number and every cluster, _ in after.members {
+    before.members.has(cluster) or cluster > before.last_number
+  }
+}
 
 pub fn Partition.new() -> Partition { Partition {} }
 

@@ -4,7 +4,7 @@ import ./changes { Group, Split }
 import ./components { Components }
 import ./fragments
 import ./links { Links }
-import ./partition { Partition }
+import ./partition { Partition, retires_for_good }
 import ./slots { Slot }
 
 // A fragment that a search found is known by its first record.
@@ -19,6 +19,8 @@ pub fn split_all(
   loose_ends: [Slot],
   new_links: [(Slot, Slot)],
 ) -> List<Split<Slot>> {
+  claim retires_for_good(old partition, partition)
+
   var broken = List<(Int, List<List<Slot>>)>()
   for cluster, ends in loose_ends.group_by(record => partition.cluster_of(record)) {
     found = fragments.detached(links, partition, cluster, ends)
@@ -66,6 +68,8 @@ fn join_fragments(
 
 // Splits a cluster into these parts and the rest of it.
 fn split(edit partition: Partition, cluster: Int, take parts: List<List<Slot>>) -> Split<Slot> {
+  claim retires_for_good(old partition, partition)
+
   // The rest may be huge, so it's only listed if it could lose the number. It's then no larger
   // than a part that has been listed already.
   rest_size = partition.members[cluster].size - parts.sum(part => part.size)
