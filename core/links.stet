@@ -11,6 +11,24 @@ pub type Links {
   pub readonly carried: List<Set<Slot>>,
   pub readonly carriers: List<Set<Slot>>,
 }
+  // An identifier's carriers are exactly the records that carry it, so its count is never stale.
+  claim every record: Slot {
+    every identifier: Slot {
+      has(@carried, record, identifier) == has(@carriers, identifier, record)
+    }
+  }
+
+spec fn has(sets: [Set<Slot>], at: Slot, member: Slot) -> Bool {
+  at < sets.size and sets[at].has(member)
+}
+
+// Both records carry the identifier, and no more records do than the limit.
+pub spec fn Links.connects(self, a: Slot, identifier: Slot, b: Slot) -> Bool {
+  has(@carried, a, identifier)
+    and has(@carried, b, identifier)
+    and identifier < @carriers.size
+    and @carriers[identifier].size <= @limit
+}
 
 // Where a change to one record may have broken or made connections.
 pub data Disturbance {
@@ -28,17 +46,49 @@ pub fn Links.is_placeholder(self, identifier: Slot) -> Bool { @carriers[identifi
 
 // Replaces a record's identifiers. A record that's new had none, and one that's removed gets none.
 pub fn Links.set(edit self, record: Slot, take identifiers: Set<Slot>) -> Disturbance {
+  claim @limit == old @limit
+  claim every other: Slot {
+    every identifier: Slot {
+      has(@carried, other, identifier)
+        == if other == record {
+          (old identifiers).has(identifier)
+        } else {
+          has(old @carried, other, identifier)
+        }
+    }
+  }
+
   @carried.grow_to(record + 1, Set())
   var disturbance = Disturbance {}
+  spec carriers_before = @carriers
   before = replace(edit @carried[record], Set())
 
   for identifier in before {
+    invariant every other: Slot {
+      every key: Slot {
+        has(@carriers, key, other)
+          == (has(carriers_before, key, other)
+            and (other != record or identifiers.has(key) or _rest.has(key)))
+      }
+    }
+
     if identifiers.has(identifier) { continue }
     @carriers[identifier].swap_remove(record)
     disturbance.note_dropped(record, @carriers[identifier], @limit)
   }
 
   for identifier in identifiers {
+    invariant every other: Slot {
+      every key: Slot {
+        has(@carriers, key, other)
+          == if other == record {
+            identifiers.has(key) and (before.has(key) or not _rest.has(key))
+          } else {
+            has(carriers_before, key, other)
+          }
+      }
+    }
+
     if before.has(identifier) { continue }
     @carriers.grow_to(identifier + 1, Set())
     disturbance.note_gained(@carriers[identifier], @limit)
