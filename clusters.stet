@@ -97,6 +97,9 @@ pub fn Collection.remove(edit self, key: K) -> Changes<K> fails Problem {
 // Returns a shortest chain of links from one record to another, or none if they're in different
 // clusters. The chain from a record to itself is empty.
 pub fn Collection.explain(self, from: K, to: K) -> List<Link<K, I>>? fails Problem {
+  claim succeeds == (@has(from) and @has(to))
+  claim if succeeds and result is some(found) { @is_chain(found, from, to) }
+
   start = @keys.find(from) else fail :unknown_record
   end = @keys.find(to) else fail :unknown_record
   if @cluster_of(from) != @cluster_of(to) { return none }
@@ -169,6 +172,23 @@ pub fn Collection.placeholders(self) -> List<I> {
   }
 
   found
+}
+
+// Each link starts where the one before it ended, and is an identifier that both of its records
+// carry and that isn't a placeholder.
+pub spec fn Collection.is_chain(self, chain: [Link<K, I>], from: K, to: K) -> Bool {
+  (if chain.size == 0 {
+    from == to
+  } else {
+    chain[0].from == from and chain[chain.size - 1].to == to
+  })
+    and (every at in 1..chain.size { chain[at - 1].to == chain[at].from })
+    and every link in chain {
+      @keys.find(link.from) is some(a)
+        and @keys.find(link.to) is some(b)
+        and @identifiers.find(link.identifier) is some(shared)
+        and @clustering.links.connects(a, shared, b)
+    }
 }
 
 fn Collection.oldest_first(self, records: Set<Slot>) -> List<K> {
