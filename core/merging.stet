@@ -48,7 +48,11 @@ fn connected_clusters(partition: Partition, links: [(Slot, Slot)]) -> List<List<
 
 // Returns the cluster with the most records. A tie goes to the one with the oldest record.
 fn largest(partition: Partition, clusters: [Int]) -> Int {
-  require not clusters.is_empty()
+  require not clusters.is_empty(), clusters.all(cluster => partition.members.has(cluster))
+  claim clusters.has(result)
+  claim every other in clusters {
+    partition.members[other].size <= partition.members[result].size
+  }
 
   var best = clusters[0]
   for cluster in clusters[1..] {
@@ -64,6 +68,6 @@ fn largest(partition: Partition, clusters: [Int]) -> Int {
 }
 
 fn oldest_serial(partition: Partition, cluster: Int) -> Int {
-  serials = partition.members[cluster].map(record => partition.place(record).serial)
+  serials = partition.members[cluster].map(record => partition.serial_of(record))
   serials.min() else panic("a cluster is never empty")
 }

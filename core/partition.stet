@@ -38,18 +38,25 @@ pub fn Partition.is_in(self, record: Slot, cluster: Int) -> Bool {
   @places.get(record) is some(some(place)) and place.cluster == cluster
 }
 
-pub fn Partition.place(self, record: Slot) -> Place {
+fn Partition.place(self, record: Slot) -> Place {
   @places[record] else panic("the record is in no cluster")
 }
 
 pub fn Partition.cluster_of(self, record: Slot) -> Int { @place(record).cluster }
+
+pub fn Partition.serial_of(self, record: Slot) -> Int { @place(record).serial }
 
 pub fn Partition.is_retired(self, cluster: Int) -> Bool {
   1 <= cluster <= @last_number and not @members.has(cluster)
 }
 
 pub fn Partition.oldest_first(self, take records: List<Slot>) -> List<Slot> {
-  records.sort_by_int(record => @place(record).serial)
+  claim is_permutation(result, old records)
+  claim every j in 0..result.size {
+    every i in 0..j { @serial_of(result[i]) <= @serial_of(result[j]) }
+  }
+
+  records.sort_by_int(record => @serial_of(record))
   records
 }
 
@@ -90,7 +97,7 @@ pub fn Partition.absorb(edit self, cluster: Int, into: Int) -> List<Slot> {
 }
 
 fn Partition.move(edit self, record: Slot, cluster: Int) {
-  serial = @place(record).serial
+  serial = @serial_of(record)
   @remove(record)
   @members[cluster].add(record)
   @places[record] = Place { cluster, serial }

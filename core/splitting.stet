@@ -80,7 +80,7 @@ fn split(edit partition: Partition, cluster: Int, take parts: List<List<Slot>>) 
   }
 
   for edit part in parts { part = partition.oldest_first(part) }
-  rank(edit parts, partition)
+  rank(edit parts, partition)  // allow(slow-guard): one pass is little beside the sort.
   if not does_rest_stay { parts.remove(0) }
 
   var groups = List<Group<Slot>>()
@@ -93,5 +93,13 @@ fn split(edit partition: Partition, cluster: Int, take parts: List<List<Slot>>) 
 
 // Puts the parts in order of their right to the number. Each must have its oldest record first.
 fn rank(edit parts: List<List<Slot>>, partition: Partition) {
-  parts.sort_by(part => (-part.size, partition.place(part[0]).serial))
+  require parts.all(part => not part.is_empty())
+  claim is_permutation(parts, old parts)
+  claim every part in parts {
+    part.size < parts[0].size
+      or (part.size == parts[0].size
+        and partition.serial_of(parts[0][0]) <= partition.serial_of(part[0]))
+  }
+
+  parts.sort_by(part => (-part.size, partition.serial_of(part[0])))
 }
