@@ -32,6 +32,13 @@ fn chain(size: Size) {
   })
 }
 
+// The worst case: nothing splits, but only a walk all the way round can show that.
+fn ring(size: Size) {
+  var records = Records.new(2)
+  for key in 0..size { _ = records.insert(key, [key, (key + 1) % size]) }
+  timed("ring: cut once", () => check(records.remove(0).splits.is_empty(), "no split"))
+}
+
 // Two identifiers that are each on half of the records, and still link.
 fn hubs(size: Size) {
   var records = Records.new(size)
@@ -57,6 +64,24 @@ fn star(size: Size) {
     check(records.insert(-1, List.filled_by(size, key => key)).retired.size == size - 1, "merged")
     check(records.remove(-1).splits[0].parts.size == size - 1, "split")
   })
+}
+
+// The usual case: many small clusters, with Text for keys and identifiers.
+fn catalog(size: Size) {
+  var listings = Collection<Text, Text>.new(50)
+  timed("catalog: insert", () => {
+    for at in 0..size {
+      _ = listings.insert("listing {at}", ["ean {at / 4}", "part {at / 8} {at % 2}", "n/a"])
+    }
+  })
+
+  check(listings.cluster_count() == size.ceil_div(8), "eight listings to a product")
+  timed("catalog: update", () => {
+    for at in 0..size { _ = listings.update("listing {at}", ["ean {at / 4}"]) }
+  })
+
+  check(listings.cluster_count() == size.ceil_div(4), "four listings to a product")
+  timed("catalog: remove", () => for at in 0..size { _ = listings.remove("listing {at}") })
 }
 
 // Each record has a placeholder and two random identifiers, which makes one giant cluster.
@@ -98,7 +123,9 @@ fn main() {
     else => 100_000
   }
 
+  catalog(size)
   chain(size)
+  ring(size)
   hubs(size)
   star(size)
   tangle(size, 6)
