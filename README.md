@@ -73,6 +73,6 @@ These hold for every call that returns. The proofs are checked for the types of 
 ## What's only tested
 - The clusters equal those found by regrouping from scratch, with placeholders left out.
 - The right cluster keeps its number, and the changes list every merge and split and nothing else.
-- A record's identifiers are stored as they were given, and a chain is a shortest one.
+- The limit and a record's identifiers are stored as they were given, and a chain is a shortest one.
 
 These are compared with a plain model (tests/model.tests) after every change to every four records of three identifiers, at limits of 2 and 3, and in generated runs of up to 40 records. test/scale.stet also regroups 100,000 records from scratch. That a chain exists between two records of one cluster is checked on every call of `explain`.
