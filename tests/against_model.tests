@@ -40,6 +40,7 @@ fn Pair.remove(edit self, key: Int) {
 
   changes = @real.remove(key)
   expect changes == @model.remove(key)
+  expect not @real.has(key) and @real.cluster_of(key) is none and @real.identifiers_of(key) is none
   expect @followed.swap_remove(key) == changes.cluster
   @follow(changes)
 }
@@ -63,7 +64,7 @@ fn Pair.follow(edit self, changes: Changes<Int>) {
 fn Pair.compare(self, identifier_count: Size) {
   expect @real.record_count() == @model.records.size and @followed.size == @model.records.size
   for record in @model.records {
-    expect @real.cluster_of(record.key) == record.cluster
+    expect @real.has(record.key) and @real.cluster_of(record.key) == record.cluster
     expect @followed.get(record.key) == record.cluster
     expect @real.identifiers_of(record.key) == Set.of(record.identifiers).keys()
   }
@@ -71,11 +72,15 @@ fn Pair.compare(self, identifier_count: Size) {
   numbers = @model.numbers()
   expect @real.cluster_numbers() == numbers and @real.cluster_count() == numbers.size
   for number in numbers {
-    expect @real.members(number) == @model.members(number) and not @retired.has(number)
+    members = @model.members(number)
+    expect @real.members(number) == members and @real.size_of(number) == members.size
+    expect not @retired.has(number)
   }
 
   for number in 0..=@model.last_number + 1 {
     expect @real.is_retired(number) == @retired.has(number)
+    if numbers.has(number) { continue }
+    expect @real.members(number) is none and @real.size_of(number) is none
   }
 
   var placeholders = List<Int>()
