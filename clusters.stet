@@ -6,7 +6,7 @@ pub module
 import ./core/chains
 import ./core/changes
 import ./core/clustering { Clustering }
-import ./core/links
+import ./core/links { Links }
 import ./core/slots { Slot, Slots }
 
 // The most records that an identifier can be on and still link them.
@@ -36,6 +36,15 @@ pub type Collection<K: Key + Copy + Owned, I: Key + Copy + Owned> {
   identifiers: Slots<I>,
   clustering: Clustering,
 }
+  // Only a record that's there counts toward a limit, and an identifier is kept while it's carried.
+  claim every record: Slot {
+    every identifier: Slot {
+      if @clustering.links.carries(record, identifier) {
+        @keys.is_used(record) and @identifiers.is_used(identifier)
+      }
+    }
+  }
+  claim every pub method { @limit() == (old self).limit() }
   // A number that falls out of use is retired, and stays retired.
   claim every pub method {
     every number: Int {
@@ -50,6 +59,9 @@ pub type Collection<K: Key + Copy + Owned, I: Key + Copy + Owned> {
 
 // An identifier on more than `limit` records is a placeholder, and links nothing.
 pub fn Collection.new(limit: Limit) -> Collection<K, I> {
+  claim result.limit() == limit
+  claim every key: K { not result.has(key) }
+
   Collection { keys: Slots.new(), identifiers: Slots.new(), clustering: Clustering.new(limit) }
 }
 
@@ -57,11 +69,12 @@ pub fn Collection.new(limit: Limit) -> Collection<K, I> {
 pub fn Collection.insert(edit self, key: K, identifiers: [I]) -> Changes<K> fails Problem {
   claim fails == (old self).has(key)
   claim if fails { identical(self, old self) }
+  claim if succeeds { @stores(key, identifiers) and @keeps_others(old self, key) }
 
   if @has(key) { fail :duplicate_record }
 
   record = @keys.find_or_add(key)
-  carried = @slots_for(identifiers)
+  carried = slots_for(edit @identifiers, identifiers)
   changed = @clustering.insert(record, carried)
   @with_keys(changed)
 }
@@ -70,13 +83,14 @@ pub fn Collection.insert(edit self, key: K, identifiers: [I]) -> Changes<K> fail
 pub fn Collection.update(edit self, key: K, identifiers: [I]) -> Changes<K> fails Problem {
   claim succeeds == (old self).has(key)
   claim if fails { identical(self, old self) }
+  claim if succeeds { @stores(key, identifiers) and @keeps_others(old self, key) }
 
   record = @keys.find(key) else fail :unknown_record
 
   before = @clustering.links.carried[record].keys()
-  carried = @slots_for(identifiers)
+  carried = slots_for(edit @identifiers, identifiers)
   changed = @clustering.update(record, carried)
-  @forget_unused(before)
+  forget_unused(edit @identifiers, @clustering.links, before)
   @with_keys(changed)
 }
 
@@ -84,12 +98,13 @@ pub fn Collection.update(edit self, key: K, identifiers: [I]) -> Changes<K> fail
 pub fn Collection.remove(edit self, key: K) -> Changes<K> fails Problem {
   claim succeeds == (old self).has(key)
   claim if fails { identical(self, old self) }
+  claim if succeeds { not @has(key) and @keeps_others(old self, key) }
 
   record = @keys.find(key) else fail :unknown_record
 
   before = @clustering.links.carried[record].keys()
   changed = @clustering.remove(record)
-  @forget_unused(before)
+  forget_unused(edit @identifiers, @clustering.links, before)
   @keys.release(record)
   @with_keys(changed)
 }
@@ -126,6 +141,9 @@ pub fn Collection.cluster_of(self, key: K) -> Int? {
 
 // Returns a record's identifiers in the order that they were given, without repeats.
 pub fn Collection.identifiers_of(self, key: K) -> List<I>? {
+  claim (result is not none) == @has(key)
+  claim if result is some(listed) { @stores(key, listed) and listed.all_distinct(each => each) }
+
   carried = @clustering.links.carried[try @keys.find(key)]
   carried.map(identifier => copy @identifiers.value(identifier))
 }
@@ -156,12 +174,17 @@ pub fn Collection.is_retired(self, cluster: Int) -> Bool {
 
 // Returns the records that carry an identifier, oldest first, even if it's a placeholder.
 pub fn Collection.carriers(self, identifier: I) -> List<K> {
+  claim every key: K { result.has(key) == @carries(key, identifier) }
+  claim result.all_distinct(key => key) and result.size == @carrier_count(identifier)
+
   slot = @identifiers.find(identifier) else return []
   @oldest_first(@clustering.links.carriers[slot])
 }
 
 // Whether more records carry an identifier than the limit.
 pub fn Collection.is_placeholder(self, identifier: I) -> Bool {
+  claim result == (@carrier_count(identifier) > @limit())
+
   @identifiers.find(identifier) is some(slot) and @clustering.links.is_placeholder(slot)
 }
 
@@ -173,6 +196,38 @@ pub fn Collection.placeholders(self) -> List<I> {
   }
 
   found
+}
+
+pub spec fn Collection.limit(self) -> Limit { @clustering.links.limit }
+
+pub spec fn Collection.carries(self, key: K, identifier: I) -> Bool {
+  @keys.find(key) is some(record)
+    and @identifiers.find(identifier) is some(slot)
+    and @clustering.links.carries(record, slot)
+}
+
+pub spec fn Collection.carrier_count(self, identifier: I) -> Int {
+  if @identifiers.find(identifier) is some(slot) {
+    @clustering.links.carrier_count(slot)
+  } else {
+    0
+  }
+}
+
+// The record is there, with these identifiers and no others.
+pub spec fn Collection.stores(self, key: K, identifiers: [I]) -> Bool {
+  @has(key) and every identifier: I { @carries(key, identifier) == identifiers.has(identifier) }
+}
+
+// No record but this one has come, gone, or had its identifiers changed.
+pub spec fn Collection.keeps_others(self, before: Collection<K, I>, key: K) -> Bool {
+  every other: K {
+    if other != key {
+      @has(other) == before.has(other) and every identifier: I {
+        @carries(other, identifier) == before.carries(other, identifier)
+      }
+    }
+  }
 }
 
 // Each link starts where the one before it ended, and is an identifier that both of its records
@@ -193,18 +248,46 @@ pub spec fn Collection.is_chain(self, chain: [Link<K, I>], from: K, to: K) -> Bo
 }
 
 fn Collection.oldest_first(self, records: Set<Slot>) -> List<K> {
+  claim every key: K {
+    result.has(key) == (@keys.find(key) is some(record) and records.has(record))
+  }
+
+  claim result.all_distinct(key => key) and result.size == records.size
+
   @clustering.partition.oldest_first(records.keys()).map(record => copy @keys.value(record))
 }
 
-fn Collection.slots_for(edit self, identifiers: [I]) -> Set<Slot> {
+fn slots_for<I: Key + Copy + Owned>(edit known: Slots<I>, identifiers: [I]) -> Set<Slot> {
+  claim every identifier: I {
+    identifiers.has(identifier) == (known.find(identifier) is some(slot) and result.has(slot))
+  }
+
+  claim every slot in result { known.is_used(slot) }
+  claim known.extends(old known)
+
   var slots = Set<Slot>()
-  for identifier in identifiers { slots.add(@identifiers.find_or_add(identifier)) }
+  for at, identifier in identifiers {
+    invariant every other: I {
+      identifiers[..at].has(other) == (known.find(other) is some(slot) and slots.has(slot))
+    }
+
+    invariant every slot in slots { known.is_used(slot) }
+    invariant known.extends(old known)
+
+    slots.add(known.find_or_add(identifier))
+  }
+
   slots
 }
 
-fn Collection.forget_unused(edit self, identifiers: [Slot]) {
+fn forget_unused<I: Key + Copy + Owned>(edit known: Slots<I>, links: Links, identifiers: [Slot]) {
+  claim (old known).extends(known)
+  claim every slot: Slot {
+    if (old known).is_used(slot) and links.carrier_count(slot) > 0 { known.is_used(slot) }
+  }
+
   for identifier in identifiers {
-    if @clustering.links.carriers[identifier].is_empty() { @identifiers.release(identifier) }
+    if links.carriers[identifier].is_empty() { known.release(identifier) }
   }
 }
 

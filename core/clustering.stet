@@ -15,6 +15,8 @@ pub fn Clustering.new(limit: Limit) -> Clustering {
 }
 
 pub fn Clustering.insert(edit self, record: Slot, take identifiers: Set<Slot>) -> Changes<Slot> {
+  claim @links.stores(old @links, record, old identifiers)
+
   // The record is in no cluster yet, so its neighbors are connected through the first of them.
   disturbance = @links.set(record, identifiers)
   neighbor = disturbance.new_neighbors.first()
@@ -24,6 +26,8 @@ pub fn Clustering.insert(edit self, record: Slot, take identifiers: Set<Slot>) -
 }
 
 pub fn Clustering.update(edit self, record: Slot, take identifiers: Set<Slot>) -> Changes<Slot> {
+  claim @links.stores(old @links, record, old identifiers)
+
   disturbance = @links.set(record, identifiers)
   (splits, merges) = @regroup(disturbance, record)
   cluster = @partition.cluster_of(record)
@@ -31,6 +35,8 @@ pub fn Clustering.update(edit self, record: Slot, take identifiers: Set<Slot>) -
 }
 
 pub fn Clustering.remove(edit self, record: Slot) -> Changes<Slot> {
+  claim @links.stores(old @links, record, Set())
+
   cluster = @partition.cluster_of(record)
   @partition.remove(record)
   emptied = [cluster].filter(number => @partition.is_retired(number))

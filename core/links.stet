@@ -22,6 +22,28 @@ spec fn has(sets: [Set<Slot>], at: Slot, member: Slot) -> Bool {
   at < sets.size and sets[at].has(member)
 }
 
+pub spec fn Links.carries(self, record: Slot, identifier: Slot) -> Bool {
+  has(@carried, record, identifier)
+}
+
+pub spec fn Links.carrier_count(self, identifier: Slot) -> Int {
+  if identifier < @carriers.size { @carriers[identifier].size } else { 0 }
+}
+
+// The record has these identifiers, and the limit and all other records are as they were before.
+pub spec fn Links.stores(self, before: Links, record: Slot, identifiers: Set<Slot>) -> Bool {
+  @limit == before.limit and every other: Slot {
+    every identifier: Slot {
+      @carries(other, identifier)
+        == if other == record {
+          identifiers.has(identifier)
+        } else {
+          before.carries(other, identifier)
+        }
+    }
+  }
+}
+
 // Both records carry the identifier, and no more records do than the limit.
 pub spec fn Links.connects(self, a: Slot, identifier: Slot, b: Slot) -> Bool {
   has(@carried, a, identifier)
@@ -46,17 +68,7 @@ pub fn Links.is_placeholder(self, identifier: Slot) -> Bool { @carriers[identifi
 
 // Replaces a record's identifiers. A record that's new had none, and one that's removed gets none.
 pub fn Links.set(edit self, record: Slot, take identifiers: Set<Slot>) -> Disturbance {
-  claim @limit == old @limit
-  claim every other: Slot {
-    every identifier: Slot {
-      has(@carried, other, identifier)
-        == if other == record {
-          (old identifiers).has(identifier)
-        } else {
-          has(old @carried, other, identifier)
-        }
-    }
-  }
+  claim @stores(old self, record, old identifiers)
 
   @carried.grow_to(record + 1, Set())
   var disturbance = Disturbance {}

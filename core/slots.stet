@@ -21,6 +21,25 @@ pub fn Slots.size(self) -> Size { @slots.size }
 
 pub fn Slots.find(self, value: read T) -> Slot? { try @slots.get(value) }
 
+// Whether some value has this slot.
+pub spec fn Slots.is_used(self, slot: Slot) -> Bool {
+  slot < @values.size and @values[slot] is not none
+}
+
+// Each value that had a slot before still has it, and each other value has a slot that was unused.
+pub spec fn Slots.extends(self, before: Slots<T>) -> Bool {
+  (every value: T {
+    if before.find(value) is some(slot) {
+      @find(value) == slot
+    } else {
+      not (@find(value) is some(slot) and before.is_used(slot))
+    }
+  })
+    and every slot: Slot {
+      if before.is_used(slot) { @is_used(slot) }
+    }
+}
+
 pub fn Slots.value(self, slot: Slot) -> read T {
   claim @find(result) == slot
 
@@ -28,6 +47,18 @@ pub fn Slots.value(self, slot: Slot) -> read T {
 }
 
 pub fn Slots.find_or_add(edit self, value: read T) -> Slot {
+  claim @find(value) == result
+  claim every other: T { other == value or @find(other) == (old self).find(other) }
+  claim if (old self).find(value) is some(slot) {
+    result == slot
+  } else {
+    not (old self).is_used(result)
+  }
+
+  claim every slot: Slot {
+    @is_used(slot) == (slot == result or (old self).is_used(slot))
+  }
+
   if @find(value) is some(slot) { return slot }
 
   slot = @vacant.pop() else @values.size
@@ -37,6 +68,14 @@ pub fn Slots.find_or_add(edit self, value: read T) -> Slot {
 }
 
 pub fn Slots.release(edit self, slot: Slot) {
+  claim every value: T {
+    @find(value) == if (old self).find(value) == slot { none } else { (old self).find(value) }
+  }
+
+  claim every other: Slot {
+    @is_used(other) == (other != slot and (old self).is_used(other))
+  }
+
   value = @values[slot].take() else panic("the slot is vacant")
   @slots.swap_remove(value)
   @vacant.push(slot)
