@@ -44,6 +44,10 @@ pub type Collection<K: Key + Copy + Owned, I: Key + Copy + Owned> {
       }
     }
   }
+  // Each record is in a cluster, and nothing else is.
+  claim every record: Slot { @keys.is_used(record) == @clustering.partition.has(record) }
+  // No change makes a record older or younger than another.
+  claim every pub method { @keeps_ages(old self) }
   claim every pub method { @limit() == (old self).limit() }
   // A number that falls out of use is retired, and stays retired.
   claim every pub method {
@@ -70,6 +74,13 @@ pub fn Collection.insert(edit self, key: K, identifiers: [I]) -> Changes<K> fail
   claim fails == (old self).has(key)
   claim if fails { identical(self, old self) }
   claim if succeeds { @stores(key, identifiers) and @keeps_others(old self, key) }
+  claim if succeeds {
+    every other: K {
+      if (old self).has(other) { @is_older(other, key) }
+    }
+  }
+
+  claim if succeeds { @number(key) == result.cluster }
 
   if @has(key) { fail :duplicate_record }
 
@@ -84,6 +95,7 @@ pub fn Collection.update(edit self, key: K, identifiers: [I]) -> Changes<K> fail
   claim succeeds == (old self).has(key)
   claim if fails { identical(self, old self) }
   claim if succeeds { @stores(key, identifiers) and @keeps_others(old self, key) }
+  claim if succeeds { @number(key) == result.cluster }
 
   record = @keys.find(key) else fail :unknown_record
 
@@ -99,6 +111,7 @@ pub fn Collection.remove(edit self, key: K) -> Changes<K> fails Problem {
   claim succeeds == (old self).has(key)
   claim if fails { identical(self, old self) }
   claim if succeeds { not @has(key) and @keeps_others(old self, key) }
+  claim if succeeds { (old self).number(key) == result.cluster }
 
   record = @keys.find(key) else fail :unknown_record
 
@@ -134,6 +147,7 @@ pub fn Collection.has(self, key: K) -> Bool { @keys.find(key) is not none }
 
 // Returns the number of a record's cluster. A record that's linked to no other is a cluster too.
 pub fn Collection.cluster_of(self, key: K) -> Int? {
+  claim result == @number(key) and (result is not none) == @has(key)
   claim if result is some(number) { @size_of(number) is not none and not @is_retired(number) }
 
   @clustering.partition.cluster_of(try @keys.find(key))
@@ -157,6 +171,13 @@ pub fn Collection.cluster_numbers(self) -> List<Int> {
 
 // Returns a cluster's records, oldest first, or none if no cluster has that number now.
 pub fn Collection.members(self, cluster: Int) -> List<K>? {
+  claim result?.size == @size_of(cluster)
+  claim if result is some(records) {
+    @lists(cluster, records)
+  } else {
+    every key: K { @number(key) != cluster }
+  }
+
   @oldest_first(try @clustering.partition.members.get(cluster))
 }
 
@@ -175,7 +196,7 @@ pub fn Collection.is_retired(self, cluster: Int) -> Bool {
 // Returns the records that carry an identifier, oldest first, even if it's a placeholder.
 pub fn Collection.carriers(self, identifier: I) -> List<K> {
   claim every key: K { result.has(key) == @carries(key, identifier) }
-  claim result.all_distinct(key => key) and result.size == @carrier_count(identifier)
+  claim @is_oldest_first(result) and result.size == @carrier_count(identifier)
 
   slot = @identifiers.find(identifier) else return []
   @oldest_first(@clustering.links.carriers[slot])
@@ -212,6 +233,38 @@ pub spec fn Collection.carrier_count(self, identifier: I) -> Int {
   } else {
     0
   }
+}
+
+// What `cluster_of` returns.
+pub spec fn Collection.number(self, key: K) -> Int? {
+  @clustering.partition.number(try @keys.find(key))
+}
+
+pub spec fn Collection.is_older(self, a: K, b: K) -> Bool {
+  @keys.find(a) is some(first)
+    and @keys.find(b) is some(second)
+    and @clustering.partition.is_older(first, second)
+}
+
+pub spec fn Collection.keeps_ages(self, before: Collection<K, I>) -> Bool {
+  every a: K {
+    every b: K {
+      if before.is_older(a, b) and @has(a) and @has(b) { @is_older(a, b) }
+    }
+  }
+}
+
+pub spec fn Collection.is_oldest_first(self, records: [K]) -> Bool {
+  every j in 0..records.size {
+    every i in 0..j { @is_older(records[i], records[j]) }
+  }
+}
+
+// These are all of a cluster's records, oldest first.
+pub spec fn Collection.lists(self, cluster: Int, records: [K]) -> Bool {
+  records.size > 0
+    and (every key: K { records.has(key) == (@number(key) == cluster) })
+    and @is_oldest_first(records)
 }
 
 // The record is there, with these identifiers and no others.
@@ -252,7 +305,7 @@ fn Collection.oldest_first(self, records: Set<Slot>) -> List<K> {
     result.has(key) == (@keys.find(key) is some(record) and records.has(record))
   }
 
-  claim result.all_distinct(key => key) and result.size == records.size
+  claim @is_oldest_first(result) and result.size == records.size
 
   @clustering.partition.oldest_first(records.keys()).map(record => copy @keys.value(record))
 }

@@ -16,6 +16,8 @@ pub fn Clustering.new(limit: Limit) -> Clustering {
 
 pub fn Clustering.insert(edit self, record: Slot, take identifiers: Set<Slot>) -> Changes<Slot> {
   claim @links.stores(old @links, record, old identifiers)
+  claim @partition.keeps_records_except(old @partition, record) and @partition.is_youngest(record)
+  claim @partition.number(record) == result.cluster
 
   // The record is in no cluster yet, so its neighbors are connected through the first of them.
   disturbance = @links.set(record, identifiers)
@@ -27,6 +29,8 @@ pub fn Clustering.insert(edit self, record: Slot, take identifiers: Set<Slot>) -
 
 pub fn Clustering.update(edit self, record: Slot, take identifiers: Set<Slot>) -> Changes<Slot> {
   claim @links.stores(old @links, record, old identifiers)
+  claim @partition.keeps_records(old @partition)
+  claim @partition.number(record) == result.cluster
 
   disturbance = @links.set(record, identifiers)
   (splits, merges) = @regroup(disturbance, record)
@@ -36,6 +40,8 @@ pub fn Clustering.update(edit self, record: Slot, take identifiers: Set<Slot>) -
 
 pub fn Clustering.remove(edit self, record: Slot) -> Changes<Slot> {
   claim @links.stores(old @links, record, Set())
+  claim @partition.keeps_records_except(old @partition, record) and not @partition.has(record)
+  claim (old @partition).number(record) == result.cluster
 
   cluster = @partition.cluster_of(record)
   @partition.remove(record)

@@ -12,7 +12,7 @@ pub fn merge_all(
   new_links: [(Slot, Slot)],
   last_known: Int,
 ) -> List<Merge<Slot>> {
-  claim retires_for_good(old partition, partition)
+  claim retires_for_good(old partition, partition) and partition.keeps_records(old partition)
 
   var merges = List<Merge<Slot>>()
   for clusters in connected_clusters(partition, new_links) {

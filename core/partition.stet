@@ -21,7 +21,98 @@ pub type Partition {
       @members.has(at.cluster) and @members[at.cluster].has(record)
     }
   }
+  // A cluster is never empty, and only lists its own records.
+  claim every cluster, records in @members {
+    records.size > 0 and every record in records { number_in(@places, record) == cluster }
+  }
+  // No two records are the same age.
+  claim every record: Slot {
+    if serial_in(@places, record) is some(serial) { serial <= @last_serial }
+  }
+  claim every a: Slot {
+    every b: Slot {
+      if a != b and serial_in(@places, a) is not none {
+        serial_in(@places, a) != serial_in(@places, b)
+      }
+    }
+  }
   claim every method { retires_for_good(old self, self) }
+
+spec fn number_in(places: [Place?], record: Slot) -> Int? {
+  if places.get(record) is some(some(place)) { place.cluster } else { none }
+}
+
+spec fn serial_in(places: [Place?], record: Slot) -> Int? {
+  if places.get(record) is some(some(place)) { place.serial } else { none }
+}
+
+// A record's cluster, or none if it isn't here.
+pub spec fn Partition.number(self, record: Slot) -> Int? { number_in(@places, record) }
+
+pub spec fn Partition.serial(self, record: Slot) -> Int? { serial_in(@places, record) }
+
+pub spec fn Partition.size(self, cluster: Int) -> Int {
+  if @members.get(cluster) is some(records) { records.size } else { 0 }
+}
+
+pub spec fn Partition.is_older(self, a: Slot, b: Slot) -> Bool {
+  @serial(a) is some(first) and @serial(b) is some(second) and first < second
+}
+
+// The same records are here, and are the same age.
+pub spec fn Partition.keeps_records(self, before: Partition) -> Bool {
+  every record: Slot { @serial(record) == before.serial(record) }
+}
+
+// No record but this one has come, gone, or changed its age.
+pub spec fn Partition.keeps_records_except(self, before: Partition, record: Slot) -> Bool {
+  every other: Slot { other == record or @serial(other) == before.serial(other) }
+}
+
+pub spec fn Partition.is_youngest(self, record: Slot) -> Bool {
+  every other: Slot {
+    if other != record and @has(other) { @is_older(other, record) }
+  }
+}
+
+// Every record but this one is where it was, and is the same age.
+pub spec fn Partition.keeps_others(self, before: Partition, record: Slot) -> Bool {
+  every other: Slot {
+    if other != record {
+      @number(other) == before.number(other) and @serial(other) == before.serial(other)
+    }
+  }
+}
+
+// The record is now in cluster `number`, which is the one that was asked for, or else a new one.
+pub spec fn Partition.has_put(
+  self,
+  before: Partition,
+  record: Slot,
+  asked: Int?,
+  number: Int,
+) -> Bool {
+  @number(record) == number
+    and @keeps_others(before, record)
+    and if asked is some(cluster) {
+      number == cluster and before.members.has(number) and @last_number == before.last_number
+    } else {
+      number == before.last_number + 1 and @last_number == number
+    }
+}
+
+// These are all of a cluster's records, oldest first.
+pub spec fn Partition.lists(self, cluster: Int, records: [Slot]) -> Bool {
+  records.size > 0
+    and (every record: Slot { records.has(record) == (@number(record) == cluster) })
+    and @is_oldest_first(records)
+}
+
+pub spec fn Partition.is_oldest_first(self, records: [Slot]) -> Bool {
+  every j in 0..records.size {
+    every i in 0..j { @is_older(records[i], records[j]) }
+  }
+}
 
 // Each number that had been retired still is.
 pub spec fn retires_for_good(before: Partition, after: Partition) -> Bool {
@@ -30,7 +121,11 @@ pub spec fn retires_for_good(before: Partition, after: Partition) -> Bool {
   }
 }
 
-pub fn Partition.new() -> Partition { Partition {} }
+pub fn Partition.new() -> Partition {
+  claim every record: Slot { not result.has(record) }
+
+  Partition {}
+}
 
 pub fn Partition.has(self, record: Slot) -> Bool { @places.get(record) is some(some(_)) }
 
@@ -42,9 +137,17 @@ fn Partition.place(self, record: Slot) -> Place {
   @places[record] else panic("the record is in no cluster")
 }
 
-pub fn Partition.cluster_of(self, record: Slot) -> Int { @place(record).cluster }
+pub fn Partition.cluster_of(self, record: Slot) -> Int {
+  claim @number(record) == result
 
-pub fn Partition.serial_of(self, record: Slot) -> Int { @place(record).serial }
+  @place(record).cluster
+}
+
+pub fn Partition.serial_of(self, record: Slot) -> Int {
+  claim @serial(record) == result
+
+  @place(record).serial
+}
 
 pub fn Partition.is_retired(self, cluster: Int) -> Bool {
   1 <= cluster <= @last_number and not @members.has(cluster)
@@ -56,6 +159,11 @@ pub fn Partition.oldest_first(self, take records: List<Slot>) -> List<Slot> {
     every i in 0..j { @serial_of(result[i]) <= @serial_of(result[j]) }
   }
 
+  claim if (old records).all_distinct(record => record)
+      and every record in old records { @has(record) } {
+    @is_oldest_first(result)
+  }
+
   records.sort_by_int(record => @serial_of(record))
   records
 }
@@ -63,17 +171,21 @@ pub fn Partition.oldest_first(self, take records: List<Slot>) -> List<Slot> {
 // Adds a new record to a cluster, or else to one of its own, and returns that cluster's number.
 pub fn Partition.add(edit self, record: Slot, cluster: Int?) -> Int {
   require not @has(record)
+  claim @has_put(old self, record, cluster, result)
+  claim @is_youngest(record)
 
-  number = cluster else @open()
-  @members[number].add(record)
   @last_serial += 1
-  @places.grow_to(record + 1, none)
-  @places[record] = Place { cluster: number, serial: @last_serial }
-  number
+  @put(record, cluster, @last_serial)
 }
 
 // Removes a record, and retires its cluster if that leaves it empty.
 pub fn Partition.remove(edit self, record: Slot) {
+  claim not @has(record) and @keeps_others(old self, record) and @last_number == old @last_number
+  claim every cluster: Int {
+    @size(cluster)
+      == (old self).size(cluster) - if (old self).number(record) == cluster { 1 } else { 0 }
+  }
+
   cluster = @cluster_of(record)
   @places[record] = none
   @members[cluster].swap_remove(record)
@@ -82,29 +194,93 @@ pub fn Partition.remove(edit self, record: Slot) {
 
 // Moves some of a cluster's records to a new cluster, and returns its number.
 pub fn Partition.split_off(edit self, records: [Slot]) -> Int {
-  number = @open()
-  for record in records { @move(record, number) }
+  claim result == old @last_number + 1 and @last_number == result
+  claim @keeps_records(old self)
+  claim every record: Slot {
+    @number(record) == if records.has(record) { result } else { (old self).number(record) }
+  }
+
+  claim every cluster: Int {
+    if records.all_distinct(record => record)
+        and every record in records { (old self).number(record) == cluster } {
+      @size(cluster) == (old self).size(cluster) - records.size
+    }
+  }
+
+  number = @move(records[0], none)
+  for at in 1..records.size {
+    invariant @last_number == number and @keeps_records(old self)
+    invariant every record: Slot {
+      @number(record) == if records[..at].has(record) { number } else { (old self).number(record) }
+    }
+
+    invariant every cluster: Int {
+      if records.all_distinct(record => record)
+          and every record in records { (old self).number(record) == cluster } {
+        @size(cluster) == (old self).size(cluster) - at
+      }
+    }
+
+    _ = @move(records[at], number)
+  }
+
   number
 }
 
 // Moves all of a cluster's records to another, and retires it. Returns them, oldest first.
 pub fn Partition.absorb(edit self, cluster: Int, into: Int) -> List<Slot> {
   require cluster != into
+  claim (old self).lists(cluster, result)
+  claim @keeps_records(old self) and @last_number == old @last_number
+  claim every record: Slot {
+    @number(record)
+      == if (old self).number(record) == cluster { into } else { (old self).number(record) }
+  }
 
   records = @oldest_first(@members[cluster].keys())
-  for record in records { @move(record, into) }
+  for at, record in records {
+    invariant @keeps_records(old self) and @last_number == old @last_number
+    invariant every other: Slot {
+      @number(other) == if records[..at].has(other) { into } else { (old self).number(other) }
+    }
+
+    _ = @move(record, into)
+  }
+
   records
 }
 
-fn Partition.move(edit self, record: Slot, cluster: Int) {
+fn Partition.move(edit self, record: Slot, cluster: Int?) -> Int {
+  claim @has_put(old self, record, cluster, result) and @keeps_records(old self)
+  claim every other: Int {
+    if other != result {
+      @size(other)
+        == (old self).size(other) - if (old self).number(record) == other { 1 } else { 0 }
+    }
+  }
+
   serial = @serial_of(record)
   @remove(record)
-  @members[cluster].add(record)
-  @places[record] = Place { cluster, serial }
+  @put(record, cluster, serial)
 }
 
-fn Partition.open(edit self) -> Int {
-  @last_number += 1
-  @members[@last_number] = Set()
-  @last_number
+// Puts a record in a cluster, or else in a new one, and returns that cluster's number.
+fn Partition.put(edit self, record: Slot, cluster: Int?, serial: Int) -> Int {
+  proved require not @has(record) and serial <= @last_serial
+  proved require every other: Slot { @serial(other) != serial }
+  claim @has_put(old self, record, cluster, result) and @serial(record) == serial
+  claim every other: Int {
+    if other != result { @size(other) == (old self).size(other) }
+  }
+
+  number = cluster else @last_number + 1
+  if cluster is none {
+    @last_number = number
+    @members[number] = Set()
+  }
+
+  @members[number].add(record)
+  @places.grow_to(record + 1, none)
+  @places[record] = Place { cluster: number, serial }
+  number
 }

@@ -19,7 +19,7 @@ pub fn split_all(
   loose_ends: [Slot],
   new_links: [(Slot, Slot)],
 ) -> List<Split<Slot>> {
-  claim retires_for_good(old partition, partition)
+  claim retires_for_good(old partition, partition) and partition.keeps_records(old partition)
 
   var broken = List<(Int, List<List<Slot>>)>()
   for cluster, ends in loose_ends.group_by(record => partition.cluster_of(record)) {
@@ -68,7 +68,7 @@ fn join_fragments(
 
 // Splits a cluster into these parts and the rest of it.
 fn split(edit partition: Partition, cluster: Int, take parts: List<List<Slot>>) -> Split<Slot> {
-  claim retires_for_good(old partition, partition)
+  claim retires_for_good(old partition, partition) and partition.keeps_records(old partition)
 
   // The rest may be huge, so it's only listed if it could lose the number. It's then no larger
   // than a part that has been listed already.
