@@ -1,6 +1,7 @@
 // Finds a shortest chain of links between two records. It searches from both ends, since in a
 // tangled cluster the two searches meet long before one would have crossed it.
 
+import ./grouping { group }
 import ./links { Links }
 import ./slots { Slot }
 
@@ -35,9 +36,32 @@ spec fn Side.is_sound(self, links: Links) -> Bool {
   }
 }
 
+// All the carriers of this identifier have been reached.
+spec fn Side.has_crossed(self, links: Links, identifier: Slot) -> Bool {
+  every record: Slot {
+    if links.carries(record, identifier) { @has_reached(record) }
+  }
+}
+
+// The search has followed every link of the records that it has reached, but for those that wait.
+spec fn Side.is_complete(self, links: Links, waiting: [Slot]) -> Bool {
+  every record: Slot {
+    every identifier: Slot {
+      if @has_reached(record) and links.connects(record, identifier, record) {
+        waiting.has(record) or @frontier.has(record) or @crossed.has(identifier)
+      }
+    }
+  }
+}
+
+spec fn Side.has_crossed_all(self, links: Links) -> Bool {
+  every identifier in @crossed { @has_crossed(links, identifier) }
+}
+
 // Returns none if no chain connects the two.
 pub fn shortest(links: Links, from: Slot, to: Slot) -> List<Hop>? {
   claim if result is some(chain) { is_chain(links, chain, from, to) }
+  claim if group(links, from) == group(links, to) { result is not none }
 
   var near = Side { start: from, frontier: [from] }, far = Side { start: to, frontier: [to] }
   var meeting: Slot? = if from == to { from } else { none }
@@ -46,11 +70,24 @@ pub fn shortest(links: Links, from: Slot, to: Slot) -> List<Hop>? {
       and far.start == to
       and near.is_sound(links)
       and far.is_sound(links)
+    invariant meeting is not none
+      or (near.is_complete(links, []) and near.has_crossed_all(links) and not near.has_reached(to))
+    invariant meeting is not none
+      or (far.is_complete(links, []) and far.has_crossed_all(links) and not far.has_reached(from))
 
     meeting = if near.frontier.size <= far.frontier.size {
       near.widen(links, far)
     } else {
       far.widen(links, near)
+    }
+  }
+
+  // A side that has run out has reached the whole of its group.
+  proof if meeting is none {
+    if near.frontier.is_empty() {
+      grouping.spreads(links, from, to, record => near.has_reached(record))
+    } else {
+      grouping.spreads(links, to, from, record => far.has_reached(record))
     }
   }
 
@@ -63,17 +100,33 @@ fn Side.has_reached(self, record: Slot) -> Bool { record == @start or @arrivals.
 // Reaches the records that are one link further out, and stops at any that the other side has.
 fn Side.widen(edit self, links: Links, other: Side) -> Slot? {
   proved require @is_sound(links)
+  proved require @is_complete(links, [])
+    and @has_crossed_all(links)
+    and not @has_reached(other.start)
   claim @is_sound(links) and @start == old @start
+  claim result is not none
+    or (@is_complete(links, []) and @has_crossed_all(links) and not @has_reached(other.start))
 
-  for from in replace(edit @frontier, []) {
-    invariant @is_sound(links)
+  waiting = replace(edit @frontier, [])
+  for at, from in waiting {
+    invariant @is_sound(links) and not @has_reached(other.start)
+    invariant @is_complete(links, waiting[at..]) and @has_crossed_all(links)
 
-    for identifier in links.carried[from] {
-      invariant @is_sound(links)
+    carried = links.carried[from]
+    for identifier in carried {
+      invariant @is_sound(links) and not @has_reached(other.start)
+      invariant @is_complete(links, waiting[at..]) and @has_crossed_all(links)
+      invariant every done: Slot {
+        if links.connects(from, done, from) { _rest.has(done) or @crossed.has(done) }
+      }
 
       if links.is_placeholder(identifier) or not @crossed.add(identifier) { continue }
-      for to in links.carriers[identifier] {
-        invariant @is_sound(links)
+      carriers = links.carriers[identifier]
+      for to in carriers {
+        invariant @is_sound(links) and not @has_reached(other.start)
+        invariant @is_complete(links, waiting[at..])
+        invariant every done in @crossed { done == identifier or @has_crossed(links, done) }
+        invariant every record in carriers { _rest.has(record) or @has_reached(record) }
 
         if @has_reached(to) { continue }
         prove links.connects(from, identifier, to)

@@ -52,6 +52,17 @@ pub spec fn Links.connects(self, a: Slot, identifier: Slot, b: Slot) -> Bool {
     and @carriers[identifier].size <= @limit
 }
 
+// Whether this is true of every two records that are linked.
+pub spec fn Links.all(self, holds: fn(Slot, Slot) -> Bool) -> Bool {
+  every a: Slot {
+    every identifier: Slot {
+      every b: Slot {
+        if @connects(a, identifier, b) { holds(a, b) }
+      }
+    }
+  }
+}
+
 // Where a change to one record may have broken or made connections.
 pub data Disturbance {
   // If a cluster has come apart, each of its parts has one of these records.
