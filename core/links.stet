@@ -73,6 +73,64 @@ pub data Disturbance {
   revived: List<(Slot, Slot)> = [],
 }
 
+// The disturbance covers all that the change to this record did to the links, and each new link
+// that it reports is real.
+pub spec fn Disturbance.describes(self, before: Links, after: Links, record: Slot) -> Bool {
+  (every identifier: Slot {
+    @covers(
+      record,
+      set_at(before.carriers, identifier),
+      set_at(after.carriers, identifier),
+      after.limit,
+    )
+  }) and @is_real(after.carriers, after.limit, record)
+}
+
+// It covers what happened to one identifier, whose carriers went from `before` to `after`.
+pub spec fn Disturbance.covers(
+  self,
+  record: Slot,
+  before: Set<Slot>,
+  after: Set<Slot>,
+  limit: Limit,
+) -> Bool {
+  if before.size > limit {
+    after.size > limit or every other in after {
+      other == after.key_at(0) or @revived.has((after.key_at(0), other))
+    }
+  } else if after.size > limit {
+    every other in before { @loose_ends.has(other) }
+  } else if before.has(record) and not after.has(record) {
+    after.size == 0 or (@loose_ends.has(record) and @loose_ends.has(after.key_at(0)))
+  } else if after.has(record) and not before.has(record) {
+    before.size == 0 or @new_neighbors.has(before.key_at(0))
+  } else {
+    true
+  }
+}
+
+pub spec fn Disturbance.is_real(self, carriers: [Set<Slot>], limit: Limit, record: Slot) -> Bool {
+  (every other in @new_neighbors { other != record and share(carriers, limit, record, other) })
+    and every pair in @revived {
+      pair.0 != record and pair.1 != record and share(carriers, limit, pair.0, pair.1)
+    }
+}
+
+pub spec fn share(carriers: [Set<Slot>], limit: Limit, a: Slot, b: Slot) -> Bool {
+  any records in carriers { records.has(a) and records.has(b) and records.size <= limit }
+}
+
+pub spec fn set_at(sets: [Set<Slot>], index: Slot) -> Set<Slot> {
+  if index < sets.size { sets[index] } else { Set() }
+}
+
+// It has all that it had before.
+spec fn Disturbance.includes(self, before: Disturbance) -> Bool {
+  (every end in before.loose_ends { @loose_ends.has(end) })
+    and (every other in before.new_neighbors { @new_neighbors.has(other) })
+    and every pair in before.revived { @revived.has(pair) }
+}
+
 pub fn Links.new(limit: Limit) -> Links { Links { limit, carried: [], carriers: [] } }
 
 pub fn Links.is_placeholder(self, identifier: Slot) -> Bool { @carriers[identifier].size > @limit }
@@ -80,6 +138,7 @@ pub fn Links.is_placeholder(self, identifier: Slot) -> Bool { @carriers[identifi
 // Replaces a record's identifiers. A record that's new had none, and one that's removed gets none.
 pub fn Links.set(edit self, record: Slot, take identifiers: Set<Slot>) -> Disturbance {
   claim @stores(old self, record, old identifiers)
+  claim result.describes(old self, self, record)
 
   @carried.grow_to(record + 1, Set())
   var disturbance = Disturbance {}
@@ -92,6 +151,25 @@ pub fn Links.set(edit self, record: Slot, take identifiers: Set<Slot>) -> Distur
         has(@carriers, key, other)
           == (has(carriers_before, key, other)
             and (other != record or identifiers.has(key) or _rest.has(key)))
+      }
+    }
+
+    invariant every key: Slot {
+      if before.has(key) and not identifiers.has(key) and not _rest.has(key) {
+        disturbance.covers(record, set_at(carriers_before, key), set_at(@carriers, key), @limit)
+      } else {
+        identical(set_at(@carriers, key), set_at(carriers_before, key))
+      }
+    }
+
+    invariant disturbance.new_neighbors.is_empty()
+    invariant every pair in disturbance.revived {
+      pair.0 != record and pair.1 != record and any key in before {
+        not identifiers.has(key)
+          and not _rest.has(key)
+          and has(@carriers, key, pair.0)
+          and has(@carriers, key, pair.1)
+          and @carriers[key].size <= @limit
       }
     }
 
@@ -112,6 +190,30 @@ pub fn Links.set(edit self, record: Slot, take identifiers: Set<Slot>) -> Distur
       }
     }
 
+    invariant every key: Slot {
+      if identifiers.has(key) and not before.has(key) and _rest.has(key) {
+        set_at(@carriers, key).size == set_at(carriers_before, key).size
+          and identical(set_at(@carriers, key), set_at(carriers_before, key))
+      } else {
+        disturbance.covers(record, set_at(carriers_before, key), set_at(@carriers, key), @limit)
+      }
+    }
+
+    invariant every pair in disturbance.revived {
+      pair.0 != record and pair.1 != record and any key in before {
+        not identifiers.has(key)
+          and has(@carriers, key, pair.0)
+          and has(@carriers, key, pair.1)
+          and @carriers[key].size <= @limit
+      }
+    }
+
+    invariant every other in disturbance.new_neighbors {
+      other != record and any key in identifiers {
+        not _rest.has(key) and has(@carriers, key, other) and @carriers[key].size <= @limit
+      }
+    }
+
     if before.has(identifier) { continue }
     @carriers.grow_to(identifier + 1, Set())
     disturbance.note_gained(@carriers[identifier], @limit)
@@ -124,6 +226,21 @@ pub fn Links.set(edit self, record: Slot, take identifiers: Set<Slot>) -> Distur
 
 // The record has dropped an identifier, which the others still carry.
 fn Disturbance.note_dropped(edit self, record: Slot, others: Set<Slot>, limit: Limit) {
+  claim @includes(old self) and @new_neighbors == old @new_neighbors
+  claim every pair in @revived {
+    (old @revived).has(pair) or (others.has(pair.0) and others.has(pair.1) and others.size <= limit)
+  }
+
+  claim if others.size == limit {
+    every other in others {
+      other == others.key_at(0) or @revived.has((others.key_at(0), other))
+    }
+  }
+
+  claim if 0 < others.size < limit {
+    @loose_ends.has(record) and @loose_ends.has(others.key_at(0))
+  }
+
   if others.size == limit {
     for at in 1..others.size { @revived.push((others.key_at(0), others.key_at(at))) }
   } else if 0 < others.size < limit {
@@ -134,6 +251,17 @@ fn Disturbance.note_dropped(edit self, record: Slot, others: Set<Slot>, limit: L
 
 // The record has gained an identifier, which the others already carried.
 fn Disturbance.note_gained(edit self, others: Set<Slot>, limit: Limit) {
+  claim @includes(old self) and @revived == old @revived
+  claim every other in @new_neighbors {
+    (old @new_neighbors).has(other) or (others.has(other) and others.size < limit)
+  }
+
+  claim if others.size == limit {
+    every other in others { @loose_ends.has(other) }
+  }
+
+  claim if 0 < others.size < limit { @new_neighbors.has(others.key_at(0)) }
+
   if others.size == limit {
     for other in others { @loose_ends.push(other) }
   } else if 0 < others.size < limit {
