@@ -21,6 +21,13 @@ pub data Changes<K> {
   retired: List<Int> = [],
 }
 
+// The groups are in order of their numbers, and none is there twice.
+pub spec fn are_in_order<K>(groups: [Group<K>]) -> Bool {
+  every j in 0..groups.size {
+    every i in 0..j { groups[i].cluster < groups[j].cluster }
+  }
+}
+
 // Returns the same changes, with each record known by another key.
 pub fn with_keys<A, B>(changes: Changes<A>, key: fn(A) -> B) -> Changes<B> {
   Changes {

@@ -2,6 +2,7 @@
 // proved against, so it's written from the links alone, and none of it runs.
 
 import ./links { Links }
+import ./partition { Partition }
 import ./slots { Slot }
 
 // Each record but the last is linked to the next, by the identifier at the same position.
@@ -25,6 +26,22 @@ pub spec fn are_connected(links: Links, a: Slot, b: Slot) -> Bool {
 pub spec fn group(links: Links, record: Slot) -> Int {
   opaque
   lowest_connected(links, record, record)
+}
+
+// The records of each cluster are connected.
+pub spec fn is_connected(links: Links, partition: Partition) -> Bool {
+  every a: Slot {
+    every b: Slot {
+      if partition.has(a) and partition.number(a) == partition.number(b) {
+        group(links, a) == group(links, b)
+      }
+    }
+  }
+}
+
+// The two records of each pair are connected.
+pub spec fn are_real(links: Links, pairs: [(Slot, Slot)]) -> Bool {
+  every pair in pairs { group(links, pair.0) == group(links, pair.1) }
 }
 
 // The lowest slot up to `top` that's connected to the record, or else -1.

@@ -59,6 +59,59 @@ pub spec fn Partition.is_older(self, a: Slot, b: Slot) -> Bool {
   @serial(a) is some(first) and @serial(b) is some(second) and first < second
 }
 
+// The serial of a cluster's oldest record.
+pub spec fn Partition.first_serial(self, cluster: Int) -> Int {
+  opaque
+
+  claim every record: Slot {
+    if @number(record) == cluster and @serial(record) is some(serial) { result <= serial }
+  }
+
+  claim if @members.has(cluster) {
+    any record: Slot { @number(record) == cluster and @serial(record) == result }
+  }
+
+  records = @members.get(cluster) else return 0
+  records.keys().map(record => @serial(record) else 0).min() else 0
+}
+
+// Cluster a has the better right to keep its number: it's larger, or it ties and has the oldest
+// record.
+pub spec fn Partition.outranks(self, a: Int, b: Int) -> Bool {
+  @size(a) > @size(b) or (@size(a) == @size(b) and @first_serial(a) < @first_serial(b))
+}
+
+// The cluster has the same records as before, and they're the same age.
+pub spec fn Partition.keeps_cluster(self, before: Partition, cluster: Int) -> Bool {
+  every record: Slot {
+    (@number(record) == cluster) == (before.number(record) == cluster)
+      and (@number(record) != cluster or @serial(record) == before.serial(record))
+  }
+}
+
+pub proof fn Partition.same_rank(self, before: Partition, cluster: Int) {
+  claim if @keeps_cluster(before, cluster) and before.members.has(cluster) {
+    @members.has(cluster)
+      and @size(cluster) == before.size(cluster)
+      and @first_serial(cluster) == before.first_serial(cluster)
+  }
+
+  if @keeps_cluster(before, cluster) and before.members.has(cluster) {
+    @list_size(cluster, before.members[cluster].keys())
+  }
+}
+
+pub proof fn Partition.list_size(self, cluster: Int, records: [Slot]) {
+  require records.size > 0, records.all_distinct(record => record)
+  require every record: Slot { records.has(record) == (@number(record) == cluster) }
+  claim @members.has(cluster) and @size(cluster) == records.size
+
+  prove @number(records[0]) == cluster
+
+  pigeonhole(records, record => record, @members[cluster].keys())
+  pigeonhole(@members[cluster].keys(), record => record, records)
+}
+
 // The same records are here, and are the same age.
 pub spec fn Partition.keeps_records(self, before: Partition) -> Bool {
   every record: Slot { @serial(record) == before.serial(record) }

@@ -31,11 +31,11 @@ pub fn split_all(
   var joined = join_fragments(partition, broken, new_links)
   var splits = List<Split<Slot>>()
   for (cluster, found) in broken {
-    rest = joined.label(:rest_of(cluster))
-    var parts = Map<Size, List<Slot>>()
+    rest = joined.find(:rest_of(cluster))
+    var parts = Map<Fragment, List<Slot>>()
     for fragment in found {
-      label = joined.label(:detached(fragment[0]))
-      if label != rest { parts.get_or_insert(label, []).extend(fragment) }
+      leader = joined.find(:detached(fragment[0]))
+      if leader != rest { parts.get_or_insert(leader, []).extend(fragment) }
     }
 
     if not parts.is_empty() { splits.push(split(edit partition, cluster, parts.values())) }
