@@ -1,14 +1,30 @@
 // Splits the clusters that a change has broken.
 
-import ./changes { Group, Split }
+part proofs/splitting
+
+import ./changes { Group, Split, are_in_order }
 import ./components { Components }
-import ./fragments
+import ./fragments { are_disjoint, is_listed }
 import ./links { Links }
 import ./partition { Partition, retires_for_good }
 import ./slots { Slot }
 
 // A fragment that a search found is known by its first record.
 type Fragment = detached(Slot) | rest_of(Int)
+
+// Each part is a new cluster, all of which came from this one, and has less right to the number
+// than the records that stayed.
+pub spec fn is_split(split: Split<Slot>, before: Partition, after: Partition) -> Bool {
+  after.members.has(split.cluster)
+    and split.parts.size > 0
+    and are_in_order(split.parts)
+    and every part in split.parts {
+      part.cluster > before.last_number
+        and after.lists(part.cluster, part.records)
+        and after.outranks(split.cluster, part.cluster)
+        and every record in part.records { before.number(record) == split.cluster }
+    }
+}
 
 // Splits each cluster whose records are no longer all connected. `new_links` are the pairs of
 // records that the same change has connected. Fragments that they hold together, even by way of
@@ -68,27 +84,97 @@ fn join_fragments(
 
 // Splits a cluster into these parts and the rest of it.
 fn split(edit partition: Partition, cluster: Int, take parts: List<List<Slot>>) -> Split<Slot> {
+  proved require parts.size > 0 and are_parts(parts, partition, cluster)
   claim retires_for_good(old partition, partition) and partition.keeps_records(old partition)
+  claim result.cluster == cluster and is_split(result, old partition, partition)
+  claim moves_only(result, old partition, partition)
+  claim every a: Slot {
+    every b: Slot {
+      if (old partition).number(a) == cluster and (old partition).number(b) == cluster {
+        (partition.number(a) == partition.number(b)) == are_together(old parts, a, b)
+      }
+    }
+  }
+
+  leaving = losers(partition, cluster, parts)
+  spec all = leaving
+  var groups = List<Group<Slot>>()
+  for at, records in take leaving {
+    invariant retires_for_good(old partition, partition) and partition.keeps_records(old partition)
+    invariant groups.size == at and partition.last_number == old partition.last_number + at
+    invariant every i in 0..at {
+      groups[i].cluster == old partition.last_number + 1 + i and groups[i].records == all[i]
+    }
+
+    invariant every i in 0..at {
+      every record in all[i] { partition.number(record) == groups[i].cluster }
+    }
+
+    invariant every record: Slot {
+      is_listed(all[..at], record) or partition.number(record) == (old partition).number(record)
+    }
+
+    invariant partition.size(cluster)
+      == (old partition).size(cluster) - all[..at].sum(part => part.size)
+
+    prove every record in records {
+      not is_listed(all[..at], record) and partition.number(record) == cluster
+    }
+
+    groups.push(Group { cluster: partition.split_off(records), records })
+  }
+
+  made = Split { cluster, parts: groups }
+  proof losers_have_left(made, all, old partition, partition)
+  made
+}
+
+// Of these parts and the rest of the cluster, returns all but the one that keeps the number.
+fn losers(partition: Partition, cluster: Int, take parts: List<List<Slot>>) -> List<List<Slot>> {
+  proved require parts.size > 0 and are_parts(parts, partition, cluster)
+  claim are_losers(result, partition, cluster)
+  claim divide_alike(result, old parts, partition, cluster)
 
   // The rest may be huge, so it's only listed if it could lose the number. It's then no larger
   // than a part that has been listed already.
   rest_size = partition.members[cluster].size - parts.sum(part => part.size)
-  does_rest_stay = parts.all(part => part.size < rest_size)
-  if not does_rest_stay {
-    listed = Set.of(parts.flat_map(part => part))
-    parts.push(partition.members[cluster].keys().filter(record => not listed.has(record)))
+  if parts.all(part => part.size < rest_size) { return ranked(parts, partition, cluster) }
+
+  spec given = parts
+  listed = Set.of(parts.flat_map(part => part))
+  rest = partition.members[cluster].keys().filter(record => not listed.has(record))
+  if rest.is_empty() { panic("a search is always left running, and has the rest") }
+  proof rest_is_a_part(given, rest, partition, cluster)
+  parts.push(rest)
+
+  var all = ranked(parts, partition, cluster)
+  proof winner_stays(all, partition, cluster)
+  all.remove(0)
+  all
+}
+
+// Puts each part's records oldest first, and the parts in order of their right to the number.
+fn ranked(take parts: List<List<Slot>>, partition: Partition, cluster: Int) -> List<List<Slot>> {
+  proved require are_parts(parts, partition, cluster)
+  claim are_parts(result, partition, cluster) and is_ranked(result, partition)
+  claim has_same_parts(result, old parts)
+
+  for at, edit part in parts {
+    invariant parts.size == (old parts).size
+    invariant every i in 0..at {
+      is_permutation(parts[i], (old parts)[i]) and partition.is_oldest_first(parts[i])
+    }
+
+    invariant every i in at..parts.size { parts[i] == (old parts)[i] }
+
+    part = partition.oldest_first(part)
   }
 
-  for edit part in parts { part = partition.oldest_first(part) }
+  spec sorted = parts
+  proof sorting_keeps_parts(sorted, old parts, partition, cluster)
   rank(edit parts, partition)  // allow(slow-guard): one pass is little beside the sort.
-  if not does_rest_stay { parts.remove(0) }
-
-  var groups = List<Group<Slot>>()
-  for records in take parts {
-    groups.push(Group { cluster: partition.split_off(records), records })
-  }
-
-  Split { cluster, parts: groups }
+  proof ranking_keeps_parts(parts, sorted, partition, cluster)
+  parts
 }
 
 // Puts the parts in order of their right to the number. Each must have its oldest record first.
@@ -97,8 +183,7 @@ fn rank(edit parts: List<List<Slot>>, partition: Partition) {
   claim is_permutation(parts, old parts)
   claim every part in parts {
     part.size < parts[0].size
-      or (part.size == parts[0].size
-        and partition.serial_of(parts[0][0]) <= partition.serial_of(part[0]))
+      or (part.size == parts[0].size and not partition.is_older(part[0], parts[0][0]))
   }
 
   parts.sort_by(part => (-part.size, partition.serial_of(part[0])))
