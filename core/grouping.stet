@@ -28,6 +28,17 @@ pub spec fn group(links: Links, record: Slot) -> Int {
   lowest_connected(links, record, record)
 }
 
+// Two records are in the same cluster exactly when they're connected.
+pub spec fn is_grouped(links: Links, partition: Partition) -> Bool {
+  every a: Slot {
+    every b: Slot {
+      if partition.has(a) and partition.has(b) {
+        (partition.number(a) == partition.number(b)) == (group(links, a) == group(links, b))
+      }
+    }
+  }
+}
+
 // The records of each cluster are connected.
 pub spec fn is_connected(links: Links, partition: Partition) -> Bool {
   every a: Slot {
