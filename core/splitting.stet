@@ -4,13 +4,35 @@ part proofs/splitting
 
 import ./changes { Group, Split, are_in_order }
 import ./components { Components }
-import ./fragments { are_disjoint, is_listed }
+import ./fragments { are_disjoint, are_fragments, are_whole, is_listed }
+import ./grouping { are_real, group }
 import ./links { Links }
 import ./partition { Partition, retires_for_good }
+import ./repair { has_one_rest, is_repairable, is_tied, rest_ends_meet }
 import ./slots { Slot }
 
 // A fragment that a search found is known by its first record.
 type Fragment = detached(Slot) | rest_of(Int)
+
+// A cluster, and the fragments that have come off it.
+type Broken = (Int, List<List<Slot>>)
+
+// These splits, and no others, took the records of `after` from where they were in `before`.
+pub spec fn are_splits(splits: [Split<Slot>], before: Partition, after: Partition) -> Bool {
+  (every split in splits { is_split(split, before, after) })
+    and (every j in 0..splits.size {
+      every i in 0..j { splits[i].cluster < splits[j].cluster }
+    })
+    and every record: Slot {
+      if after.number(record) is some(number) {
+        before.number(record) == number or any split in splits { has_part(split, number) }
+      }
+    }
+}
+
+pub spec fn has_part(split: Split<Slot>, number: Int) -> Bool {
+  any part in split.parts { part.cluster == number }
+}
 
 // Each part is a new cluster, all of which came from this one, and has less right to the number
 // than the records that stayed.
@@ -36,50 +58,226 @@ pub fn split_all(
   new_links: [(Slot, Slot)],
 ) -> List<Split<Slot>> {
   claim retires_for_good(old partition, partition) and partition.keeps_records(old partition)
-
-  var broken = List<(Int, List<List<Slot>>)>()
-  for cluster, ends in loose_ends.group_by(record => partition.cluster_of(record)) {
-    found = fragments.detached(links, partition, cluster, ends)
-    if not found.is_empty() { broken.push((cluster, found)) }
+  proved require is_repairable(links, partition, loose_ends, new_links)
+  claim are_splits(result, old partition, partition)
+  claim every number: Int {
+    partition.is_retired(number) == (old partition).is_retired(number)
   }
 
-  broken.sort_by(((cluster, _)) => cluster)
+  // Two records stay together exactly when they're still connected.
+  claim every a: Slot {
+    every b: Slot {
+      if partition.has(a) and partition.has(b) {
+        (partition.number(a) == partition.number(b))
+          == ((old partition).number(a) == (old partition).number(b)
+            and group(links, a) == group(links, b))
+      }
+    }
+  }
+
+  broken = broken_clusters(partition, links, loose_ends)
   var joined = join_fragments(partition, broken, new_links)
+  proof leaders_are_groups(joined, broken, links, partition, loose_ends, new_links)
+
+  spec known = joined
   var splits = List<Split<Slot>>()
-  for (cluster, found) in broken {
-    rest = joined.find(:rest_of(cluster))
-    var parts = Map<Fragment, List<Slot>>()
-    for fragment in found {
-      leader = joined.find(:detached(fragment[0]))
-      if leader != rest { parts.get_or_insert(leader, []).extend(fragment) }
+  for at, (cluster, found) in broken {
+    invariant retires_for_good(old partition, partition) and partition.keeps_records(old partition)
+    invariant every fragment: Fragment { joined.leader(fragment) == known.leader(fragment) }
+    invariant is_split_but_for(broken[at..], splits, links, old partition, partition)
+
+    spec before = partition
+    spec earlier = splits
+    parts = parts_of(edit joined, cluster, found)
+    proof parts_are_groups(parts, broken, at, known, earlier, links, old partition, partition)
+    if parts.is_empty() {
+      proof one_is_whole(broken[at..], splits, links, old partition, partition)
+      continue
     }
 
-    if not parts.is_empty() { splits.push(split(edit partition, cluster, parts.values())) }
+    made = split(edit partition, cluster, parts)
+    proof one_more_split(made, broken[at..], earlier, links, old partition, before, partition)
+    splits.push(made)
   }
 
   splits
 }
 
+// Returns the clusters that fragments have come off, in order of their numbers.
+fn broken_clusters(partition: Partition, links: Links, loose_ends: [Slot]) -> List<Broken> {
+  claim are_broken(result, links, partition, loose_ends)
+
+  var broken = List<Broken>()
+  by_cluster = ends_by_cluster(partition, loose_ends)
+  for cluster, ends in by_cluster {
+    invariant broken.all_distinct(entry => entry.0)
+    invariant every entry in broken {
+      not _rest.has(entry.0) and is_searched(links, partition, loose_ends, entry.0, entry.1)
+    }
+
+    invariant every other, _ in by_cluster {
+      _rest.has(other)
+        or is_pending(broken, other)
+        or is_searched(links, partition, loose_ends, other, [])
+    }
+
+    found = fragments.detached(links, partition, cluster, ends)
+    prove is_searched(links, partition, loose_ends, cluster, found) by {
+      unfold is_searched(links, partition, loose_ends, cluster, found)
+    }
+
+    prove if found.is_empty() { is_searched(links, partition, loose_ends, cluster, []) }
+    if not found.is_empty() { broken.push((cluster, found)) }
+  }
+
+  spec unsorted = broken
+  broken.sort_by(((cluster, _)) => cluster)
+  proof sorting_keeps_broken(broken, unsorted, by_cluster, links, partition, loose_ends)
+  broken
+}
+
+fn ends_by_cluster(partition: Partition, loose_ends: [Slot]) -> Map<Int, List<Slot>> {
+  claim are_by_cluster(result, partition, loose_ends)
+
+  var ends = Map<Int, List<Slot>>()
+  for at, end in loose_ends {
+    invariant are_by_cluster(ends, partition, loose_ends[..at])
+
+    ends.get_or_insert(partition.cluster_of(end), []).push(end)
+  }
+
+  ends
+}
+
 fn join_fragments(
   partition: Partition,
-  broken: [(Int, List<List<Slot>>)],
+  broken: [Broken],
   new_links: [(Slot, Slot)],
 ) -> Components<Fragment> {
-  var joined = Components<Fragment>.new(), detached = Map<Slot, Fragment>()
-  for (_, found) in broken {
-    for fragment in found {
-      for record in fragment { detached[record] = :detached(fragment[0]) }
+  proved require is_rising(broken)
+    and every entry in broken { are_parts(entry.1, partition, entry.0) }
+  claim every pair in new_links {
+    leader(result, broken, partition, pair.0) == leader(result, broken, partition, pair.1)
+  }
+
+  claim every links: Links {
+    if are_real(links, new_links) and are_pieces_connected(broken, links, partition) {
+      joins_connected(result, broken, links, partition)
     }
   }
 
-  for (a, b) in new_links {
-    joined.join(
-      detached.get(a) else :rest_of(partition.cluster_of(a)),
-      detached.get(b) else :rest_of(partition.cluster_of(b)),
-    )
+  var joined = Components<Fragment>.new()
+  detached = index_of(broken)
+  proof index_has_pieces(detached, broken, partition)
+  for at, (a, b) in new_links {
+    invariant every pair in new_links[..at] {
+      leader(joined, broken, partition, pair.0) == leader(joined, broken, partition, pair.1)
+    }
+
+    invariant every links: Links {
+      if are_real(links, new_links) and are_pieces_connected(broken, links, partition) {
+        joins_connected(joined, broken, links, partition)
+      }
+    }
+
+    first = detached.get(a) else :rest_of(partition.cluster_of(a))
+    second = detached.get(b) else :rest_of(partition.cluster_of(b))
+    prove first == piece(broken, partition, a) and partition.has(a)
+    prove second == piece(broken, partition, b) and partition.has(b)
+    joined.join(first, second)
   }
 
   joined
+}
+
+// Returns the fragment of each record that's in one.
+fn index_of(broken: [Broken]) -> Map<Slot, Fragment> {
+  claim every entry in broken {
+    every fragment in entry.1 {
+      every record in fragment { result.has(record) }
+    }
+  }
+
+  claim every record, known in result { is_known_as(broken, record, known) }
+
+  var detached = Map<Slot, Fragment>()
+  for i, (_, found) in broken {
+    invariant every entry in broken[..i] {
+      every fragment in entry.1 {
+        every record in fragment { detached.has(record) }
+      }
+    }
+
+    invariant every record, known in detached { is_known_as(broken, record, known) }
+
+    spec earlier = detached
+    for j, fragment in found {
+      invariant every record, _ in earlier { detached.has(record) }
+      invariant every done in found[..j] {
+        every record in done { detached.has(record) }
+      }
+
+      invariant every record, known in detached { is_known_as(broken, record, known) }
+
+      spec before = detached
+      for k, record in fragment {
+        invariant every other, _ in before { detached.has(other) }
+        invariant every other in fragment[..k] { detached.has(other) }
+        invariant every other, known in detached { is_known_as(broken, other, known) }
+
+        prove is_known_as(broken, record, :detached(fragment[0]))
+        detached[record] = :detached(fragment[0])
+      }
+    }
+  }
+
+  detached
+}
+
+// Puts together the fragments that have been joined, and leaves out those joined to the rest.
+fn parts_of(
+  edit joined: Components<Fragment>,
+  cluster: Int,
+  found: [List<Slot>],
+) -> List<List<Slot>> {
+  proved require are_disjoint(found)
+  claim every fragment: Fragment { joined.leader(fragment) == (old joined).leader(fragment) }
+  claim are_by_leader(result, old joined, cluster, found)
+
+  spec known = joined
+  rest = joined.find(:rest_of(cluster))
+  var parts = Map<Fragment, List<Slot>>()
+  for at, fragment in found {
+    invariant every other: Fragment { joined.leader(other) == known.leader(other) }
+    invariant every key, part in parts {
+      key != rest and part.size > 0 and part.all_distinct(record => record)
+    }
+
+    invariant every key, part in parts {
+      every record in part {
+        is_listed(found[..at], record) and known.leader(piece_in(found, cluster, record)) == key
+      }
+    }
+
+    invariant every done in found[..at] {
+      every record in done {
+        key = known.leader(piece_in(found, cluster, record))
+        key == rest or (parts.get(key) is some(part) and part.has(record))
+      }
+    }
+
+    prove every record in fragment {
+      not is_listed(found[..at], record)
+        and piece_in(found, cluster, record) == :detached(fragment[0])
+    }
+
+    key = joined.find(:detached(fragment[0]))
+    if key != rest { parts.get_or_insert(key, []).extend(fragment) }
+  }
+
+  listed = parts.values()
+  proof values_are_by_leader(listed, parts, known, cluster, found)
+  listed
 }
 
 // Splits a cluster into these parts and the rest of it.

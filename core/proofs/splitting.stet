@@ -64,10 +64,6 @@ spec fn are_losers(parts: [List<Slot>], partition: Partition, cluster: Int) -> B
   }
 }
 
-spec fn has_part(split: Split<Slot>, number: Int) -> Bool {
-  any part in split.parts { part.cluster == number }
-}
-
 // Only the split's parts have moved or been given numbers.
 spec fn moves_only(split: Split<Slot>, before: Partition, after: Partition) -> Bool {
   (every record: Slot {
@@ -210,5 +206,550 @@ proof fn losers_have_left(
   prove every number, records in before.members { after.members.has(number) } by {
     prove before.number(records.key_at(0)) == number
     prove number == split.cluster or after.number(records.key_at(0)) == number
+  }
+}
+
+spec fn is_rising(broken: [Broken]) -> Bool {
+  every j in 0..broken.size {
+    every i in 0..j { broken[i].0 < broken[j].0 }
+  }
+}
+
+spec fn is_pending(broken: [Broken], cluster: Int) -> Bool {
+  any entry in broken { entry.0 == cluster }
+}
+
+spec fn are_by_cluster(
+  by_cluster: Map<Int, List<Slot>>,
+  partition: Partition,
+  loose_ends: [Slot],
+) -> Bool {
+  (every cluster, ends in by_cluster {
+    every end in ends { partition.number(end) == cluster }
+  })
+    and every end in loose_ends {
+      partition.number(end) is some(cluster)
+        and by_cluster.get(cluster) is some(ends)
+        and ends.has(end)
+    }
+}
+
+// All that `fragments.detached` says of a cluster.
+spec fn is_searched(
+  links: Links,
+  partition: Partition,
+  loose_ends: [Slot],
+  cluster: Int,
+  found: [List<Slot>],
+) -> Bool {
+  opaque
+  are_fragments(links, partition, cluster, found)
+    and are_whole(links, partition, cluster, found)
+    and rest_ends_meet(links, partition, loose_ends, cluster, found)
+}
+
+spec fn are_broken(
+  broken: [Broken],
+  links: Links,
+  partition: Partition,
+  loose_ends: [Slot],
+) -> Bool {
+  is_rising(broken)
+    and (every entry in broken { are_parts(entry.1, partition, entry.0) })
+    and every cluster: Int {
+      is_searched(links, partition, loose_ends, cluster, fragments_of(broken, cluster))
+    }
+}
+
+spec fn fragments_of(broken: [Broken], cluster: Int) -> [List<Slot>] {
+  opaque
+
+  claim if is_pending(broken, cluster) {
+    any entry in broken { entry.0 == cluster and entry.1 == result }
+  } else {
+    result == []
+  }
+
+  claim if is_rising(broken) {
+    every entry in broken { entry.0 != cluster or entry.1 == result }
+  }
+
+  if broken.find_where(entry => entry.0 == cluster) is some(at) { broken[at].1 } else { [] }
+}
+
+// The fragment that has a record, or else the rest of its cluster.
+spec fn piece_in(found: [List<Slot>], cluster: Int, record: Slot) -> Fragment {
+  opaque
+
+  claim is_listed(found, record) or result == :rest_of(cluster)
+  claim if are_disjoint(found) {
+    every fragment in found {
+      if fragment.has(record) { result == :detached(fragment[0]) }
+    }
+  }
+
+  if found.find_where(fragment => fragment.has(record)) is some(at) {
+    :detached(found[at][0])
+  } else {
+    :rest_of(cluster)
+  }
+}
+
+spec fn piece(broken: [Broken], partition: Partition, record: Slot) -> Fragment {
+  cluster = partition.number(record) else 0
+  piece_in(fragments_of(broken, cluster), cluster, record)
+}
+
+spec fn leader(
+  joined: Components<Fragment>,
+  broken: [Broken],
+  partition: Partition,
+  record: Slot,
+) -> Fragment {
+  joined.leader(piece(broken, partition, record))
+}
+
+spec fn is_known_as(broken: [Broken], record: Slot, known: Fragment) -> Bool {
+  any entry in broken {
+    any fragment in entry.1 { fragment.has(record) and known == :detached(fragment[0]) }
+  }
+}
+
+spec fn are_pieces_connected(broken: [Broken], links: Links, partition: Partition) -> Bool {
+  every a: Slot {
+    every b: Slot {
+      if partition.has(a)
+          and partition.has(b)
+          and piece(broken, partition, a) == piece(broken, partition, b) {
+        group(links, a) == group(links, b)
+      }
+    }
+  }
+}
+
+spec fn joins_connected(
+  joined: Components<Fragment>,
+  broken: [Broken],
+  links: Links,
+  partition: Partition,
+) -> Bool {
+  every a: Slot {
+    every b: Slot {
+      if partition.has(a)
+          and partition.has(b)
+          and leader(joined, broken, partition, a) == leader(joined, broken, partition, b) {
+        group(links, a) == group(links, b)
+      }
+    }
+  }
+}
+
+spec fn joins_groups(
+  joined: Components<Fragment>,
+  broken: [Broken],
+  links: Links,
+  partition: Partition,
+) -> Bool {
+  every a: Slot {
+    every b: Slot {
+      if partition.has(a) and partition.has(b) {
+        (leader(joined, broken, partition, a) == leader(joined, broken, partition, b))
+          == (group(links, a) == group(links, b))
+      }
+    }
+  }
+}
+
+spec fn are_by_leader(
+  parts: [List<Slot>],
+  joined: Components<Fragment>,
+  cluster: Int,
+  found: [List<Slot>],
+) -> Bool {
+  are_disjoint(parts)
+    and (every part in parts {
+      every record in part { is_listed(found, record) }
+    })
+    and every a: Slot {
+      every b: Slot {
+        are_together(parts, a, b)
+          == (joined.leader(piece_in(found, cluster, a))
+            == joined.leader(piece_in(found, cluster, b)))
+      }
+    }
+}
+
+// Each cluster but those that are pending has been split into its groups.
+spec fn is_split_but_for(
+  pending: [Broken],
+  splits: [Split<Slot>],
+  links: Links,
+  before: Partition,
+  now: Partition,
+) -> Bool {
+  are_splits(splits, before, now)
+    and (every number: Int { now.is_retired(number) == before.is_retired(number) })
+    and (every split in splits {
+      every entry in pending { split.cluster < entry.0 }
+    })
+    and (every record: Slot {
+      if before.number(record) is some(cluster) and is_pending(pending, cluster) {
+        now.number(record) == cluster
+      }
+    })
+    and every a: Slot {
+      every b: Slot {
+        if before.number(a) is some(cluster) and before.has(b) {
+          (now.number(a) == now.number(b))
+            == (before.number(b) == cluster
+              and (is_pending(pending, cluster) or group(links, a) == group(links, b)))
+        }
+      }
+    }
+}
+
+proof fn sorting_keeps_broken(
+  broken: [Broken],
+  unsorted: [Broken],
+  by_cluster: Map<Int, List<Slot>>,
+  links: Links,
+  partition: Partition,
+  loose_ends: [Slot],
+) {
+  require is_permutation(broken, unsorted), unsorted.all_distinct(entry => entry.0)
+  require every j in 0..broken.size {
+    every i in 0..j { broken[i].0 <= broken[j].0 }
+  }
+
+  require every entry in unsorted { is_searched(links, partition, loose_ends, entry.0, entry.1) }
+  require every end in loose_ends {
+    if partition.number(end) is some(cluster) { by_cluster.has(cluster) }
+  }
+
+  require every cluster, _ in by_cluster {
+    is_pending(unsorted, cluster) or is_searched(links, partition, loose_ends, cluster, [])
+  }
+
+  claim are_broken(broken, links, partition, loose_ends)
+
+  permutation_distinct(broken, unsorted, entry => entry.0)
+  prove every entry in broken { is_searched(links, partition, loose_ends, entry.0, entry.1) }
+  prove every entry in broken { are_parts(entry.1, partition, entry.0) } by {
+    unfold is_searched(links, partition, loose_ends, entry.0, entry.1)
+  }
+
+  prove every cluster: Int { is_pending(broken, cluster) == is_pending(unsorted, cluster) }
+  prove every cluster: Int {
+    if not by_cluster.has(cluster) { is_searched(links, partition, loose_ends, cluster, []) }
+  } by {
+    unfold is_searched(links, partition, loose_ends, cluster, [])
+  }
+}
+
+proof fn index_has_pieces(detached: Map<Slot, Fragment>, broken: [Broken], partition: Partition) {
+  require is_rising(broken), every entry in broken { are_parts(entry.1, partition, entry.0) }
+  require every entry in broken {
+    every fragment in entry.1 {
+      every record in fragment { detached.has(record) }
+    }
+  }
+
+  require every record, known in detached { is_known_as(broken, record, known) }
+  claim every record, known in detached {
+    partition.has(record) and piece(broken, partition, record) == known
+  }
+
+  claim every record: Slot {
+    if partition.number(record) is some(cluster) and not detached.has(record) {
+      piece(broken, partition, record) == :rest_of(cluster)
+    }
+  }
+}
+
+// Each piece is connected, and no link that a search would follow leaves one.
+proof fn pieces_are_whole(
+  broken: [Broken],
+  links: Links,
+  partition: Partition,
+  loose_ends: [Slot],
+  new_links: [(Slot, Slot)],
+) {
+  require is_repairable(links, partition, loose_ends, new_links),
+    are_broken(broken, links, partition, loose_ends)
+  claim are_pieces_connected(broken, links, partition)
+  claim is_tied(links, partition, [], record => piece(broken, partition, record))
+
+  prove every record: Slot {
+    if partition.number(record) is some(cluster) {
+      match piece(broken, partition, record) {
+        :detached(first) => group(links, first) == group(links, record)
+        :rest_of(whole) => whole == cluster and not is_listed(fragments_of(broken, cluster), record)
+      }
+    }
+  } by {
+    cluster = partition.number(record) else 0
+    unfold is_searched(links, partition, loose_ends, cluster, fragments_of(broken, cluster))
+    prove are_fragments(links, partition, cluster, fragments_of(broken, cluster))
+  }
+
+  prove every cluster: Int {
+    has_one_rest(links, partition, cluster, fragments_of(broken, cluster))
+  } by {
+    unfold is_searched(links, partition, loose_ends, cluster, fragments_of(broken, cluster))
+    repair.rest_is_connected(
+      links,
+      partition,
+      loose_ends,
+      new_links,
+      cluster,
+      fragments_of(broken, cluster),
+    )
+  }
+
+  prove every a: Slot {
+    every identifier: Slot {
+      every b: Slot {
+        if repair.is_inner(links, partition, a, identifier, b) {
+          piece(broken, partition, a) == piece(broken, partition, b)
+        }
+      }
+    }
+  } by {
+    cluster = partition.number(a) else 0
+    found = fragments_of(broken, cluster)
+    unfold is_searched(links, partition, loose_ends, cluster, found)
+    prove are_whole(links, partition, cluster, found) and are_disjoint(found)
+    prove links.connects(b, identifier, a)
+    prove are_together(found, a, b)
+  }
+}
+
+proof fn leaders_are_groups(
+  joined: Components<Fragment>,
+  broken: [Broken],
+  links: Links,
+  partition: Partition,
+  loose_ends: [Slot],
+  new_links: [(Slot, Slot)],
+) {
+  require is_repairable(links, partition, loose_ends, new_links),
+    are_broken(broken, links, partition, loose_ends)
+  require every pair in new_links {
+    leader(joined, broken, partition, pair.0) == leader(joined, broken, partition, pair.1)
+  }
+
+  require if are_real(links, new_links) and are_pieces_connected(broken, links, partition) {
+    joins_connected(joined, broken, links, partition)
+  }
+
+  claim joins_groups(joined, broken, links, partition)
+  claim is_split_but_for(broken, [], links, partition, partition)
+
+  pieces_are_whole(broken, links, partition, loose_ends, new_links)
+  repair.new_links_are_real(links, partition, loose_ends, new_links)
+  repair.ties_span_groups(
+    links,
+    partition,
+    loose_ends,
+    new_links,
+    record => leader(joined, broken, partition, record),
+  )
+  prove every record: Slot {
+    if partition.number(record) is some(cluster) and not is_pending(broken, cluster) {
+      piece(broken, partition, record) == :rest_of(cluster)
+    }
+  }
+}
+
+proof fn values_are_by_leader(
+  listed: [List<Slot>],
+  parts: Map<Fragment, List<Slot>>,
+  joined: Components<Fragment>,
+  cluster: Int,
+  found: [List<Slot>],
+) {
+  spec rest = joined.leader(:rest_of(cluster))
+
+  require listed.size == parts.size, every at, part in listed { part == parts.value_at(at) }
+  require every key, part in parts {
+    key != rest and part.size > 0 and part.all_distinct(record => record)
+  }
+
+  require every key, part in parts {
+    every record in part {
+      is_listed(found, record) and joined.leader(piece_in(found, cluster, record)) == key
+    }
+  }
+
+  require every fragment in found {
+    every record in fragment {
+      key = joined.leader(piece_in(found, cluster, record))
+      key == rest or (parts.get(key) is some(part) and part.has(record))
+    }
+  }
+
+  claim are_by_leader(listed, joined, cluster, found)
+
+  prove every at, part in listed {
+    every record: Slot {
+      part.has(record) == (joined.leader(piece_in(found, cluster, record)) == parts.key_at(at))
+    }
+  }
+
+  prove every record: Slot {
+    key = joined.leader(piece_in(found, cluster, record))
+    key == rest or (parts.position(key) is some(at) and listed[at].has(record))
+  }
+}
+
+spec fn are_groups(parts: [List<Slot>], links: Links, partition: Partition, cluster: Int) -> Bool {
+  every a: Slot {
+    every b: Slot {
+      if partition.number(a) == cluster and partition.number(b) == cluster {
+        are_together(parts, a, b) == (group(links, a) == group(links, b))
+      }
+    }
+  }
+}
+
+proof fn parts_are_groups(
+  parts: [List<Slot>],
+  broken: [Broken],
+  at: Int,
+  joined: Components<Fragment>,
+  splits: [Split<Slot>],
+  links: Links,
+  before: Partition,
+  now: Partition,
+) {
+  require 0 <= at < broken.size, is_rising(broken), are_parts(broken[at].1, before, broken[at].0)
+  require joins_groups(joined, broken, links, before),
+    are_by_leader(parts, joined, broken[at].0, broken[at].1)
+  require is_split_but_for(broken[at..], splits, links, before, now)
+  claim parts.size == 0 or before.members.has(broken[at].0)
+  claim are_parts(parts, now, broken[at].0) and are_groups(parts, links, before, broken[at].0)
+
+  prove parts.size == 0 or before.number(parts[0][0]) == broken[at].0
+  prove broken[at..][0] == broken[at] and is_pending(broken[at..], broken[at].0)
+  prove fragments_of(broken, broken[at].0) == broken[at].1
+  prove every record: Slot {
+    if before.number(record) == broken[at].0 {
+      piece(broken, before, record) == piece_in(broken[at].1, broken[at].0, record)
+    }
+  }
+}
+
+proof fn one_less_is_pending(pending: [Broken]) {
+  require pending.size > 0, is_rising(pending)
+  claim every cluster: Int {
+    is_pending(pending[1..], cluster) == (is_pending(pending, cluster) and cluster != pending[0].0)
+  }
+
+  claim is_pending(pending, pending[0].0)
+}
+
+proof fn one_is_whole(
+  pending: [Broken],
+  splits: [Split<Slot>],
+  links: Links,
+  before: Partition,
+  now: Partition,
+) {
+  require pending.size > 0,
+    is_rising(pending),
+    is_split_but_for(pending, splits, links, before, now)
+  require are_groups([], links, before, pending[0].0)
+  claim is_split_but_for(pending[1..], splits, links, before, now)
+
+  one_less_is_pending(pending)
+}
+
+proof fn one_more_split(
+  split: Split<Slot>,
+  pending: [Broken],
+  splits: [Split<Slot>],
+  links: Links,
+  before: Partition,
+  now: Partition,
+  after: Partition,
+) {
+  require pending.size > 0,
+    is_rising(pending),
+    is_split_but_for(pending, splits, links, before, now)
+  require retires_for_good(before, now),
+    now.keeps_records(before),
+    retires_for_good(now, after),
+    after.keeps_records(now)
+  require before.members.has(split.cluster)
+  require split.cluster == pending[0].0, is_split(split, now, after), moves_only(split, now, after)
+  require every a: Slot {
+    every b: Slot {
+      if before.number(a) == split.cluster and before.number(b) == split.cluster {
+        (after.number(a) == after.number(b)) == (group(links, a) == group(links, b))
+      }
+    }
+  }
+
+  claim is_split_but_for(pending[1..], splits + [split], links, before, after)
+
+  one_less_is_pending(pending)
+  prove every record: Slot {
+    before.has(record) == now.has(record) and now.has(record) == after.has(record)
+  }
+
+  prove every record: Slot {
+    (now.number(record) == split.cluster) == (before.number(record) == split.cluster)
+  } by {
+    prove before.number(before.members[split.cluster].key_at(0)) == split.cluster
+  }
+
+  prove every record: Slot {
+    after.number(record) == now.number(record)
+      or (now.number(record) == split.cluster
+        and after.number(record) is some(number)
+        and number > now.last_number
+        and has_part(split, number))
+  }
+
+  prove every earlier in splits { is_split(earlier, before, after) } by {
+    stays_split(earlier, split.cluster, before, now, after)
+  }
+
+  prove is_split(split, before, after)
+  prove (splits + [split])[splits.size] == split
+  prove every at, earlier in splits { (splits + [split])[at] == earlier }
+  prove are_splits(splits + [split], before, after)
+}
+
+// Splitting another cluster doesn't affect this one or its parts.
+proof fn stays_split(
+  split: Split<Slot>,
+  other: Int,
+  before: Partition,
+  now: Partition,
+  after: Partition,
+) {
+  require is_split(split, before, now),
+    after.keeps_records(now),
+    other != split.cluster,
+    other <= before.last_number
+  require every record: Slot {
+    after.number(record) == now.number(record)
+      or (now.number(record) == other
+        and after.number(record) is some(number)
+        and number > now.last_number)
+  }
+
+  claim is_split(split, before, after)
+
+  prove after.keeps_cluster(now, split.cluster)
+
+  after.same_rank(now, split.cluster)
+  prove every part in split.parts {
+    after.lists(part.cluster, part.records) and after.outranks(split.cluster, part.cluster)
+  } by {
+    prove now.number(part.records[0]) == part.cluster
+    prove after.keeps_cluster(now, part.cluster)
+    after.same_rank(now, part.cluster)
   }
 }
