@@ -3,9 +3,12 @@
 
 pub module
 
+part core/proofs/clusters
+
 import ./core/chains
 import ./core/changes
 import ./core/clustering { Clustering }
+import ./core/grouping { Path }
 import ./core/links { Links }
 import ./core/slots { Slot, Slots }
 
@@ -60,6 +63,24 @@ pub type Collection<K: Key + Copy + Owned, I: Key + Copy + Owned> {
       if (old self).size_of(number) is not none and @size_of(number) is none { @is_retired(number) }
     }
   }
+
+// The clusters are always the ones that regrouping the current records from scratch would find.
+pub proof fn Collection.is_regrouped(self, a: K, b: K) {
+  require @has(a), @has(b)
+  claim (@number(a) == @number(b)) == any chain: Chain<K, I> { @is_chain(chain.links, a, b) }
+  claim every identifier: I {
+    if @links(a, identifier, b) { @number(a) == @number(b) }
+  }
+
+  @links_stay_in_clusters()
+  prove every chain: Chain<K, I> {
+    if @is_chain(chain.links, a, b) { @number(a) == @number(b) }
+  } by {
+    prove every at in 0..chain.links.size { @number(chain.links[at].to) == @number(a) }
+  }
+
+  @clusters_have_chains(a, b)
+}
 
 // An identifier on more than `limit` records is a placeholder, and links nothing.
 pub fn Collection.new(limit: Limit) -> Collection<K, I> {
@@ -133,7 +154,8 @@ pub fn Collection.explain(self, from: K, to: K) -> List<Link<K, I>>? fails Probl
   end = @keys.find(to) else fail :unknown_record
   if @cluster_of(from) != @cluster_of(to) { return none }
 
-  chain = chains.shortest(@clustering.links, start, end) else panic("a cluster is connected")
+  // The second claim shows that the search can't come up empty.
+  chain = try chains.shortest(@clustering.links, start, end)
   chain.map(link => Link {
     from: copy @keys.value(link.from),
     identifier: copy @identifiers.value(link.identifier),
@@ -283,6 +305,14 @@ pub spec fn Collection.keeps_others(self, before: Collection<K, I>, key: K) -> B
   }
 }
 
+// Both records carry the identifier, and it isn't a placeholder.
+pub spec fn Collection.links(self, a: K, identifier: I, b: K) -> Bool {
+  @carries(a, identifier) and @carries(b, identifier) and @carrier_count(identifier) <= @limit()
+}
+
+// A chain of any length.
+pub spec data Chain<K, I> { links: List<Link<K, I>> }
+
 // Each link starts where the one before it ended, and is an identifier that both of its records
 // carry and that isn't a placeholder.
 pub spec fn Collection.is_chain(self, chain: [Link<K, I>], from: K, to: K) -> Bool {
@@ -292,12 +322,7 @@ pub spec fn Collection.is_chain(self, chain: [Link<K, I>], from: K, to: K) -> Bo
     chain[0].from == from and chain[chain.size - 1].to == to
   })
     and (every at in 1..chain.size { chain[at - 1].to == chain[at].from })
-    and every link in chain {
-      @keys.find(link.from) is some(a)
-        and @keys.find(link.to) is some(b)
-        and @identifiers.find(link.identifier) is some(shared)
-        and @clustering.links.connects(a, shared, b)
-    }
+    and every link in chain { @links(link.from, link.identifier, link.to) }
 }
 
 fn Collection.oldest_first(self, records: Set<Slot>) -> List<K> {

@@ -1,20 +1,33 @@
 // Keeps the clusters in step with the links, for records and identifiers that are known by slot.
 
 import ./changes { Changes, Merge, Split }
-import ./links { Disturbance, Limit, Links }
+import ./grouping { group, is_grouped }
+import ./links { Limit, Links }
 import ./merging
 import ./partition { Partition, retires_for_good }
+import ./repair { Cause, is_repairable }
 import ./slots { Slot }
 import ./splitting
 
 pub type Clustering { pub readonly links: Links, pub readonly partition: Partition }
+  // The clusters are the ones that regrouping from scratch would find.
+  claim is_grouped(@links, @partition)
+  claim every record: Slot {
+    every identifier: Slot {
+      if @links.carries(record, identifier) { @partition.has(record) }
+    }
+  }
   claim every method { retires_for_good(old @partition, @partition) }
 
 pub fn Clustering.new(limit: Limit) -> Clustering {
+  claim result.links.limit == limit
+  claim every record: Slot { not result.partition.has(record) }
+
   Clustering { links: Links.new(limit), partition: Partition.new() }
 }
 
 pub fn Clustering.insert(edit self, record: Slot, take identifiers: Set<Slot>) -> Changes<Slot> {
+  proved require not @partition.has(record)
   claim @links.stores(old @links, record, old identifiers)
   claim @partition.keeps_records_except(old @partition, record) and @partition.is_youngest(record)
   claim @partition.number(record) == result.cluster
@@ -22,18 +35,29 @@ pub fn Clustering.insert(edit self, record: Slot, take identifiers: Set<Slot>) -
   // The record is in no cluster yet, so its neighbors are connected through the first of them.
   disturbance = @links.set(record, identifiers)
   neighbor = disturbance.new_neighbors.first()
-  (splits, merges) = @regroup(disturbance, neighbor else record)
+  hub = neighbor else record
+  new_links = disturbance.new_links(hub)
+  spec cause = Cause { before: old @links, record, disturbance, hub }
+  proof cause.leaves_it_repairable(@links, @partition, disturbance.loose_ends, new_links)
+  proof cause.places_a_new_record(@links, @partition)
+
+  (splits, merges) = regroup(edit @partition, @links, disturbance.loose_ends, new_links)
   cluster = @partition.add(record, neighbor.map(other => @partition.cluster_of(other)))
   Changes { cluster, splits, merges, retired: absorbed(merges).sorted() }
 }
 
 pub fn Clustering.update(edit self, record: Slot, take identifiers: Set<Slot>) -> Changes<Slot> {
+  proved require @partition.has(record)
   claim @links.stores(old @links, record, old identifiers)
   claim @partition.keeps_records(old @partition)
   claim @partition.number(record) == result.cluster
 
   disturbance = @links.set(record, identifiers)
-  (splits, merges) = @regroup(disturbance, record)
+  new_links = disturbance.new_links(record)
+  spec cause = Cause { before: old @links, record, disturbance, hub: record }
+  proof cause.leaves_it_repairable(@links, @partition, disturbance.loose_ends, new_links)
+
+  (splits, merges) = regroup(edit @partition, @links, disturbance.loose_ends, new_links)
   cluster = @partition.cluster_of(record)
   Changes { cluster, splits, merges, retired: absorbed(merges).sorted() }
 }
@@ -48,21 +72,49 @@ pub fn Clustering.remove(edit self, record: Slot) -> Changes<Slot> {
   emptied = [cluster].filter(number => @partition.is_retired(number))
 
   var disturbance = @links.set(record, Set())
+  new_links = disturbance.new_links(record)
+  spec cause = Cause { before: old @links, record, disturbance, hub: record }
   disturbance.loose_ends.retain(end => end != record)
-  (splits, merges) = @regroup(disturbance, record)
+  proof cause.leaves_it_repairable(@links, @partition, disturbance.loose_ends, new_links)
+
+  (splits, merges) = regroup(edit @partition, @links, disturbance.loose_ends, new_links)
   Changes { cluster, splits, merges, retired: (emptied + absorbed(merges)).sorted() }
 }
 
-// Makes the splits and merges that a disturbance calls for. Its new neighbors are linked to `hub`.
-fn Clustering.regroup(
-  edit self,
-  disturbance: Disturbance,
-  hub: Slot,
+// Makes the splits and merges that a change calls for.
+fn regroup(
+  edit partition: Partition,
+  links: Links,
+  loose_ends: [Slot],
+  new_links: [(Slot, Slot)],
 ) -> (List<Split<Slot>>, List<Merge<Slot>>) {
-  new_links = disturbance.revived + disturbance.new_neighbors.map(other => (hub, other))
-  last_known = @partition.last_number
-  splits = splitting.split_all(edit @partition, @links, disturbance.loose_ends, new_links)
-  (splits, merging.merge_all(edit @partition, new_links, last_known))
+  proved require is_repairable(links, partition, loose_ends, new_links)
+  claim retires_for_good(old partition, partition) and partition.keeps_records(old partition)
+  claim is_grouped(links, partition)
+
+  last_known = partition.last_number
+  splits = splitting.split_all(edit partition, links, loose_ends, new_links)
+  spec between = partition
+  merges = merging.merge_all(edit partition, new_links, last_known)
+  proof {
+    prove every record: Slot {
+      (old partition).has(record) == between.has(record)
+        and between.has(record) == partition.has(record)
+    }
+
+    repair.new_links_are_real(links, old partition, loose_ends, new_links)
+    prove grouping.is_connected(links, between)
+    grouping.linked_records_share_a_group(links)
+    repair.ties_span_groups(
+      links,
+      old partition,
+      loose_ends,
+      new_links,
+      record => partition.number(record),
+    )
+  }
+
+  (splits, merges)
 }
 
 fn absorbed(merges: [Merge<Slot>]) -> List<Int> {

@@ -224,6 +224,15 @@ pub fn Links.set(edit self, record: Slot, take identifiers: Set<Slot>) -> Distur
   disturbance
 }
 
+// Returns pairs of records that the change has connected. Its new neighbors are paired with `hub`.
+pub fn Disturbance.new_links(self, hub: Slot) -> List<(Slot, Slot)> {
+  claim every pair: (Slot, Slot) {
+    result.has(pair) == (@revived.has(pair) or (pair.0 == hub and @new_neighbors.has(pair.1)))
+  }
+
+  @revived + @new_neighbors.map(other => (hub, other))
+}
+
 // The record has dropped an identifier, which the others still carry.
 fn Disturbance.note_dropped(edit self, record: Slot, others: Set<Slot>, limit: Limit) {
   claim @includes(old self) and @new_neighbors == old @new_neighbors

@@ -281,6 +281,43 @@ pub proof fn Cause.links_its_neighbors(self, links: Links, partition: Partition)
   }
 }
 
+// A new record is in its hub's group, or else it's alone.
+pub proof fn Cause.places_a_new_record(self, links: Links, partition: Partition) {
+  require @upsets(links, partition),
+    every identifier: Slot { not @before.carries(@record, identifier) }
+  claim if @disturbance.new_neighbors.size > 0 {
+    group(links, @hub) == group(links, @record)
+  } else {
+    every other: Slot {
+      other == @record or group(links, other) != group(links, @record)
+    }
+  }
+
+  @links_its_neighbors(links, partition)
+  if @disturbance.new_neighbors.size == 0 {
+    prove every identifier: Slot {
+      every other: Slot {
+        if links.connects(@record, identifier, other) { other == @record }
+      }
+    } by {
+      (before, after) = (set_at(@before.carriers, identifier), set_at(links.carriers, identifier))
+      prove @disturbance.covers(@record, before, after, links.limit)
+      prove after.has(@record) and after.has(other) and not before.has(@record)
+      prove every carrier in before { after.has(carrier) }
+      pigeonhole(before.keys(), carrier => carrier, after.keys())
+      prove other == @record or before.has(other)
+    }
+
+    prove every other: Slot {
+      other == @record or group(links, other) != group(links, @record)
+    } by {
+      grouping.spreads(links, @record, other, record => record == @record)
+    }
+  } else {
+    prove @disturbance.new_neighbors.has(@disturbance.new_neighbors[0])
+  }
+}
+
 proof fn sharing_links(links: Links, a: Slot, b: Slot) {
   require share(links.carriers, links.limit, a, b)
   claim group(links, a) == group(links, b) and any identifier: Slot {

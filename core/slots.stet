@@ -26,6 +26,13 @@ pub spec fn Slots.is_used(self, slot: Slot) -> Bool {
   slot < @values.size and @values[slot] is not none
 }
 
+pub spec fn Slots.held(self, slot: Slot) -> T {
+  require @is_used(slot)
+  claim @find(result) == slot
+
+  @values[slot] else never
+}
+
 // Each value that had a slot before still has it, and each other value has a slot that was unused.
 pub spec fn Slots.extends(self, before: Slots<T>) -> Bool {
   (every value: T {
