@@ -10,6 +10,7 @@ import ./core/changes
 import ./core/clustering { Clustering }
 import ./core/grouping { Path }
 import ./core/links { Links }
+import ./core/reports { is_true_report }
 import ./core/slots { Slot, Slots }
 
 // The most records that an identifier can be on and still link them.
@@ -102,13 +103,16 @@ pub fn Collection.insert(edit self, key: K, identifiers: [I]) -> Changes<K> fail
   }
 
   claim if succeeds { @number(key) == result.cluster }
+  claim if succeeds { @reports(result, old self) }
 
   if @has(key) { fail :duplicate_record }
 
   record = @keys.find_or_add(key)
   carried = slots_for(edit @identifiers, identifiers)
   changed = @clustering.insert(record, carried)
-  @with_keys(changed)
+  made = @with_keys(changed)
+  proof @is_reported(made, changed, old self)
+  made
 }
 
 // Replaces all of a record's identifiers, as one change. The record keeps its age.
@@ -117,6 +121,7 @@ pub fn Collection.update(edit self, key: K, identifiers: [I]) -> Changes<K> fail
   claim if fails { identical(self, old self) }
   claim if succeeds { @stores(key, identifiers) and @keeps_others(old self, key) }
   claim if succeeds { @number(key) == result.cluster }
+  claim if succeeds { @reports(result, old self) }
 
   record = @keys.find(key) else fail :unknown_record
 
@@ -124,7 +129,9 @@ pub fn Collection.update(edit self, key: K, identifiers: [I]) -> Changes<K> fail
   carried = slots_for(edit @identifiers, identifiers)
   changed = @clustering.update(record, carried)
   forget_unused(edit @identifiers, @clustering.links, before)
-  @with_keys(changed)
+  made = @with_keys(changed)
+  proof @is_reported(made, changed, old self)
+  made
 }
 
 // Removes a record. That can merge clusters too, if it brings an identifier back to the limit.
@@ -133,6 +140,7 @@ pub fn Collection.remove(edit self, key: K) -> Changes<K> fails Problem {
   claim if fails { identical(self, old self) }
   claim if succeeds { not @has(key) and @keeps_others(old self, key) }
   claim if succeeds { (old self).number(key) == result.cluster }
+  claim if succeeds { @reports(result, old self) }
 
   record = @keys.find(key) else fail :unknown_record
 
@@ -140,7 +148,9 @@ pub fn Collection.remove(edit self, key: K) -> Changes<K> fails Problem {
   changed = @clustering.remove(record)
   forget_unused(edit @identifiers, @clustering.links, before)
   @keys.release(record)
-  @with_keys(changed)
+  made = @with_keys(changed)
+  proof @is_reported(made, changed, old self)
+  made
 }
 
 // Returns a shortest chain of links from one record to another, or none if they're in different
@@ -305,6 +315,28 @@ pub spec fn Collection.keeps_others(self, before: Collection<K, I>, key: K) -> B
   }
 }
 
+// The changes say just what has happened since `before`. core/reports.stet says what that means, in
+// terms of the records' slots.
+pub spec fn Collection.reports(self, made: Changes<K>, before: Collection<K, I>) -> Bool {
+  (every number: Int {
+    made.retired.has(number) == (@is_retired(number) and not before.is_retired(number))
+  })
+    and @keeps_slots(before)
+    and any changed: Changes<Slot> {
+      @has_keys(made, changed)
+        and is_true_report(changed, before.clustering.partition, @clustering.partition)
+    }
+}
+
+// A slot that's used both before and after is the same record's.
+spec fn Collection.keeps_slots(self, before: Collection<K, I>) -> Bool {
+  @keys.extends(before.keys) or before.keys.extends(@keys)
+}
+
+spec fn Collection.has_keys(self, made: Changes<K>, changed: Changes<Slot>) -> Bool {
+  changes.are_alike(changed, made, (record, key) => @keys.find(key) == record)
+}
+
 // Both records carry the identifier, and it isn't a placeholder.
 pub spec fn Collection.links(self, a: K, identifier: I, b: K) -> Bool {
   @carries(a, identifier) and @carries(b, identifier) and @carrier_count(identifier) <= @limit()
@@ -370,5 +402,7 @@ fn forget_unused<I: Key + Copy + Owned>(edit known: Slots<I>, links: Links, iden
 }
 
 fn Collection.with_keys(self, changed: Changes<Slot>) -> Changes<K> {
+  claim @has_keys(result, changed)
+
   changes.with_keys(changed, record => copy @keys.value(record))
 }

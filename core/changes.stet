@@ -28,6 +28,38 @@ pub spec fn are_in_order<K>(groups: [Group<K>]) -> Bool {
   }
 }
 
+// The two are the same changes, and `is_same` holds of each record and the one in its place.
+pub spec fn are_alike<A, B>(
+  first: Changes<A>,
+  second: Changes<B>,
+  is_same: fn(A, B) -> Bool,
+) -> Bool {
+  first.cluster == second.cluster
+    and first.retired == second.retired
+    and first.splits.size == second.splits.size
+    and first.merges.size == second.merges.size
+    and (every at, split in first.splits {
+      split.cluster == second.splits[at].cluster
+        and are_like_groups(split.parts, second.splits[at].parts, is_same)
+    })
+    and every at, merge in first.merges {
+      merge.cluster == second.merges[at].cluster
+        and are_like_groups(merge.absorbed, second.merges[at].absorbed, is_same)
+    }
+}
+
+pub spec fn are_like_groups<A, B>(
+  first: [Group<A>],
+  second: [Group<B>],
+  is_same: fn(A, B) -> Bool,
+) -> Bool {
+  first.size == second.size and every at, group in first {
+    group.cluster == second[at].cluster
+      and group.records.size == second[at].records.size
+      and every i, record in group.records { is_same(record, second[at].records[i]) }
+  }
+}
+
 // Returns the same changes, with each record known by another key.
 pub fn with_keys<A, B>(changes: Changes<A>, key: fn(A) -> B) -> Changes<B> {
   Changes {

@@ -3,9 +3,10 @@
 import ./changes { Changes, Merge, Split }
 import ./grouping { group, is_grouped }
 import ./links { Limit, Links }
-import ./merging
+import ./merging { is_absorbed }
 import ./partition { Partition, retires_for_good }
 import ./repair { Cause, is_repairable }
+import ./reports { is_true_report, leads_through, lists_retired }
 import ./slots { Slot }
 import ./splitting
 
@@ -31,6 +32,8 @@ pub fn Clustering.insert(edit self, record: Slot, take identifiers: Set<Slot>) -
   claim @links.stores(old @links, record, old identifiers)
   claim @partition.keeps_records_except(old @partition, record) and @partition.is_youngest(record)
   claim @partition.number(record) == result.cluster
+  claim is_true_report(result, old @partition, @partition)
+  claim lists_retired(result.retired, old @partition, @partition)
 
   // The record is in no cluster yet, so its neighbors are connected through the first of them.
   disturbance = @links.set(record, identifiers)
@@ -42,8 +45,18 @@ pub fn Clustering.insert(edit self, record: Slot, take identifiers: Set<Slot>) -
   proof cause.places_a_new_record(@links, @partition)
 
   (splits, merges) = regroup(edit @partition, @links, disturbance.loose_ends, new_links)
+  spec regrouped = @partition
   cluster = @partition.add(record, neighbor.map(other => @partition.cluster_of(other)))
-  Changes { cluster, splits, merges, retired: absorbed(merges).sorted() }
+  made = Changes { cluster, splits, merges, retired: absorbed(merges).sorted() }
+  proof reports.ignores_a_record(
+    made,
+    record,
+    old @partition,
+    old @partition,
+    regrouped,
+    @partition,
+  )
+  made
 }
 
 pub fn Clustering.update(edit self, record: Slot, take identifiers: Set<Slot>) -> Changes<Slot> {
@@ -51,6 +64,8 @@ pub fn Clustering.update(edit self, record: Slot, take identifiers: Set<Slot>) -
   claim @links.stores(old @links, record, old identifiers)
   claim @partition.keeps_records(old @partition)
   claim @partition.number(record) == result.cluster
+  claim is_true_report(result, old @partition, @partition)
+  claim lists_retired(result.retired, old @partition, @partition)
 
   disturbance = @links.set(record, identifiers)
   new_links = disturbance.new_links(record)
@@ -59,17 +74,30 @@ pub fn Clustering.update(edit self, record: Slot, take identifiers: Set<Slot>) -
 
   (splits, merges) = regroup(edit @partition, @links, disturbance.loose_ends, new_links)
   cluster = @partition.cluster_of(record)
-  Changes { cluster, splits, merges, retired: absorbed(merges).sorted() }
+  made = Changes { cluster, splits, merges, retired: absorbed(merges).sorted() }
+  proof reports.ignores_a_record(
+    made,
+    record,
+    old @partition,
+    old @partition,
+    @partition,
+    @partition,
+  )
+  made
 }
 
 pub fn Clustering.remove(edit self, record: Slot) -> Changes<Slot> {
   claim @links.stores(old @links, record, Set())
   claim @partition.keeps_records_except(old @partition, record) and not @partition.has(record)
   claim (old @partition).number(record) == result.cluster
+  claim is_true_report(result, old @partition, @partition)
+  claim lists_retired(result.retired, old @partition, @partition)
 
   cluster = @partition.cluster_of(record)
   @partition.remove(record)
   emptied = [cluster].filter(number => @partition.is_retired(number))
+  spec without = @partition
+  prove lists_retired(emptied, old @partition, without)
 
   var disturbance = @links.set(record, Set())
   new_links = disturbance.new_links(record)
@@ -78,7 +106,9 @@ pub fn Clustering.remove(edit self, record: Slot) -> Changes<Slot> {
   proof cause.leaves_it_repairable(@links, @partition, disturbance.loose_ends, new_links)
 
   (splits, merges) = regroup(edit @partition, @links, disturbance.loose_ends, new_links)
-  Changes { cluster, splits, merges, retired: (emptied + absorbed(merges)).sorted() }
+  made = Changes { cluster, splits, merges, retired: (emptied + absorbed(merges)).sorted() }
+  proof reports.ignores_a_record(made, record, old @partition, without, @partition, @partition)
+  made
 }
 
 // Makes the splits and merges that a change calls for.
@@ -91,6 +121,14 @@ fn regroup(
   proved require is_repairable(links, partition, loose_ends, new_links)
   claim retires_for_good(old partition, partition) and partition.keeps_records(old partition)
   claim is_grouped(links, partition)
+  claim any between: Partition {
+    leads_through(result.0, result.1, old partition, between, partition)
+  }
+
+  claim every number: Int {
+    is_absorbed(result.1, number)
+      == (partition.is_retired(number) and not (old partition).is_retired(number))
+  }
 
   last_known = partition.last_number
   splits = splitting.split_all(edit partition, links, loose_ends, new_links)
@@ -112,11 +150,20 @@ fn regroup(
       new_links,
       record => partition.number(record),
     )
+    prove is_grouped(links, partition)
+    prove leads_through(splits, merges, old partition, between, partition)
+    prove every merge in merges {
+      every part in merge.absorbed { between.members.has(part.cluster) }
+    } by {
+      prove between.number(part.records[0]) == part.cluster
+    }
   }
 
   (splits, merges)
 }
 
 fn absorbed(merges: [Merge<Slot>]) -> List<Int> {
+  claim every number: Int { result.has(number) == is_absorbed(merges, number) }
+
   merges.flat_map(merge => merge.absorbed.map(group => group.cluster))
 }

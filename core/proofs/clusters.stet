@@ -50,3 +50,15 @@ proof fn Collection.clusters_have_chains(self, a: K, b: K) {
     }
   }
 }
+
+proof fn Collection.is_reported(
+  self,
+  made: Changes<K>,
+  changed: Changes<Slot>,
+  before: Collection<K, I>,
+) {
+  require @has_keys(made, changed), @keeps_slots(before)
+  require is_true_report(changed, before.clustering.partition, @clustering.partition)
+  require reports.lists_retired(changed.retired, before.clustering.partition, @clustering.partition)
+  claim @reports(made, before)
+}

@@ -1,0 +1,109 @@
+// What it means for the returned changes to be true. None of this runs.
+
+import ./changes { Changes, Merge, Split }
+import ./merging { are_merges }
+import ./partition { Partition }
+import ./slots { Slot }
+import ./splitting { are_splits }
+
+// The changes list just the splits, merges and retired numbers that led from `before` to `after`.
+pub spec fn is_true_report(changes: Changes<Slot>, before: Partition, after: Partition) -> Bool {
+  opaque
+  any between: Partition {
+    leads_through(changes.splits, changes.merges, before, between, after)
+  }
+}
+
+// The splits lead to `between`, and the merges lead on from there.
+pub spec fn leads_through(
+  splits: [Split<Slot>],
+  merges: [Merge<Slot>],
+  before: Partition,
+  between: Partition,
+  after: Partition,
+) -> Bool {
+  is_overlap(between, before, after)
+    and are_splits(splits, before, between)
+    and are_merges(merges, between, after, before.last_number)
+}
+
+// It has the records that were there both before and after, at the same age. Two are in one of its
+// clusters if they were together both times, so nothing is split only to be merged back.
+pub spec fn is_overlap(between: Partition, before: Partition, after: Partition) -> Bool {
+  (every record: Slot {
+    between.serial(record) == if after.has(record) { before.serial(record) } else { none }
+  })
+    and every a: Slot {
+      every b: Slot {
+        if between.has(a) and between.has(b) {
+          (between.number(a) == between.number(b))
+            == (before.number(a) == before.number(b) and after.number(a) == after.number(b))
+        }
+      }
+    }
+}
+
+// These are the numbers that have been retired since `before`.
+pub spec fn lists_retired(retired: [Int], before: Partition, after: Partition) -> Bool {
+  every number: Int {
+    retired.has(number) == (after.is_retired(number) and not before.is_retired(number))
+  }
+}
+
+// It has all the records of `whole` but at most one, and they're as they are there.
+pub spec fn is_all_but(part: Partition, whole: Partition, record: Slot) -> Bool {
+  part.keeps_others(whole, record)
+    and (not part.has(record)
+      or (part.number(record) == whole.number(record)
+        and part.serial(record) == whole.serial(record)))
+}
+
+pub proof fn is_reported(
+  changes: Changes<Slot>,
+  before: Partition,
+  between: Partition,
+  after: Partition,
+) {
+  require leads_through(changes.splits, changes.merges, before, between, after)
+  claim is_true_report(changes, before, after)
+
+  unfold is_true_report(changes, before, after)
+}
+
+// Removing a record first, or inserting one afterward, leaves a report true.
+pub proof fn ignores_a_record(
+  changes: Changes<Slot>,
+  record: Slot,
+  before: Partition,
+  start: Partition,
+  end: Partition,
+  after: Partition,
+) {
+  require any between: Partition {
+    leads_through(changes.splits, changes.merges, start, between, end)
+  }
+
+  require is_all_but(start, before, record),
+    is_all_but(end, after, record),
+    end.keeps_records(start)
+  require start.last_number == before.last_number,
+    start.has(record) == (before.has(record) and after.has(record))
+  claim is_true_report(changes, before, after)
+
+  prove every between: Partition {
+    if leads_through(changes.splits, changes.merges, start, between, end) {
+      is_true_report(changes, before, after)
+    }
+  } by {
+    prove every other: Slot {
+      if between.has(other) {
+        before.number(other) == start.number(other) and after.number(other) == end.number(other)
+      }
+    }
+
+    prove is_overlap(between, before, after)
+    prove are_splits(changes.splits, before, between)
+    prove are_merges(changes.merges, between, after, before.last_number)
+    is_reported(changes, before, between, after)
+  }
+}
