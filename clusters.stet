@@ -83,6 +83,14 @@ pub proof fn Collection.is_regrouped(self, a: K, b: K) {
   @clusters_have_chains(a, b)
 }
 
+// No record changes its number without being listed, and none is listed unless it does.
+pub proof fn Collection.can_be_followed(self, made: Changes<K>, before: Collection<K, I>, key: K) {
+  require @reports(made, before)
+  claim made.can_be_followed(key, before.number(key), @number(key))
+
+  @follows_by_slot(made, before, key)
+}
+
 // An identifier on more than `limit` records is a placeholder, and links nothing.
 pub fn Collection.new(limit: Limit) -> Collection<K, I> {
   claim result.limit() == limit
@@ -198,6 +206,9 @@ pub fn Collection.cluster_count(self) -> Size { @clustering.partition.members.si
 
 // Returns the number of every cluster, in order.
 pub fn Collection.cluster_numbers(self) -> List<Int> {
+  claim every number: Int { result.has(number) == (@size_of(number) is not none) }
+  claim result.size == @cluster_count()
+
   @clustering.partition.members.keys().sorted()
 }
 
@@ -243,8 +254,19 @@ pub fn Collection.is_placeholder(self, identifier: I) -> Bool {
 
 // Returns every placeholder, in no particular order. It looks at each identifier.
 pub fn Collection.placeholders(self) -> List<I> {
+  claim every identifier: I {
+    result.has(identifier) == (@carrier_count(identifier) > @limit())
+  }
+
   var found = List<I>()
   for slot in 0..@clustering.links.carriers.size {
+    invariant every identifier: I {
+      found.has(identifier)
+        == (@identifiers.find(identifier) is some(done)
+          and done < slot
+          and @carrier_count(identifier) > @limit())
+    }
+
     if @clustering.links.is_placeholder(slot) { found.push(@identifiers.value(slot)) }
   }
 

@@ -28,6 +28,44 @@ pub spec fn are_in_order<K>(groups: [Group<K>]) -> Bool {
   }
 }
 
+pub spec fn Changes.splits_off<K: Equal>(self, record: K) -> Bool {
+  any split in @splits {
+    any part in split.parts { part.records.has(record) }
+  }
+}
+
+pub spec fn Changes.absorbs<K: Equal>(self, record: K) -> Bool {
+  any merge in @merges {
+    any group in merge.absorbed { group.records.has(record) }
+  }
+}
+
+// Someone who applies the splits and then the merges to a table of their own ends up with each
+// record in the right cluster, and is never told to move one that doesn't move.
+pub spec fn Changes.can_be_followed<K: Equal>(self, record: K, before: Int?, after: Int?) -> Bool {
+  (every split in @splits {
+    every part in split.parts {
+      if part.records.has(record) {
+        before == split.cluster and after != before and (after == part.cluster or @absorbs(record))
+      }
+    }
+  })
+    and (every merge in @merges {
+      every group in merge.absorbed {
+        if group.records.has(record) {
+          after == merge.cluster
+            and after != before
+            and (before == group.cluster or @splits_off(record))
+        }
+      }
+    })
+    and (before is none
+      or after is none
+      or before == after
+      or @splits_off(record)
+      or @absorbs(record))
+}
+
 // The two are the same changes, and `is_same` holds of each record and the one in its place.
 pub spec fn are_alike<A, B>(
   first: Changes<A>,

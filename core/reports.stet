@@ -107,3 +107,58 @@ pub proof fn ignores_a_record(
     is_reported(changes, before, between, after)
   }
 }
+
+pub proof fn true_reports_can_be_followed(
+  changes: Changes<Slot>,
+  before: Partition,
+  after: Partition,
+  record: Slot,
+) {
+  require is_true_report(changes, before, after)
+
+  spec goal = changes.can_be_followed(record, before.number(record), after.number(record))
+    and ((before.has(record) and after.has(record))
+      or not (changes.splits_off(record) or changes.absorbs(record)))
+  claim goal
+
+  unfold is_true_report(changes, before, after)
+  prove every between: Partition {
+    if leads_through(changes.splits, changes.merges, before, between, after) { goal }
+  } by {
+    prove between.has(record) == (before.has(record) and after.has(record))
+    prove if between.has(record) {
+      changes.splits_off(record) == (between.number(record) != before.number(record))
+    }
+
+    prove if between.has(record) {
+      changes.absorbs(record) == (between.number(record) != after.number(record))
+    }
+
+    prove if between.has(record) and before.number(record) == after.number(record) {
+      between.number(record) == before.number(record)
+    } by {
+      returns_nowhere(changes, before, between, after, record)
+    }
+  }
+}
+
+// A record that's split off can't be merged back into the cluster that it left.
+proof fn returns_nowhere(
+  changes: Changes<Slot>,
+  before: Partition,
+  between: Partition,
+  after: Partition,
+  record: Slot,
+) {
+  require leads_through(changes.splits, changes.merges, before, between, after), between.has(record)
+  require before.number(record) == after.number(record)
+  claim between.number(record) == before.number(record)
+
+  if between.number(record) != before.number(record) and before.number(record) is some(cluster) {
+    prove between.members.has(cluster)
+    stayed = between.members[cluster].key_at(0)
+    prove between.number(stayed) == cluster and before.number(stayed) == cluster
+    prove any merge in changes.merges { merge.cluster == cluster }
+    prove after.number(stayed) == cluster
+  }
+}

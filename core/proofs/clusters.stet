@@ -62,3 +62,40 @@ proof fn Collection.is_reported(
   require reports.lists_retired(changed.retired, before.clustering.partition, @clustering.partition)
   claim @reports(made, before)
 }
+
+proof fn Collection.follows_by_slot(self, made: Changes<K>, before: Collection<K, I>, key: K) {
+  require @reports(made, before)
+
+  spec goal = made.can_be_followed(key, before.number(key), @number(key))
+  claim goal
+
+  prove every changed: Changes<Slot> {
+    if @has_keys(made, changed)
+        and is_true_report(changed, before.clustering.partition, @clustering.partition) {
+      goal
+    }
+  } by {
+    if @keys.find(key) is some(record) {
+      reports.true_reports_can_be_followed(
+        changed, before.clustering.partition, @clustering.partition, record,
+      )
+      prove before.number(key) == before.clustering.partition.number(record)
+      prove every at, split in made.splits {
+        every i, part in split.parts {
+          part.records.has(key) == changed.splits[at].parts[i].records.has(record)
+        }
+      }
+
+      prove every at, merge in made.merges {
+        every i, part in merge.absorbed {
+          part.records.has(key) == changed.merges[at].absorbed[i].records.has(record)
+        }
+      }
+
+      prove made.splits_off(key) == changed.splits_off(record)
+      prove made.absorbs(key) == changed.absorbs(record)
+    } else {
+      prove not made.splits_off(key) and not made.absorbs(key)
+    }
+  }
+}
