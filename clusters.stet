@@ -165,7 +165,7 @@ pub fn Collection.remove(edit self, key: K) -> Changes<K> fails Problem {
 // clusters. The chain from a record to itself is empty.
 pub fn Collection.explain(self, from: K, to: K) -> List<Link<K, I>>? fails Problem {
   claim succeeds == (@has(from) and @has(to))
-  claim if succeeds { (result is none) == (@cluster_of(from) != @cluster_of(to)) }
+  claim if succeeds { (result is none) == (@number(from) != @number(to)) }
   claim if succeeds and result is some(found) { @is_chain(found, from, to) }
 
   start = @keys.find(from) else fail :unknown_record

@@ -209,7 +209,7 @@ pub fn Partition.is_retired(self, cluster: Int) -> Bool {
 pub fn Partition.oldest_first(self, take records: List<Slot>) -> List<Slot> {
   claim is_permutation(result, old records)
   claim every j in 0..result.size {
-    every i in 0..j { @serial_of(result[i]) <= @serial_of(result[j]) }
+    every i in 0..j { not @is_older(result[j], result[i]) }
   }
 
   claim if (old records).all_distinct(record => record)
