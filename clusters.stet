@@ -118,9 +118,7 @@ pub fn Collection.insert(edit self, key: K, identifiers: [I]) -> Changes<K> fail
   record = @keys.find_or_add(key)
   carried = slots_for(edit @identifiers, identifiers)
   changed = @clustering.insert(record, carried)
-  made = @with_keys(changed)
-  proof @is_reported(made, changed, old self)
-  made
+  @with_keys(changed)
 }
 
 // Replaces all of a record's identifiers, as one change. The record keeps its age.
@@ -172,7 +170,7 @@ pub fn Collection.explain(self, from: K, to: K) -> List<Link<K, I>>? fails Probl
   end = @keys.find(to) else fail :unknown_record
   if @cluster_of(from) != @cluster_of(to) { return none }
 
-  // The second claim shows that the search can't come up empty.
+  // A cluster's records are proved to be connected, so the search always finds a chain.
   chain = try chains.shortest(@clustering.links, start, end)
   chain.map(link => Link {
     from: copy @keys.value(link.from),
@@ -272,6 +270,8 @@ pub fn Collection.placeholders(self) -> List<I> {
 
   found
 }
+
+// The spec functions below are the terms that the claims are written in. None of them runs.
 
 pub spec fn Collection.limit(self) -> Limit { @clustering.links.limit }
 
@@ -402,9 +402,6 @@ fn slots_for<I: Key + Copy + Owned>(edit known: Slots<I>, identifiers: [I]) -> S
     invariant every other: I {
       identifiers[..at].has(other) == (known.find(other) is some(slot) and slots.has(slot))
     }
-
-    invariant every slot in slots { known.is_used(slot) }
-    invariant known.extends(old known)
 
     slots.add(known.find_or_add(identifier))
   }

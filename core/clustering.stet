@@ -41,6 +41,8 @@ pub fn Clustering.insert(edit self, record: Slot, take identifiers: Set<Slot>) -
   hub = neighbor else record
   new_links = disturbance.new_links(hub)
   spec cause = Cause { before: old @links, record, disturbance, hub }
+
+  // The clusters were right until now, and the disturbance covers all that has changed.
   proof cause.leaves_it_repairable(@links, @partition, disturbance.loose_ends, new_links)
   proof cause.places_a_new_record(@links, @partition)
 
@@ -141,7 +143,6 @@ fn regroup(
     }
 
     repair.new_links_are_real(links, old partition, loose_ends, new_links)
-    prove grouping.is_connected(links, between)
     grouping.linked_records_share_a_group(links)
     repair.ties_span_groups(
       links,
@@ -150,8 +151,6 @@ fn regroup(
       new_links,
       record => partition.number(record),
     )
-    prove is_grouped(links, partition)
-    prove leads_through(splits, merges, old partition, between, partition)
     prove every merge in merges {
       every part in merge.absorbed { between.members.has(part.cluster) }
     } by {

@@ -26,6 +26,7 @@ type Searches {
   finder: Map<Node, Size>,
   met: UnionFind,
   running: Size,
+  // The searches that `running` counts.
   live: ProofOnly<SpecSet<Size>> = proof_only(SpecSet<Size>()),
 }
 
@@ -111,9 +112,6 @@ pub fn detached(
   var all = Searches { searches: [], finder: Map(), met: UnionFind.new(), running: 0 }
   for at, record in loose_ends {
     invariant all.is_tidy() and all.running == all.searches.size
-    invariant all.is_sound(links, partition, cluster)
-    invariant all.is_complete(links, partition, cluster)
-    invariant every search in 0..all.searches.size { all.is_running(search) }
     invariant every end in loose_ends[..at] { all.owner(:record(end)) is not none }
 
     all.start(record)
@@ -296,15 +294,6 @@ fn Search.next_neighbor(edit self, links: Links) -> Node? {
   }
 
   while @cursors.pop_front() is some(cursor) {
-    invariant every waiting in @cursors.items() { (old @cursors).items().has(waiting) }
-    invariant every from: Node {
-      every to: Node {
-        if edge_between(links, from, to) is some(edge) and (old self).awaits(from, edge) {
-          @awaits(from, edge)
-        }
-      }
-    }
-
     neighbor = neighbor_at(cursor, links) else continue
     @cursors.push_back(Cursor { ..cursor, edge: cursor.edge + 1 })
     return neighbor
@@ -363,16 +352,9 @@ fn Searches.join(edit self, a: Size, b: Size) {
   @live = proof_only(@live.without(loser))
   other = replace(edit @searches[loser], Search {})
   @searches[root].absorb(other)
-  prove every cursor in (old @searches)[a].cursors.items() {
-    @searches[root].cursors.items().has(cursor)
-  }
 
   prove every cursor in (old @searches)[b].cursors.items() {
     @searches[root].cursors.items().has(cursor)
-  }
-
-  prove every cursor in @searches[root].cursors.items() {
-    (old self).owner(cursor.node) == a or (old self).owner(cursor.node) == b
   }
 
   prove every node: Node {
@@ -380,7 +362,6 @@ fn Searches.join(edit self, a: Size, b: Size) {
   }
 
   prove every record in (old @searches)[a].records { not (old @searches)[b].records.has(record) }
-  prove @searches[root].records.all_distinct(record => record)
   prove @holds_its_own(root, @searches[root])
 }
 

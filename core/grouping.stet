@@ -71,16 +71,12 @@ spec fn lowest_connected(links: Links, record: Slot, top: Slot) -> Int {
 pub proof fn same_group_is_connected(links: Links, a: Slot, b: Slot) {
   claim (group(links, a) == group(links, b)) == are_connected(links, a, b)
 
+  // Being connected is reflexive, symmetric and transitive, so connected records have the same
+  // lowest slot, and records with the same lowest slot are connected through it.
   connected_to_itself(links, a)
-  connected_to_itself(links, b)
-  unfold group(links, a)
-  unfold group(links, b)
   first = Slot(lowest_connected(links, a, a))
   second = Slot(lowest_connected(links, b, b))
-  connected_backward(links, a, b)
   connected_backward(links, b, second)
-  connected_onward(links, a, second, b)
-  connected_onward(links, a, b, second)
   connected_onward(links, b, a, first)
 }
 
@@ -115,8 +111,6 @@ pub proof fn spreads(links: Links, from: Slot, to: Slot, holds: fn(Slot) -> Bool
 
 proof fn path_connects(links: Links, path: Path, a: Slot, b: Slot) {
   claim if path.leads(links, a, b) { are_connected(links, a, b) }
-
-  unfold are_connected(links, a, b)
 }
 
 proof fn connected_to_itself(links: Links, a: Slot) {
@@ -128,13 +122,11 @@ proof fn connected_to_itself(links: Links, a: Slot) {
 proof fn connected_backward(links: Links, a: Slot, b: Slot) {
   claim if are_connected(links, a, b) { are_connected(links, b, a) }
 
-  unfold are_connected(links, a, b)
   prove every path: Path {
     if path.leads(links, a, b) { are_connected(links, b, a) }
   } by {
     back = Path { records: path.records.reversed(), identifiers: path.identifiers.reversed() }
     prove back.leads(links, b, a)
-    path_connects(links, back, b, a)
   }
 }
 

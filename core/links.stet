@@ -162,7 +162,6 @@ pub fn Links.set(edit self, record: Slot, take identifiers: Set<Slot>) -> Distur
       }
     }
 
-    invariant disturbance.new_neighbors.is_empty()
     invariant every pair in disturbance.revived {
       pair.0 != record and pair.1 != record and any key in before {
         not identifiers.has(key)

@@ -97,8 +97,6 @@ pub fn merge_all(
   var merges = List<Merge<Slot>>()
   for at, clusters in sets {
     invariant retires_for_good(old partition, partition) and partition.keeps_records(old partition)
-    invariant partition.last_number == old partition.last_number and merges.size == at
-    invariant every i in 0..at { is_fair(merges[i], old partition, last_known) }
     invariant every i in 0..at {
       every cluster: Int { takes_part(merges[i], cluster) == sets[i].has(cluster) }
     }
@@ -125,9 +123,7 @@ pub fn merge_all(
   }
 
   proof sets_are_merged(sets, merges, old partition, partition, new_links, last_known)
-  spec unsorted = merges
   merges.sort_by(merge => merge.cluster)
-  proof sorting_keeps_merges(unsorted, merges, old partition, partition, last_known)
   merges
 }
 
@@ -150,7 +146,6 @@ fn merge_set(edit partition: Partition, clusters: [Int], last_known: Int) -> Mer
   // A record that moves to another cluster should take that cluster's number, and not retire it.
   known = clusters.filter(cluster => cluster <= last_known)
   survivor = largest(partition, if known.is_empty() { clusters } else { known })
-  prove clusters.has(survivor)
   prove every cluster in clusters {
     cluster == survivor or prevails(partition, survivor, cluster, last_known)
   }

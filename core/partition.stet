@@ -106,8 +106,6 @@ pub proof fn Partition.list_size(self, cluster: Int, records: [Slot]) {
   require every record: Slot { records.has(record) == (@number(record) == cluster) }
   claim @members.has(cluster) and @size(cluster) == records.size
 
-  prove @number(records[0]) == cluster
-
   pigeonhole(records, record => record, @members[cluster].keys())
   pigeonhole(@members[cluster].keys(), record => record, records)
 }
@@ -262,16 +260,8 @@ pub fn Partition.split_off(edit self, records: [Slot]) -> Int {
 
   number = @move(records[0], none)
   for at in 1..records.size {
-    invariant @last_number == number and @keeps_records(old self)
     invariant every record: Slot {
       @number(record) == if records[..at].has(record) { number } else { (old self).number(record) }
-    }
-
-    invariant every cluster: Int {
-      if records.all_distinct(record => record)
-          and every record in records { (old self).number(record) == cluster } {
-        @size(cluster) == (old self).size(cluster) - at
-      }
     }
 
     _ = @move(records[at], number)

@@ -68,8 +68,6 @@ pub proof fn Cause.leaves_it_repairable(
 ) {
   require @upsets(links, partition), @gives(partition, loose_ends, new_links)
   claim is_repairable(links, partition, loose_ends, new_links)
-
-  unfold is_repairable(links, partition, loose_ends, new_links)
 }
 
 // A link that a search would follow.
@@ -115,7 +113,6 @@ pub proof fn new_links_are_real(
     and every pair in new_links { partition.has(pair.0) and partition.has(pair.1) }
   claim goal
 
-  unfold is_repairable(links, partition, loose_ends, new_links)
   prove every cause: Cause {
     if cause.upsets(links, partition) and cause.gives(partition, loose_ends, new_links) { goal }
   } by {
@@ -144,7 +141,6 @@ pub proof fn ties_span_groups<T: Exact>(
 
   claim goal
 
-  unfold is_repairable(links, partition, loose_ends, new_links)
   prove every cause: Cause {
     if cause.upsets(links, partition) and cause.gives(partition, loose_ends, new_links) { goal }
   } by {
@@ -228,7 +224,6 @@ pub proof fn rest_is_connected(
     rest_ends_meet(links, partition, loose_ends, cluster, found)
   claim has_one_rest(links, partition, cluster, found)
 
-  unfold is_repairable(links, partition, loose_ends, new_links)
   prove every cause: Cause {
     if cause.upsets(links, partition) and cause.gives(partition, loose_ends, new_links) {
       has_one_rest(links, partition, cluster, found)
@@ -273,12 +268,6 @@ pub proof fn Cause.links_its_neighbors(self, links: Links, partition: Partition)
   } by {
     sharing_links(links, @record, other)
   }
-
-  prove every pair in @disturbance.revived {
-    partition.has(pair.0) and partition.has(pair.1) and group(links, pair.0) == group(links, pair.1)
-  } by {
-    sharing_links(links, pair.0, pair.1)
-  }
 }
 
 // A new record is in its hub's group, or else it's alone.
@@ -303,8 +292,6 @@ pub proof fn Cause.places_a_new_record(self, links: Links, partition: Partition)
       (before, after) = (set_at(@before.carriers, identifier), set_at(links.carriers, identifier))
       prove @disturbance.covers(@record, before, after, links.limit)
       prove after.has(@record) and after.has(other) and not before.has(@record)
-      prove every carrier in before { after.has(carrier) }
-      pigeonhole(before.keys(), carrier => carrier, after.keys())
       prove other == @record or before.has(other)
     }
 
@@ -313,8 +300,6 @@ pub proof fn Cause.places_a_new_record(self, links: Links, partition: Partition)
     } by {
       grouping.spreads(links, @record, other, record => record == @record)
     }
-  } else {
-    prove @disturbance.new_neighbors.has(@disturbance.new_neighbors[0])
   }
 }
 
@@ -325,11 +310,6 @@ proof fn sharing_links(links: Links, a: Slot, b: Slot) {
   }
 
   grouping.linked_records_share_a_group(links)
-  prove every identifier, records in links.carriers {
-    if records.has(a) and records.has(b) and records.size <= links.limit {
-      links.connects(a, identifier, b)
-    }
-  }
 }
 
 // A link that the change left alone is inside a cluster, and a search follows it.
@@ -352,7 +332,6 @@ proof fn Cause.keeps_inner(
     prove carriers.has(a) and carriers.has(b) and carriers.size >= 2
     other = carriers.key_at(if carriers.key_at(0) == @record { 1 } else { 0 })
     prove other != @record and links.carries(other, identifier)
-    prove @before.connects(a, identifier, other)
   }
 }
 
@@ -417,9 +396,6 @@ proof fn Cause.leaves_an_end(
   prove @disturbance.covers(@record, before, after, links.limit)
   prove before.has(a) and before.has(b)
   if after.size <= links.limit {
-    prove (a == @record or b == @record)
-      and not after.has(@record)
-      and (after.has(a) or after.has(b))
     end = after.key_at(0)
     prove @disturbance.loose_ends.has(end) and links.carries(end, identifier)
     @keeps_inner(links, partition, end, identifier, b)

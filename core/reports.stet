@@ -66,8 +66,6 @@ pub proof fn is_reported(
 ) {
   require leads_through(changes.splits, changes.merges, before, between, after)
   claim is_true_report(changes, before, after)
-
-  unfold is_true_report(changes, before, after)
 }
 
 // Removing a record first, or inserting one afterward, leaves a report true.
@@ -104,7 +102,6 @@ pub proof fn ignores_a_record(
     prove is_overlap(between, before, after)
     prove are_splits(changes.splits, before, between)
     prove are_merges(changes.merges, between, after, before.last_number)
-    is_reported(changes, before, between, after)
   }
 }
 

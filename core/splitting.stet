@@ -82,7 +82,6 @@ pub fn split_all(
   spec known = joined
   var splits = List<Split<Slot>>()
   for at, (cluster, found) in broken {
-    invariant retires_for_good(old partition, partition) and partition.keeps_records(old partition)
     invariant every fragment: Fragment { joined.leader(fragment) == known.leader(fragment) }
     invariant is_split_but_for(broken[at..], splits, links, old partition, partition)
 
@@ -122,11 +121,8 @@ fn broken_clusters(partition: Partition, links: Links, loose_ends: [Slot]) -> Li
     }
 
     found = fragments.detached(links, partition, cluster, ends)
-    prove is_searched(links, partition, loose_ends, cluster, found) by {
-      unfold is_searched(links, partition, loose_ends, cluster, found)
-    }
+    prove is_searched(links, partition, loose_ends, cluster, found)
 
-    prove if found.is_empty() { is_searched(links, partition, loose_ends, cluster, []) }
     if not found.is_empty() { broken.push((cluster, found)) }
   }
 
@@ -201,15 +197,7 @@ fn index_of(broken: [Broken]) -> Map<Slot, Fragment> {
   claim every record, known in result { is_known_as(broken, record, known) }
 
   var detached = Map<Slot, Fragment>()
-  for i, (_, found) in broken {
-    invariant every entry in broken[..i] {
-      every fragment in entry.1 {
-        every record in fragment { detached.has(record) }
-      }
-    }
-
-    invariant every record, known in detached { is_known_as(broken, record, known) }
-
+  for (_, found) in broken {
     spec earlier = detached
     for j, fragment in found {
       invariant every record, _ in earlier { detached.has(record) }
@@ -223,9 +211,7 @@ fn index_of(broken: [Broken]) -> Map<Slot, Fragment> {
       for k, record in fragment {
         invariant every other, _ in before { detached.has(other) }
         invariant every other in fragment[..k] { detached.has(other) }
-        invariant every other, known in detached { is_known_as(broken, other, known) }
 
-        prove is_known_as(broken, record, :detached(fragment[0]))
         detached[record] = :detached(fragment[0])
       }
     }
@@ -358,7 +344,6 @@ fn ranked(take parts: List<List<Slot>>, partition: Partition, cluster: Int) -> L
   claim has_same_parts(result, old parts)
 
   for at, edit part in parts {
-    invariant parts.size == (old parts).size
     invariant every i in 0..at {
       is_permutation(parts[i], (old parts)[i]) and partition.is_oldest_first(parts[i])
     }

@@ -12,18 +12,6 @@ proof fn Collection.links_stay_in_clusters(self) {
   }
 
   grouping.linked_records_share_a_group(@clustering.links)
-  prove every a: K {
-    every identifier: I {
-      every b: K {
-        if @links(a, identifier, b) {
-          @keys.find(a) is some(first)
-            and @keys.find(b) is some(second)
-            and @identifiers.find(identifier) is some(slot)
-            and @clustering.links.connects(first, slot, second)
-        }
-      }
-    }
-  }
 }
 
 proof fn Collection.clusters_have_chains(self, a: K, b: K) {

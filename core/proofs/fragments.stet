@@ -45,19 +45,6 @@ proof fn neighbors_share_a_group(
   }
 
   grouping.linked_records_share_a_group(links)
-  if from is :record(record) and to is :identifier(identifier) {
-    prove if edge_between(links, from, to) is not none
-        and is_inside(links, partition, cluster, to) {
-      links.connects(record, identifier, links.carriers[identifier].key_at(0))
-    }
-  }
-
-  if to is :record(record) and from is :identifier(identifier) {
-    prove if edge_between(links, from, to) is not none
-        and is_inside(links, partition, cluster, from) {
-      links.connects(record, identifier, links.carriers[identifier].key_at(0))
-    }
-  }
 }
 
 spec fn Searches.root(self, search: Size) -> Int { @met.smallest_in_set(search) }
@@ -244,8 +231,6 @@ proof fn finished_searches_are_whole(
     }
   } by {
     prove all.is_finished(:record(a))
-    prove edge_between(links, :record(a), :identifier(identifier)) is not none
-    prove all.owner(:identifier(identifier)) == all.owner(:record(a))
     prove edge_between(links, :identifier(identifier), :record(b)) is not none
     prove all.owner(:identifier(identifier)) == all.owner(:record(b))
   }
@@ -262,9 +247,5 @@ proof fn one_search_is_left(all: Searches) {
         first == second
       }
     }
-  }
-
-  prove every search: Size {
-    if all.live.has(search) { all.live.keys() == [search] }
   }
 }

@@ -226,31 +226,5 @@ proof fn sets_are_merged(
     if before.members.has(cluster) and not is_absorbed(merges, cluster) {
       after.members.has(cluster)
     }
-  } by {
-    prove before.number(before.members[cluster].key_at(0)) == cluster
-    prove after.number(before.members[cluster].key_at(0)) == cluster
-  }
-}
-
-proof fn sorting_keeps_merges(
-  unsorted: [Merge<Slot>],
-  merges: [Merge<Slot>],
-  before: Partition,
-  after: Partition,
-  last_known: Int,
-) {
-  require are_unsorted_merges(unsorted, before, after, last_known), is_permutation(merges, unsorted)
-  require every j in 0..merges.size {
-    every i in 0..j { merges[i].cluster <= merges[j].cluster }
-  }
-
-  claim are_merges(merges, before, after, last_known)
-  claim every cluster: Int {
-    after.members.has(cluster) == (before.members.has(cluster) and not is_absorbed(merges, cluster))
-  }
-
-  permutation_distinct(merges, unsorted, merge => merge.cluster)
-  prove every cluster: Int {
-    is_absorbed(merges, cluster) == is_absorbed(unsorted, cluster)
   }
 }

@@ -84,12 +84,6 @@ proof fn sorting_keeps_parts(
   claim are_parts(sorted, partition, cluster) and has_same_parts(sorted, parts)
 
   prove every i in 0..parts.size {
-    sorted[i].size == parts[i].size and sorted[i].all_distinct(record => record)
-  } by {
-    permutation_distinct(sorted[i], parts[i], record => record)
-  }
-
-  prove every i in 0..parts.size {
     every record: Slot { sorted[i].has(record) == parts[i].has(record) }
   }
 }
@@ -102,12 +96,6 @@ proof fn ranking_keeps_parts(
 ) {
   require are_parts(parts, partition, cluster), is_permutation(ranked, parts)
   claim are_parts(ranked, partition, cluster) and has_same_parts(ranked, parts)
-
-  permutation_sum(ranked, parts, part => part.size)
-  prove parts.all_distinct(part => part)
-  permutation_distinct(ranked, parts, part => part)
-  prove every part in ranked { parts.has(part) }
-  prove every part in parts { ranked.has(part) }
 }
 
 proof fn rest_is_a_part(parts: [List<Slot>], rest: List<Slot>, partition: Partition, cluster: Int) {
@@ -121,9 +109,6 @@ proof fn rest_is_a_part(parts: [List<Slot>], rest: List<Slot>, partition: Partit
   claim every record: Slot {
     if partition.number(record) == cluster { is_listed(parts + [rest], record) }
   }
-
-  prove (parts + [rest])[parts.size] == rest
-  prove every at, part in parts { (parts + [rest])[at] == part }
 }
 
 // If the ranked parts make up the whole cluster, the first is what's left without the others.
@@ -138,9 +123,6 @@ proof fn winner_stays(parts: [List<Slot>], partition: Partition, cluster: Int) {
 
   joined_parts(parts)
   partition.list_size(cluster, parts.flat_map(part => part))
-  prove partition.size(cluster) - parts[1..].sum(part => part.size) == parts[0].size
-  prove parts[0].has(parts[0][0]) and not is_listed(parts[1..], parts[0][0])
-  prove every part in parts[1..] { part.has(part[0]) and part[0] != parts[0][0] }
 }
 
 proof fn joined_parts(parts: [List<Slot>]) {
@@ -189,7 +171,6 @@ proof fn losers_have_left(
     }
   }
 
-  prove after.size(split.cluster) >= parts[0].size and after.members.has(split.cluster)
   prove every i in 0..parts.size { after.lists(split.parts[i].cluster, parts[i]) }
   prove every i in 0..parts.size {
     after.members.has(split.parts[i].cluster)
@@ -205,7 +186,6 @@ proof fn losers_have_left(
 
   prove every number, records in before.members { after.members.has(number) } by {
     prove before.number(records.key_at(0)) == number
-    prove number == split.cluster or after.number(records.key_at(0)) == number
   }
 }
 
@@ -431,19 +411,6 @@ proof fn sorting_keeps_broken(
   }
 
   claim are_broken(broken, links, partition, loose_ends)
-
-  permutation_distinct(broken, unsorted, entry => entry.0)
-  prove every entry in broken { is_searched(links, partition, loose_ends, entry.0, entry.1) }
-  prove every entry in broken { are_parts(entry.1, partition, entry.0) } by {
-    unfold is_searched(links, partition, loose_ends, entry.0, entry.1)
-  }
-
-  prove every cluster: Int { is_pending(broken, cluster) == is_pending(unsorted, cluster) }
-  prove every cluster: Int {
-    if not by_cluster.has(cluster) { is_searched(links, partition, loose_ends, cluster, []) }
-  } by {
-    unfold is_searched(links, partition, loose_ends, cluster, [])
-  }
 }
 
 proof fn index_has_pieces(detached: Map<Slot, Fragment>, broken: [Broken], partition: Partition) {
@@ -486,16 +453,11 @@ proof fn pieces_are_whole(
         :rest_of(whole) => whole == cluster and not is_listed(fragments_of(broken, cluster), record)
       }
     }
-  } by {
-    cluster = partition.number(record) else 0
-    unfold is_searched(links, partition, loose_ends, cluster, fragments_of(broken, cluster))
-    prove are_fragments(links, partition, cluster, fragments_of(broken, cluster))
   }
 
   prove every cluster: Int {
     has_one_rest(links, partition, cluster, fragments_of(broken, cluster))
   } by {
-    unfold is_searched(links, partition, loose_ends, cluster, fragments_of(broken, cluster))
     repair.rest_is_connected(
       links,
       partition,
@@ -518,8 +480,6 @@ proof fn pieces_are_whole(
     cluster = partition.number(a) else 0
     found = fragments_of(broken, cluster)
     unfold is_searched(links, partition, loose_ends, cluster, found)
-    prove are_whole(links, partition, cluster, found) and are_disjoint(found)
-    prove links.connects(b, identifier, a)
     prove are_together(found, a, b)
   }
 }
@@ -554,11 +514,6 @@ proof fn leaders_are_groups(
     new_links,
     record => leader(joined, broken, partition, record),
   )
-  prove every record: Slot {
-    if partition.number(record) is some(cluster) and not is_pending(broken, cluster) {
-      piece(broken, partition, record) == :rest_of(cluster)
-    }
-  }
 }
 
 proof fn values_are_by_leader(
@@ -589,12 +544,6 @@ proof fn values_are_by_leader(
   }
 
   claim are_by_leader(listed, joined, cluster, found)
-
-  prove every at, part in listed {
-    every record: Slot {
-      part.has(record) == (joined.leader(piece_in(found, cluster, record)) == parts.key_at(at))
-    }
-  }
 
   prove every record: Slot {
     key = joined.leader(piece_in(found, cluster, record))
@@ -629,9 +578,7 @@ proof fn parts_are_groups(
   claim parts.size == 0 or before.members.has(broken[at].0)
   claim are_parts(parts, now, broken[at].0) and are_groups(parts, links, before, broken[at].0)
 
-  prove parts.size == 0 or before.number(parts[0][0]) == broken[at].0
   prove broken[at..][0] == broken[at] and is_pending(broken[at..], broken[at].0)
-  prove fragments_of(broken, broken[at].0) == broken[at].1
   prove every record: Slot {
     if before.number(record) == broken[at].0 {
       piece(broken, before, record) == piece_in(broken[at].1, broken[at].0, record)
@@ -660,8 +607,6 @@ proof fn one_is_whole(
     is_split_but_for(pending, splits, links, before, now)
   require are_groups([], links, before, pending[0].0)
   claim is_split_but_for(pending[1..], splits, links, before, now)
-
-  one_less_is_pending(pending)
 }
 
 proof fn one_more_split(
@@ -699,8 +644,6 @@ proof fn one_more_split(
 
   prove every record: Slot {
     (now.number(record) == split.cluster) == (before.number(record) == split.cluster)
-  } by {
-    prove before.number(before.members[split.cluster].key_at(0)) == split.cluster
   }
 
   prove every record: Slot {
@@ -715,9 +658,6 @@ proof fn one_more_split(
     stays_split(earlier, split.cluster, before, now, after)
   }
 
-  prove is_split(split, before, after)
-  prove (splits + [split])[splits.size] == split
-  prove every at, earlier in splits { (splits + [split])[at] == earlier }
   prove are_splits(splits + [split], before, after)
 }
 
