@@ -10,7 +10,7 @@ import ./core/changes
 import ./core/clustering { Clustering }
 import ./core/grouping { Path }
 import ./core/links { Links }
-import ./core/reports { is_true_report }
+import ./core/reports { is_true_report, retires_real_clusters }
 import ./core/slots { Slot, Slots }
 
 // The most records that an identifier can be on and still link them.
@@ -95,6 +95,7 @@ pub proof fn Collection.can_be_followed(self, made: Changes<K>, before: Collecti
 pub fn Collection.new(limit: Limit) -> Collection<K, I> {
   claim result.limit() == limit
   claim every key: K { not result.has(key) }
+  claim every number: Int { not result.is_retired(number) }
 
   Collection { keys: Slots.new(), identifiers: Slots.new(), clustering: Clustering.new(limit) }
 }
@@ -347,6 +348,7 @@ pub spec fn Collection.reports(self, made: Changes<K>, before: Collection<K, I>)
     and any changed: Changes<Slot> {
       @has_keys(made, changed)
         and is_true_report(changed, before.clustering.partition, @clustering.partition)
+        and retires_real_clusters(changed, before.clustering.partition)
     }
 }
 

@@ -6,7 +6,7 @@ import ./links { Limit, Links }
 import ./merging { is_absorbed }
 import ./partition { Partition, retires_for_good }
 import ./repair { Cause, is_repairable }
-import ./reports { is_true_report, leads_through, lists_retired }
+import ./reports { is_true_report, leads_through, lists_retired, retires_real_clusters }
 import ./slots { Slot }
 import ./splitting
 
@@ -21,7 +21,7 @@ pub type Clustering { pub readonly links: Links, pub readonly partition: Partiti
   claim every method { retires_for_good(old @partition, @partition) }
 
 pub fn Clustering.new(limit: Limit) -> Clustering {
-  claim result.links.limit == limit
+  claim result.links.limit == limit and result.partition.last_number == 0
   claim every record: Slot { not result.partition.has(record) }
 
   Clustering { links: Links.new(limit), partition: Partition.new() }
@@ -34,6 +34,7 @@ pub fn Clustering.insert(edit self, record: Slot, take identifiers: Set<Slot>) -
   claim @partition.number(record) == result.cluster
   claim is_true_report(result, old @partition, @partition)
   claim lists_retired(result.retired, old @partition, @partition)
+  claim retires_real_clusters(result, old @partition)
 
   // The record is in no cluster yet, so its neighbors are connected through the first of them.
   disturbance = @links.set(record, identifiers)
@@ -68,6 +69,7 @@ pub fn Clustering.update(edit self, record: Slot, take identifiers: Set<Slot>) -
   claim @partition.number(record) == result.cluster
   claim is_true_report(result, old @partition, @partition)
   claim lists_retired(result.retired, old @partition, @partition)
+  claim retires_real_clusters(result, old @partition)
 
   disturbance = @links.set(record, identifiers)
   new_links = disturbance.new_links(record)
@@ -94,6 +96,7 @@ pub fn Clustering.remove(edit self, record: Slot) -> Changes<Slot> {
   claim (old @partition).number(record) == result.cluster
   claim is_true_report(result, old @partition, @partition)
   claim lists_retired(result.retired, old @partition, @partition)
+  claim retires_real_clusters(result, old @partition)
 
   cluster = @partition.cluster_of(record)
   @partition.remove(record)

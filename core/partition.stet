@@ -173,6 +173,7 @@ pub spec fn retires_for_good(before: Partition, after: Partition) -> Bool {
 }
 
 pub fn Partition.new() -> Partition {
+  claim result.last_number == 0
   claim every record: Slot { not result.has(record) }
 
   Partition {}

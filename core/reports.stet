@@ -1,7 +1,7 @@
 // What it means for the returned changes to be true. None of this runs.
 
 import ./changes { Changes, Merge, Split }
-import ./merging { are_merges }
+import ./merging { are_merges, is_absorbed }
 import ./partition { Partition }
 import ./slots { Slot }
 import ./splitting { are_splits }
@@ -47,6 +47,13 @@ pub spec fn is_overlap(between: Partition, before: Partition, after: Partition) 
 pub spec fn lists_retired(retired: [Int], before: Partition, after: Partition) -> Bool {
   every number: Int {
     retired.has(number) == (after.is_retired(number) and not before.is_retired(number))
+  }
+}
+
+// No number is retired without having been a cluster's, if only between the splits and the merges.
+pub spec fn retires_real_clusters(changes: Changes<Slot>, before: Partition) -> Bool {
+  every number in changes.retired {
+    before.members.has(number) or is_absorbed(changes.merges, number)
   }
 }
 

@@ -48,6 +48,7 @@ proof fn Collection.is_reported(
   require @has_keys(made, changed), @keeps_slots(before)
   require is_true_report(changed, before.clustering.partition, @clustering.partition)
   require reports.lists_retired(changed.retired, before.clustering.partition, @clustering.partition)
+  require retires_real_clusters(changed, before.clustering.partition)
   claim @reports(made, before)
 }
 
