@@ -28,7 +28,7 @@ pub fn Clustering.new(limit: Limit) -> Clustering {
 }
 
 pub fn Clustering.insert(edit self, record: Slot, take identifiers: Set<Slot>) -> Changes<Slot> {
-  proved require not @partition.has(record)
+  require not @partition.has(record)
   claim @links.stores(old @links, record, old identifiers)
   claim @partition.keeps_records_except(old @partition, record) and @partition.is_youngest(record)
   claim @partition.number(record) == result.cluster
@@ -63,7 +63,7 @@ pub fn Clustering.insert(edit self, record: Slot, take identifiers: Set<Slot>) -
 }
 
 pub fn Clustering.update(edit self, record: Slot, take identifiers: Set<Slot>) -> Changes<Slot> {
-  proved require @partition.has(record)
+  require @partition.has(record)
   claim @links.stores(old @links, record, old identifiers)
   claim @partition.keeps_records(old @partition)
   claim @partition.number(record) == result.cluster

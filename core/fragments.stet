@@ -94,7 +94,7 @@ pub spec fn are_whole(
 
 // Returns the records of every fragment but one, which is the rest of the cluster. Only links
 // between the cluster's own records count. Each fragment must have one of the loose ends.
-pub fn detached(
+internal fn detached(
   links: Links,
   partition: Partition,
   cluster: Int,

@@ -51,14 +51,14 @@ pub spec fn is_split(split: Split<Slot>, before: Partition, after: Partition) ->
 // Splits each cluster whose records are no longer all connected. `new_links` are the pairs of
 // records that the same change has connected. Fragments that they hold together, even by way of
 // another cluster, count as one part, so that no cluster is split only to be merged back.
-pub fn split_all(
+internal fn split_all(
   edit partition: Partition,
   links: Links,
   loose_ends: [Slot],
   new_links: [(Slot, Slot)],
 ) -> List<Split<Slot>> {
-  claim retires_for_good(old partition, partition) and partition.keeps_records(old partition)
   proved require is_repairable(links, partition, loose_ends, new_links)
+  claim retires_for_good(old partition, partition) and partition.keeps_records(old partition)
   claim are_splits(result, old partition, partition)
   claim every number: Int {
     partition.is_retired(number) == (old partition).is_retired(number)
