@@ -87,7 +87,7 @@ internal fn split_all(
 
     spec before = partition
     spec earlier = splits
-    parts = parts_of(edit joined, cluster, found)
+    parts = parts_of(edit joined, :rest_of(cluster), found)
     proof parts_are_groups(parts, broken, at, known, earlier, links, old partition, partition)
     if parts.is_empty() {
       proof one_is_whole(broken[at..], splits, links, old partition, partition)
@@ -223,46 +223,45 @@ fn index_of(broken: [Broken]) -> Map<Slot, Fragment> {
 // Puts together the fragments that have been joined, and leaves out those joined to the rest.
 fn parts_of(
   edit joined: Components<Fragment>,
-  cluster: Int,
+  rest: Fragment,
   found: [List<Slot>],
 ) -> List<List<Slot>> {
   proved require are_disjoint(found)
   claim every fragment: Fragment { joined.leader(fragment) == (old joined).leader(fragment) }
-  claim are_by_leader(result, old joined, cluster, found)
+  claim are_by_leader(result, old joined, rest, found)
 
   spec known = joined
-  rest = joined.find(:rest_of(cluster))
+  staying = joined.find(rest)
   var parts = Map<Fragment, List<Slot>>()
   for at, fragment in found {
     invariant every other: Fragment { joined.leader(other) == known.leader(other) }
     invariant every key, part in parts {
-      key != rest and part.size > 0 and part.all_distinct(record => record)
+      key != staying and part.size > 0 and part.all_distinct(record => record)
     }
 
     invariant every key, part in parts {
       every record in part {
-        is_listed(found[..at], record) and known.leader(piece_in(found, cluster, record)) == key
+        is_listed(found[..at], record) and known.leader(piece_in(found, rest, record)) == key
       }
     }
 
     invariant every done in found[..at] {
       every record in done {
-        key = known.leader(piece_in(found, cluster, record))
-        key == rest or (parts.get(key) is some(part) and part.has(record))
+        key = known.leader(piece_in(found, rest, record))
+        key == staying or (parts.get(key) is some(part) and part.has(record))
       }
     }
 
     prove every record in fragment {
-      not is_listed(found[..at], record)
-        and piece_in(found, cluster, record) == :detached(fragment[0])
+      not is_listed(found[..at], record) and piece_in(found, rest, record) == :detached(fragment[0])
     }
 
     key = joined.find(:detached(fragment[0]))
-    if key != rest { parts.get_or_insert(key, []).extend(fragment) }
+    if key != staying { parts.get_or_insert(key, []).extend(fragment) }
   }
 
   listed = parts.values()
-  proof values_are_by_leader(listed, parts, known, cluster, found)
+  proof values_are_by_leader(listed, parts, known, rest, found)
   listed
 }
 

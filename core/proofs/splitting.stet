@@ -258,10 +258,10 @@ spec fn fragments_of(broken: [Broken], cluster: Int) -> [List<Slot>] {
 }
 
 // The fragment that has a record, or else the rest of its cluster.
-spec fn piece_in(found: [List<Slot>], cluster: Int, record: Slot) -> Fragment {
+spec fn piece_in(found: [List<Slot>], rest: Fragment, record: Slot) -> Fragment {
   opaque
 
-  claim is_listed(found, record) or result == :rest_of(cluster)
+  claim is_listed(found, record) or result == rest
   claim if are_disjoint(found) {
     every fragment in found {
       if fragment.has(record) { result == :detached(fragment[0]) }
@@ -271,13 +271,13 @@ spec fn piece_in(found: [List<Slot>], cluster: Int, record: Slot) -> Fragment {
   if found.find_where(fragment => fragment.has(record)) is some(at) {
     :detached(found[at][0])
   } else {
-    :rest_of(cluster)
+    rest
   }
 }
 
 spec fn piece(broken: [Broken], partition: Partition, record: Slot) -> Fragment {
   cluster = partition.number(record) else 0
-  piece_in(fragments_of(broken, cluster), cluster, record)
+  piece_in(fragments_of(broken, cluster), :rest_of(cluster), record)
 }
 
 spec fn leader(
@@ -343,7 +343,7 @@ spec fn joins_groups(
 spec fn are_by_leader(
   parts: [List<Slot>],
   joined: Components<Fragment>,
-  cluster: Int,
+  rest: Fragment,
   found: [List<Slot>],
 ) -> Bool {
   are_disjoint(parts)
@@ -353,8 +353,7 @@ spec fn are_by_leader(
     and every a: Slot {
       every b: Slot {
         are_together(parts, a, b)
-          == (joined.leader(piece_in(found, cluster, a))
-            == joined.leader(piece_in(found, cluster, b)))
+          == (joined.leader(piece_in(found, rest, a)) == joined.leader(piece_in(found, rest, b)))
       }
     }
 }
@@ -520,34 +519,32 @@ proof fn values_are_by_leader(
   listed: [List<Slot>],
   parts: Map<Fragment, List<Slot>>,
   joined: Components<Fragment>,
-  cluster: Int,
+  rest: Fragment,
   found: [List<Slot>],
 ) {
-  spec rest = joined.leader(:rest_of(cluster))
-
   require listed.size == parts.size, every at, part in listed { part == parts.value_at(at) }
   require every key, part in parts {
-    key != rest and part.size > 0 and part.all_distinct(record => record)
+    key != joined.leader(rest) and part.size > 0 and part.all_distinct(record => record)
   }
 
   require every key, part in parts {
     every record in part {
-      is_listed(found, record) and joined.leader(piece_in(found, cluster, record)) == key
+      is_listed(found, record) and joined.leader(piece_in(found, rest, record)) == key
     }
   }
 
   require every fragment in found {
     every record in fragment {
-      key = joined.leader(piece_in(found, cluster, record))
-      key == rest or (parts.get(key) is some(part) and part.has(record))
+      key = joined.leader(piece_in(found, rest, record))
+      key == joined.leader(rest) or (parts.get(key) is some(part) and part.has(record))
     }
   }
 
-  claim are_by_leader(listed, joined, cluster, found)
+  claim are_by_leader(listed, joined, rest, found)
 
   prove every record: Slot {
-    key = joined.leader(piece_in(found, cluster, record))
-    key == rest or (parts.position(key) is some(at) and listed[at].has(record))
+    key = joined.leader(piece_in(found, rest, record))
+    key == joined.leader(rest) or (parts.position(key) is some(at) and listed[at].has(record))
   }
 }
 
@@ -573,7 +570,7 @@ proof fn parts_are_groups(
 ) {
   require 0 <= at < broken.size, is_rising(broken), are_parts(broken[at].1, before, broken[at].0)
   require joins_groups(joined, broken, links, before),
-    are_by_leader(parts, joined, broken[at].0, broken[at].1)
+    are_by_leader(parts, joined, :rest_of(broken[at].0), broken[at].1)
   require is_split_but_for(broken[at..], splits, links, before, now)
   claim parts.size == 0 or before.members.has(broken[at].0)
   claim are_parts(parts, now, broken[at].0) and are_groups(parts, links, before, broken[at].0)
@@ -581,7 +578,7 @@ proof fn parts_are_groups(
   prove broken[at..][0] == broken[at] and is_pending(broken[at..], broken[at].0)
   prove every record: Slot {
     if before.number(record) == broken[at].0 {
-      piece(broken, before, record) == piece_in(broken[at].1, broken[at].0, record)
+      piece(broken, before, record) == piece_in(broken[at].1, :rest_of(broken[at].0), record)
     }
   }
 }
