@@ -14,6 +14,7 @@
 5. I'm told of every merge and split, and of none that didn't happen.
 6. Any two records in one cluster can be explained by a chain of identifiers that really link them.
 7. A change that's refused changes nothing.
+8. A change that's accepted stores just what I gave it, and leaves my other records' identifiers and my limit alone.
 
 ## Other rules
 - Cluster numbers count up from 1. The parts that one change splits off are numbered in order of the cluster that they left, and then largest first, with ties going to the oldest record. An inserted record that needs a number gets it last.

@@ -63,16 +63,28 @@ A change doesn't regroup everything. It searches outward from the links that it 
 | One change that splits or merges a million clusters | 1 s |
 
 ## What's proved
-These hold for every call that returns. The proofs are checked for the types of key and identifier that the demo and test/scale.stet use.
-- A cluster number that falls out of use is retired, stays retired, and is never a record's cluster again.
-- A change is refused exactly when its key is a duplicate or unknown, and then it changes nothing.
-- `explain` returns none exactly when the two records have different cluster numbers. A chain that it returns leads from one to the other without a gap, and each link is an identifier that's stored for both of its records, and for no more records than the limit.
-- The records that are counted toward an identifier's limit are exactly those that it's stored for.
-- Of the parts that are ranked in a split, the largest comes first, and a tie goes to the one whose first record is oldest. Finding the parts, and giving the number to the winner, are only tested.
+These hold for every call that returns. The claims are in clusters.stet, and the last column says where to read on.
+
+| Rule | Where |
+|-|-|
+| Two records are in the same cluster exactly when a chain of shared identifiers connects them, leaving out any identifier that's on more records than the limit. | `Collection.is_regrouped`. core/repair.stet has the argument. |
+| When a cluster splits, its largest part keeps the number, and a tie goes to the part with the oldest record. The other parts get new numbers. A merge's survivor is chosen as NOTES.md says. | `is_split` in core/splitting.stet, and `is_fair` in core/merging.stet |
+| The changes list every split and merge, once, and no others. Each part or absorbed cluster lists just its records, oldest first. Nothing is split only to be merged back. | core/reports.stet |
+| No record changes its number without being listed, and none is listed unless it does, so a table that follows the changes stays right. `cluster` is the changed record's number. | `Collection.can_be_followed` |
+| `retired` has just the numbers that the change retired. A number that falls out of use is retired, stays retired, and is never a record's cluster again. | `Collection.reports`, and the claims on `Collection` |
+| After `insert` or `update`, the record is there with just the identifiers that were given, and after `remove` it's gone. Every other record stays, and keeps its identifiers. The limit is always the one that was given. | `Collection.stores`, `Collection.keeps_others` and `Collection.new` |
+| An inserted record is the youngest, and no change alters which of two records is older. | `Collection.insert` and `Collection.keeps_ages` |
+| A change is refused exactly when its key is a duplicate or unknown, and then it changes nothing. | `insert`, `update` and `remove` |
+| `explain` returns a chain exactly when the two records are in one cluster. The chain leads from one to the other without a gap, and each link is an identifier that both of its records carry, and that isn't a placeholder. | `Collection.explain` |
+| `members` and `carriers` list just the right records, oldest first, and `size_of` counts the members. `identifiers_of`, `cluster_numbers` and `placeholders` leave nothing out and add nothing, and `is_placeholder` goes by the true count. | Each of those calls |
+
+The clustering doesn't depend on your types, and is proved once. The layer that maps your keys and identifiers onto it is proved for the types that the demo and test/scale.stet use, and the two named lemmas for Ints. The proofs take the claims of Stet's own libraries as given, such as those of its sorts and `UnionFind`.
 
 ## What's only tested
-- The clusters equal those found by regrouping from scratch, with placeholders left out.
-- The right cluster keeps its number, and the changes list every merge and split and nothing else.
-- The limit and a record's identifiers are stored as they were given, and a chain is a shortest one.
+- A valid call returns: it doesn't panic or run forever. Indexes, arithmetic and a few assumptions, such as that a split leaves some records behind, are checked at run time.
+- A chain is a shortest one.
+- Which new number each part gets, and that numbers count up from 1 without gaps.
+- The order of `retired`, `cluster_numbers` and `identifiers_of`, that `retired` and `placeholders` have no repeats, and `record_count`.
+- The speed.
 
-These are compared with a plain model (tests/model.tests) after every change to every four records of three identifiers, at limits of 2 and 3, and in generated runs of up to 40 records. test/scale.stet also regroups 100,000 records from scratch. That a chain exists between two records of one cluster is checked on every call of `explain`.
+All but the speed are compared with a plain model (tests/model.tests), as the proved rules are too. That's done after every change to every four records of three identifiers, at limits of 2 and 3, and in generated runs of up to 40 records, which also check the chains. test/scale.stet regroups 100,000 records from scratch, and test/importer.sh releases the example above from a project of its own.
