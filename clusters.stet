@@ -220,12 +220,13 @@ pub fn Collection.members(self, cluster: Int) -> List<K>? {
     every key: K { @number(key) != cluster }
   }
 
-  @oldest_first(try @clustering.partition.members.get(cluster))
+  roster = try @clustering.partition.members.get(cluster)
+  @oldest_first(roster.records)
 }
 
 // Counts a cluster's records without listing them.
 pub fn Collection.size_of(self, cluster: Int) -> Size? {
-  @clustering.partition.members.get(cluster)?.size
+  @clustering.partition.members.get(cluster)?.records.size
 }
 
 // Whether a cluster once had this number, and no longer does.
@@ -241,7 +242,7 @@ pub fn Collection.carriers(self, identifier: I) -> List<K> {
   claim @is_oldest_first(result) and result.size == @carrier_count(identifier)
 
   slot = @identifiers.find(identifier) else return []
-  @oldest_first(@clustering.links.carriers[slot])
+  @oldest_first(@clustering.links.carriers[slot].records)
 }
 
 // Whether more records carry an identifier than the limit.
@@ -418,7 +419,7 @@ fn forget_unused<I: Key + Copy + Owned>(edit known: Slots<I>, links: Links, iden
   }
 
   for identifier in identifiers {
-    if links.carriers[identifier].is_empty() { known.release(identifier) }
+    if links.carriers[identifier].records.is_empty() { known.release(identifier) }
   }
 }
 

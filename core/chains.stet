@@ -121,7 +121,7 @@ fn Side.widen(edit self, links: Links, other: Side) -> Slot? {
       }
 
       if links.is_placeholder(identifier) or not @crossed.add(identifier) { continue }
-      carriers = links.carriers[identifier]
+      carriers = links.carriers[identifier].records
       for to in carriers {
         invariant @is_sound(links) and not @has_reached(other.start)
         invariant @is_complete(links, waiting[at..])

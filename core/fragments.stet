@@ -9,7 +9,7 @@ part proofs/fragments
 
 import graph { UnionFind }
 import ./grouping { group }
-import ./links { Links, set_at }
+import ./links { Links, records_at }
 import ./partition { Partition }
 import ./slots { Slot }
 
@@ -52,8 +52,8 @@ pub spec fn is_followed(
   identifier: Slot,
 ) -> Bool {
   2 <= links.carrier_count(identifier) <= links.limit
-    and (partition.number(links.carriers[identifier].key_at(0)) == cluster
-      or partition.number(links.carriers[identifier].key_at(1)) == cluster)
+    and (partition.number(links.carriers[identifier].records.key_at(0)) == cluster
+      or partition.number(links.carriers[identifier].records.key_at(1)) == cluster)
 }
 
 // Each fragment is some connected records of the cluster.
@@ -152,7 +152,7 @@ fn leads_into(cluster: Int, node: Node, links: Links, partition: Partition) -> B
     // the changed record. So two of them show whether the rest are worth a look. If it didn't, the
     // cluster never depended on it.
     :identifier(identifier) => {
-      carriers = links.carriers[identifier]
+      carriers = links.carriers[identifier].records
       if carriers.size < 2 or links.is_placeholder(identifier) { return false }
       partition.is_in(carriers.key_at(0), cluster) or partition.is_in(carriers.key_at(1), cluster)
     }
@@ -313,7 +313,7 @@ fn neighbor_at(cursor: Cursor, links: Links) -> Node? {
 
   match cursor.node {
     :record(record) => :identifier(try key_at(links.carried[record], cursor.edge))
-    :identifier(identifier) => :record(try key_at(links.carriers[identifier], cursor.edge))
+    :identifier(identifier) => :record(try key_at(links.carriers[identifier].records, cursor.edge))
   }
 }
 

@@ -1,6 +1,7 @@
 // Which records carry which identifiers, and which of those identifiers link them. It knows nothing
 // of clusters.
 
+import ./roster { Roster }
 import ./slots { Slot }
 
 pub type Limit = Int where it >= 0
@@ -9,12 +10,12 @@ pub type Limit = Int where it >= 0
 pub type Links {
   pub readonly limit: Limit,
   pub readonly carried: List<Set<Slot>>,
-  pub readonly carriers: List<Set<Slot>>,
+  pub readonly carriers: List<Roster>,
 }
   // An identifier's carriers are exactly the records that carry it, so its count is never stale.
   claim every record: Slot {
     every identifier: Slot {
-      has(@carried, record, identifier) == has(@carriers, identifier, record)
+      has(@carried, record, identifier) == lists(@carriers, identifier, record)
     }
   }
 
@@ -22,12 +23,20 @@ spec fn has(sets: [Set<Slot>], at: Slot, member: Slot) -> Bool {
   at < sets.size and sets[at].has(member)
 }
 
+spec fn lists(carriers: [Roster], identifier: Slot, record: Slot) -> Bool {
+  identifier < carriers.size and carriers[identifier].records.has(record)
+}
+
+pub spec fn Links.identifiers_of(self, record: Slot) -> Set<Slot> {
+  if record < @carried.size { @carried[record] } else { Set() }
+}
+
 pub spec fn Links.carries(self, record: Slot, identifier: Slot) -> Bool {
   has(@carried, record, identifier)
 }
 
 pub spec fn Links.carrier_count(self, identifier: Slot) -> Int {
-  if identifier < @carriers.size { @carriers[identifier].size } else { 0 }
+  if identifier < @carriers.size { @carriers[identifier].records.size } else { 0 }
 }
 
 // The record has these identifiers, and the limit and all other records are as they were before.
@@ -49,7 +58,7 @@ pub spec fn Links.connects(self, a: Slot, identifier: Slot, b: Slot) -> Bool {
   has(@carried, a, identifier)
     and has(@carried, b, identifier)
     and identifier < @carriers.size
-    and @carriers[identifier].size <= @limit
+    and @carriers[identifier].records.size <= @limit
 }
 
 // Whether this is true of every two records that are linked.
@@ -79,8 +88,8 @@ pub spec fn Disturbance.describes(self, before: Links, after: Links, record: Slo
   (every identifier: Slot {
     @covers(
       record,
-      set_at(before.carriers, identifier),
-      set_at(after.carriers, identifier),
+      records_at(before.carriers, identifier),
+      records_at(after.carriers, identifier),
       after.limit,
     )
   }) and @is_real(after.carriers, after.limit, record)
@@ -109,19 +118,21 @@ pub spec fn Disturbance.covers(
   }
 }
 
-pub spec fn Disturbance.is_real(self, carriers: [Set<Slot>], limit: Limit, record: Slot) -> Bool {
+pub spec fn Disturbance.is_real(self, carriers: [Roster], limit: Limit, record: Slot) -> Bool {
   (every other in @new_neighbors { other != record and share(carriers, limit, record, other) })
     and every pair in @revived {
       pair.0 != record and pair.1 != record and share(carriers, limit, pair.0, pair.1)
     }
 }
 
-pub spec fn share(carriers: [Set<Slot>], limit: Limit, a: Slot, b: Slot) -> Bool {
-  any records in carriers { records.has(a) and records.has(b) and records.size <= limit }
+pub spec fn share(carriers: [Roster], limit: Limit, a: Slot, b: Slot) -> Bool {
+  any roster in carriers {
+    roster.records.has(a) and roster.records.has(b) and roster.records.size <= limit
+  }
 }
 
-pub spec fn set_at(sets: [Set<Slot>], index: Slot) -> Set<Slot> {
-  if index < sets.size { sets[index] } else { Set() }
+pub spec fn records_at(carriers: [Roster], identifier: Slot) -> Set<Slot> {
+  if identifier < carriers.size { carriers[identifier].records } else { Set() }
 }
 
 // It has all that it had before.
@@ -133,7 +144,9 @@ spec fn Disturbance.includes(self, before: Disturbance) -> Bool {
 
 pub fn Links.new(limit: Limit) -> Links { Links { limit, carried: [], carriers: [] } }
 
-pub fn Links.is_placeholder(self, identifier: Slot) -> Bool { @carriers[identifier].size > @limit }
+pub fn Links.is_placeholder(self, identifier: Slot) -> Bool {
+  @carriers[identifier].records.size > @limit
+}
 
 // Replaces a record's identifiers. A record that's new had none, and one that's removed gets none.
 pub fn Links.set(edit self, record: Slot, take identifiers: Set<Slot>) -> Disturbance {
@@ -148,17 +161,22 @@ pub fn Links.set(edit self, record: Slot, take identifiers: Set<Slot>) -> Distur
   for identifier in before {
     invariant every other: Slot {
       every key: Slot {
-        has(@carriers, key, other)
-          == (has(carriers_before, key, other)
+        lists(@carriers, key, other)
+          == (lists(carriers_before, key, other)
             and (other != record or identifiers.has(key) or _rest.has(key)))
       }
     }
 
     invariant every key: Slot {
       if before.has(key) and not identifiers.has(key) and not _rest.has(key) {
-        disturbance.covers(record, set_at(carriers_before, key), set_at(@carriers, key), @limit)
+        disturbance.covers(
+          record,
+          records_at(carriers_before, key),
+          records_at(@carriers, key),
+          @limit,
+        )
       } else {
-        identical(set_at(@carriers, key), set_at(carriers_before, key))
+        identical(records_at(@carriers, key), records_at(carriers_before, key))
       }
     }
 
@@ -166,56 +184,63 @@ pub fn Links.set(edit self, record: Slot, take identifiers: Set<Slot>) -> Distur
       pair.0 != record and pair.1 != record and any key in before {
         not identifiers.has(key)
           and not _rest.has(key)
-          and has(@carriers, key, pair.0)
-          and has(@carriers, key, pair.1)
-          and @carriers[key].size <= @limit
+          and lists(@carriers, key, pair.0)
+          and lists(@carriers, key, pair.1)
+          and @carriers[key].records.size <= @limit
       }
     }
 
     if identifiers.has(identifier) { continue }
-    @carriers[identifier].swap_remove(record)
-    disturbance.note_dropped(record, @carriers[identifier], @limit)
+    @carriers[identifier].remove(record)
+    disturbance.note_dropped(record, @carriers[identifier].records, @limit)
   }
 
   for identifier in identifiers {
     invariant every other: Slot {
       every key: Slot {
-        has(@carriers, key, other)
+        lists(@carriers, key, other)
           == if other == record {
             identifiers.has(key) and (before.has(key) or not _rest.has(key))
           } else {
-            has(carriers_before, key, other)
+            lists(carriers_before, key, other)
           }
       }
     }
 
     invariant every key: Slot {
       if identifiers.has(key) and not before.has(key) and _rest.has(key) {
-        set_at(@carriers, key).size == set_at(carriers_before, key).size
-          and identical(set_at(@carriers, key), set_at(carriers_before, key))
+        records_at(@carriers, key).size == records_at(carriers_before, key).size
+          and identical(records_at(@carriers, key), records_at(carriers_before, key))
       } else {
-        disturbance.covers(record, set_at(carriers_before, key), set_at(@carriers, key), @limit)
+        disturbance.covers(
+          record,
+          records_at(carriers_before, key),
+          records_at(@carriers, key),
+          @limit,
+        )
       }
     }
 
     invariant every pair in disturbance.revived {
       pair.0 != record and pair.1 != record and any key in before {
         not identifiers.has(key)
-          and has(@carriers, key, pair.0)
-          and has(@carriers, key, pair.1)
-          and @carriers[key].size <= @limit
+          and lists(@carriers, key, pair.0)
+          and lists(@carriers, key, pair.1)
+          and @carriers[key].records.size <= @limit
       }
     }
 
     invariant every other in disturbance.new_neighbors {
       other != record and any key in identifiers {
-        not _rest.has(key) and has(@carriers, key, other) and @carriers[key].size <= @limit
+        not _rest.has(key)
+          and lists(@carriers, key, other)
+          and @carriers[key].records.size <= @limit
       }
     }
 
     if before.has(identifier) { continue }
-    @carriers.grow_to(identifier + 1, Set())
-    disturbance.note_gained(@carriers[identifier], @limit)
+    @carriers.grow_to(identifier + 1, Roster.new())
+    disturbance.note_gained(@carriers[identifier].records, @limit)
     @carriers[identifier].add(record)
   }
 

@@ -248,7 +248,8 @@ fn largest(partition: Partition, clusters: [Int]) -> Int {
       and every other in clusters[..at] { other == best or partition.outranks(best, other) }
 
     cluster = clusters[at]
-    (size, best_size) = (partition.members[cluster].size, partition.members[best].size)
+    (size, best_size) =
+      (partition.members[cluster].records.size, partition.members[best].records.size)
 
     // Finding the oldest reads a whole cluster, but in a tie, one of the two has to move anyway.
     is_better = size > best_size
@@ -262,6 +263,6 @@ fn largest(partition: Partition, clusters: [Int]) -> Int {
 fn oldest_serial(partition: Partition, cluster: Int) -> Int {
   claim result == partition.first_serial(cluster)
 
-  serials = partition.members[cluster].map(record => partition.serial_of(record))
+  serials = partition.members[cluster].records.map(record => partition.serial_of(record))
   serials.min() else panic("a cluster is never empty")
 }

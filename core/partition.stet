@@ -1,6 +1,7 @@
 // Which cluster each record is in. This is the only module that gives out cluster numbers or
 // retires them. It knows nothing of identifiers.
 
+import ./roster { Roster }
 import ./slots { Slot }
 
 // A record with a lower serial is older.
@@ -8,7 +9,7 @@ pub data Place { cluster: Int, serial: Int }
 
 pub type Partition {
   pub readonly places: List<Place?> = [],
-  pub readonly members: Map<Int, Set<Slot>> = Map(),
+  pub readonly members: Map<Int, Roster> = Map(),
   pub readonly last_number: Int = 0,
   last_serial: Int = 0,
 }
@@ -18,12 +19,13 @@ pub type Partition {
   // A record is always in a cluster that's in use, and that lists it.
   claim every record, place in @places {
     if place is some(at) {
-      @members.has(at.cluster) and @members[at.cluster].has(record)
+      @members.has(at.cluster) and @members[at.cluster].records.has(record)
     }
   }
   // A cluster is never empty, and only lists its own records.
-  claim every cluster, records in @members {
-    records.size > 0 and every record in records { number_in(@places, record) == cluster }
+  claim every cluster, roster in @members {
+    roster.records.size > 0
+      and every record in roster.records { number_in(@places, record) == cluster }
   }
   // No two records are the same age.
   claim every record: Slot {
@@ -52,7 +54,7 @@ pub spec fn Partition.number(self, record: Slot) -> Int? { number_in(@places, re
 pub spec fn Partition.serial(self, record: Slot) -> Int? { serial_in(@places, record) }
 
 pub spec fn Partition.size(self, cluster: Int) -> Int {
-  if @members.get(cluster) is some(records) { records.size } else { 0 }
+  if @members.get(cluster) is some(roster) { roster.records.size } else { 0 }
 }
 
 pub spec fn Partition.is_older(self, a: Slot, b: Slot) -> Bool {
@@ -71,8 +73,8 @@ pub spec fn Partition.first_serial(self, cluster: Int) -> Int {
     any record: Slot { @number(record) == cluster and @serial(record) == result }
   }
 
-  records = @members.get(cluster) else return 0
-  records.keys().map(record => @serial(record) else 0).min() else 0
+  roster = @members.get(cluster) else return 0
+  roster.records.keys().map(record => @serial(record) else 0).min() else 0
 }
 
 // Cluster a has the better right to keep its number: it's larger, or it ties and has the oldest
@@ -97,7 +99,7 @@ pub proof fn Partition.same_rank(self, before: Partition, cluster: Int) {
   }
 
   if @keeps_cluster(before, cluster) and before.members.has(cluster) {
-    @list_size(cluster, before.members[cluster].keys())
+    @list_size(cluster, before.members[cluster].records.keys())
   }
 }
 
@@ -106,8 +108,8 @@ pub proof fn Partition.list_size(self, cluster: Int, records: [Slot]) {
   require every record: Slot { records.has(record) == (@number(record) == cluster) }
   claim @members.has(cluster) and @size(cluster) == records.size
 
-  pigeonhole(records, record => record, @members[cluster].keys())
-  pigeonhole(@members[cluster].keys(), record => record, records)
+  pigeonhole(records, record => record, @members[cluster].records.keys())
+  pigeonhole(@members[cluster].records.keys(), record => record, records)
 }
 
 // The same records are here, and are the same age.
@@ -240,8 +242,8 @@ pub fn Partition.remove(edit self, record: Slot) {
 
   cluster = @cluster_of(record)
   @places[record] = none
-  @members[cluster].swap_remove(record)
-  if @members[cluster].is_empty() { @members.swap_remove(cluster) }
+  @members[cluster].remove(record)
+  if @members[cluster].records.is_empty() { @members.swap_remove(cluster) }
 }
 
 // Moves some of a cluster's records to a new cluster, and returns its number.
@@ -281,7 +283,7 @@ pub fn Partition.absorb(edit self, cluster: Int, into: Int) -> List<Slot> {
       == if (old self).number(record) == cluster { into } else { (old self).number(record) }
   }
 
-  records = @oldest_first(@members[cluster].keys())
+  records = @oldest_first(@members[cluster].records.keys())
   for at, record in records {
     invariant @keeps_records(old self) and @last_number == old @last_number
     invariant every other: Slot {
@@ -320,7 +322,7 @@ fn Partition.put(edit self, record: Slot, cluster: Int?, serial: Int) -> Int {
   number = cluster else @last_number + 1
   if cluster is none {
     @last_number = number
-    @members[number] = Set()
+    @members[number] = Roster.new()
   }
 
   @members[number].add(record)

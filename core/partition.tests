@@ -19,9 +19,9 @@ test "a cluster is retired with its last record, and its number isn't given out 
 test "records keep their ages as they're split off and absorbed" {
   var partition = one_cluster([5, 3, 4])
   expect partition.split_off([4, 5]) == 2
-  expect partition.cluster_of(5) == 2 and partition.members[1] == Set.of([3])
+  expect partition.cluster_of(5) == 2 and partition.members[1].records == Set.of([3])
 
   expect partition.absorb(2, 1) == [5, 4]
   expect partition.is_retired(2) and partition.cluster_of(5) == 1
-  expect partition.oldest_first(partition.members[1].keys()) == [5, 3, 4]
+  expect partition.oldest_first(partition.members[1].records.keys()) == [5, 3, 4]
 }

@@ -3,7 +3,7 @@
 
 import ./fragments { are_fragments, are_whole, is_followed, is_listed }
 import ./grouping { are_real, group, is_grouped }
-import ./links { Disturbance, Links, set_at, share }
+import ./links { Disturbance, Links, records_at, share }
 import ./partition { Partition }
 import ./slots { Slot }
 
@@ -289,7 +289,8 @@ pub proof fn Cause.places_a_new_record(self, links: Links, partition: Partition)
         if links.connects(@record, identifier, other) { other == @record }
       }
     } by {
-      (before, after) = (set_at(@before.carriers, identifier), set_at(links.carriers, identifier))
+      (before, after) =
+        (records_at(@before.carriers, identifier), records_at(links.carriers, identifier))
       prove @disturbance.covers(@record, before, after, links.limit)
       prove after.has(@record) and after.has(other) and not before.has(@record)
       prove other == @record or before.has(other)
@@ -328,7 +329,7 @@ proof fn Cause.keeps_inner(
 
   grouping.linked_records_share_a_group(@before)
   if a != b and @before.connects(a, identifier, b) and links.connects(a, identifier, b) {
-    carriers = links.carriers[identifier]
+    carriers = links.carriers[identifier].records
     prove carriers.has(a) and carriers.has(b) and carriers.size >= 2
     other = carriers.key_at(if carriers.key_at(0) == @record { 1 } else { 0 })
     prove other != @record and links.carries(other, identifier)
@@ -352,7 +353,8 @@ proof fn Cause.ties_a_link<T: Exact>(
   require links.connects(a, identifier, b)
   claim label(@stand_in(partition, a)) == label(@stand_in(partition, b))
 
-  (before, after) = (set_at(@before.carriers, identifier), set_at(links.carriers, identifier))
+  (before, after) =
+    (records_at(@before.carriers, identifier), records_at(links.carriers, identifier))
   prove @disturbance.covers(@record, before, after, links.limit)
   prove after.has(a) and after.has(b)
   @links_its_neighbors(links, partition)
@@ -392,7 +394,8 @@ proof fn Cause.leaves_an_end(
   claim @disturbance.loose_ends.has(b)
     or any end in @disturbance.loose_ends { is_inner(links, partition, end, identifier, b) }
 
-  (before, after) = (set_at(@before.carriers, identifier), set_at(links.carriers, identifier))
+  (before, after) =
+    (records_at(@before.carriers, identifier), records_at(links.carriers, identifier))
   prove @disturbance.covers(@record, before, after, links.limit)
   prove before.has(a) and before.has(b)
   if after.size <= links.limit {

@@ -160,7 +160,7 @@ proof fn returns_nowhere(
 
   if between.number(record) != before.number(record) and before.number(record) is some(cluster) {
     prove between.members.has(cluster)
-    stayed = between.members[cluster].key_at(0)
+    stayed = between.members[cluster].records.key_at(0)
     prove between.number(stayed) == cluster and before.number(stayed) == cluster
     prove any merge in changes.merges { merge.cluster == cluster }
     prove after.number(stayed) == cluster

@@ -320,12 +320,12 @@ fn losers(partition: Partition, cluster: Int, take parts: List<List<Slot>>) -> L
 
   // The rest may be huge, so it's only listed if it could lose the number. It's then no larger
   // than a part that has been listed already.
-  rest_size = partition.members[cluster].size - parts.sum(part => part.size)
+  rest_size = partition.members[cluster].records.size - parts.sum(part => part.size)
   if parts.all(part => part.size < rest_size) { return ranked(parts, partition, cluster) }
 
   spec given = parts
   listed = Set.of(parts.flat_map(part => part))
-  rest = partition.members[cluster].keys().filter(record => not listed.has(record))
+  rest = partition.members[cluster].records.keys().filter(record => not listed.has(record))
   if rest.is_empty() { panic("a search is always left running, and has the rest") }
   proof rest_is_a_part(given, rest, partition, cluster)
   parts.push(rest)

@@ -6,7 +6,7 @@ fn splits_of(records: [List<Slot>], new_links: [(Slot, Slot)] = []) -> List<Spli
     _ = partition.add(record, if record == 0 { none } else { 1 })
   }
 
-  split_all(edit partition, links, partition.members[1].keys(), new_links)
+  split_all(edit partition, links, partition.members[1].records.keys(), new_links)
 }
 
 test "the largest part keeps the number, and the others are numbered by size" {

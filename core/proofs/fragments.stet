@@ -5,9 +5,9 @@ part of fragments
 // The position of `to` among the edges of `from`, or none if they aren't neighbors.
 spec fn edge_between(links: Links, from: Node, to: Node) -> Int? {
   match (from, to) {
-    (:record(record), :identifier(identifier)) => set_at(links.carried, record).position(identifier)
+    (:record(record), :identifier(identifier)) => links.identifiers_of(record).position(identifier)
     (:identifier(identifier), :record(record)) =>
-      set_at(links.carriers, identifier).position(record)
+      records_at(links.carriers, identifier).position(record)
     else => none
   }
 }
@@ -24,7 +24,7 @@ spec fn group_of(links: Links, node: Node) -> Int {
   match node {
     :record(record) => group(links, record)
     :identifier(identifier) => if links.carrier_count(identifier) > 0 {
-      group(links, links.carriers[identifier].key_at(0))
+      group(links, links.carriers[identifier].records.key_at(0))
     } else {
       -1
     }

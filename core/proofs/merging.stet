@@ -219,7 +219,7 @@ proof fn sets_are_merged(
       before.members.has(cluster) and not is_absorbed(merges, cluster)
     }
   } by {
-    prove after.number(after.members[cluster].key_at(0)) == cluster
+    prove after.number(after.members[cluster].records.key_at(0)) == cluster
   }
 
   prove every cluster: Int {

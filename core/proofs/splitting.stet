@@ -184,8 +184,8 @@ proof fn losers_have_left(
     split.parts[number - before.last_number - 1].cluster == number and after.members.has(number)
   }
 
-  prove every number, records in before.members { after.members.has(number) } by {
-    prove before.number(records.key_at(0)) == number
+  prove every number, roster in before.members { after.members.has(number) } by {
+    prove before.number(roster.records.key_at(0)) == number
   }
 }
 
