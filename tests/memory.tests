@@ -64,10 +64,10 @@ fn come_and_go(edit records: Records, edit rng: random.Rng, first: Int) -> List<
   keys
 }
 
-test "memory depends on the most that was held at once, and not on the history" (seed: u64) {
+test "memory depends on the most that was held at once, and not on the history" {
   set_time_limit(120s)
-  var rng = random.new(seed)
-  limit = [2, 50, batch_size - 1, Int.max_value()][rng.below(4)]
+  limit = each(2, 50, batch_size - 1, Int.max_value())
+  var rng = random.new(each(0, 1, 2, 3))
   var veteran = Records.new(limit), kept = List<Int>()
   for round in 0..100 {
     kept.extend(come_and_go(edit veteran, edit rng, round * batch_size))
