@@ -64,6 +64,32 @@ test "a record that moves to another cluster takes that cluster's number" {
   }
 }
 
+test "the largest part loses the number if the same change merges it into a larger cluster" {
+  var records = collection_of(9, ["a x p", "b p", "c x", "d y", "e y", "f y"])
+  expect records.update("a", ["p", "y"]) == Changes {
+    cluster: 2,
+    splits: [split(1, 3, ["c"])],
+    merges: [merge(1, 2, ["a", "b"])],
+    retired: [1],
+  }
+}
+
+test "a part that has just split off joins a smaller cluster under that cluster's number" {
+  var records = collection_of(9, ["a x", "b x", "c x", "d x p", "e p", "f y"])
+  expect records.update("d", ["p", "y"]) == Changes {
+    cluster: 2,
+    splits: [split(1, 3, ["d", "e"])],
+    merges: [merge(3, 2, ["d", "e"])],
+    retired: [3],
+  }
+}
+
+test "an inserted record doesn't count toward the size of the part that it joins" {
+  var records = collection_of(2, ["a x", "b x q"])
+  expect records.insert("c", ["x", "q"]) == Changes { cluster: 2, splits: [split(1, 2, ["b"])] }
+  expect records.members(1) == ["a"] and records.members(2) == ["b", "c"]
+}
+
 test "swapping one link for another within a cluster changes nothing" {
   var records = collection_of(9, ["a x y", "b x"])
   expect records.update("b", ["y"]) == Changes<Text> { cluster: 1 }
@@ -118,4 +144,14 @@ test "a link is explained by a chain that goes around placeholders" {
   expect records.explain("a", "d") is none
   expect records.explain("a", "z") fails :unknown_record
   expect records.explain("z", "a") fails :unknown_record
+}
+
+test "none is a key and an identifier like any other" {
+  var records = Collection<Int?, Text?>.new(2)
+  _ = records.insert(none, [none, "x"])
+  _ = records.insert(1, [none])
+  _ = records.insert(2, ["x"])
+  expect records.has(none) and records.size_of(1) == 3 and records.carriers(none).size == 2
+  expect records.remove(none).splits.size == 1
+  expect not records.has(none) and records.record_count() == 2
 }
