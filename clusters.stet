@@ -207,6 +207,9 @@ pub fn Collection.cluster_count(self) -> Size { @clustering.partition.members.si
 pub fn Collection.cluster_numbers(self) -> List<Int> {
   claim every number: Int { result.has(number) == (@size_of(number) is not none) }
   claim result.size == @cluster_count()
+  claim every j in 0..result.size {
+    every i in 0..j { result[i] < result[j] }
+  }
 
   @clustering.partition.members.keys().sorted()
 }
