@@ -60,8 +60,13 @@ fn hubs(size: Size) {
 fn star(size: Size) {
   var records = Records.new(2)
   for key in 0..size { _ = records.insert(key, [key]) }
-  timed("star: insert and remove the center", () => {
+  timed("star: insert the center", () => {
     check(records.insert(-1, List.filled_by(size, key => key)).retired.size == size - 1, "merged")
+  })
+
+  // The worst case for an explanation: it's two links long, but the search reads the whole cluster.
+  timed("star: explain once", () => check(records.explain(0, size - 1)?.size == 2, "by the center"))
+  timed("star: remove the center", () => {
     check(records.remove(-1).splits[0].parts.size == size - 1, "split")
   })
 }
