@@ -46,7 +46,7 @@ The first three return `Changes`. Any of them can both split and merge, since it
 |-|-|
 | `cluster` | The cluster that the record is in now, or for a removal, the one that it was in. |
 | `splits` | For each `cluster` that split, the `parts` that left it, each with its new `cluster` number and its `records`. The largest part keeps the number and isn't listed. A tie goes to the part with the oldest record. |
-| `merges` | For each `cluster` that survived a merge, the clusters that it `absorbed`, each with its old `cluster` number and its `records`. The survivor is chosen in the same way. |
+| `merges` | For each `cluster` that survived a merge, the clusters that it `absorbed`, each with its old `cluster` number and its `records`. The survivor is chosen in the same way, except that a part that has only just split off never takes over an older cluster. |
 | `retired` | The numbers that the change retired, by a merge or by removing a cluster's last record. |
 
 To keep a table of your own in step, delete a removed record, apply the splits, then the merges, and then add an inserted record. A record that's edited out of one cluster and into another shows as a split and then a merge. NOTES.md has the finer rules.
@@ -60,7 +60,10 @@ A change doesn't regroup everything. It searches outward from the links that it 
 | Cutting a few records off a huge cluster | 1 to 2 µs a change |
 | One giant cluster, tangled at random | 3 ms an edit, and 1.3 ms an explanation |
 | The worst case, in which a change reads its whole cluster, as when it cuts a ring | 0.4 s |
+| The worst case for an explanation, which reads the whole cluster even though its chain is short, as when one record is linked to all the others | 0.3 s |
 | One change that splits or merges a million clusters | 1 s |
+
+Memory depends on the most records and identifiers that the collection has held at once, and doesn't grow with the number of changes.
 
 ## What's proved
 These hold for every call that returns. The claims are in clusters.stet, and the last column says where to read on.
@@ -68,7 +71,7 @@ These hold for every call that returns. The claims are in clusters.stet, and the
 | Rule | Where |
 |-|-|
 | Two records are in the same cluster exactly when a chain of shared identifiers connects them, leaving out any identifier that's on more records than the limit. | `Collection.is_regrouped`. core/repair.stet has the argument. |
-| When a cluster splits, its largest part keeps the number, and a tie goes to the part with the oldest record. The other parts get new numbers. A merge's survivor is chosen as NOTES.md says. | `is_split` in core/splitting.stet, and `is_fair` in core/merging.stet |
+| When a cluster splits, its largest part keeps the number, and a tie goes to the part with the oldest record. The other parts get new numbers. A record that's being inserted doesn't count toward a size, and a merge in the same change can still retire the number that was kept. A merge's survivor is chosen as NOTES.md says. | `is_split` in core/splitting.stet, and `is_fair` in core/merging.stet |
 | The changes list every split and merge, once, and no others. Each part or absorbed cluster lists just its records, oldest first. Nothing is split only to be merged back. | core/reports.stet |
 | No record changes its number without being listed, and none is listed unless it does, so a table that follows the changes stays right. `cluster` is the changed record's number. | `Collection.can_be_followed` |
 | `retired` has just the numbers that the change retired. A number that falls out of use is retired, stays retired, and is never a record's cluster again. | `Collection.reports`, and the claims on `Collection` |
@@ -76,15 +79,15 @@ These hold for every call that returns. The claims are in clusters.stet, and the
 | An inserted record is the youngest, and no change alters which of two records is older. | `Collection.insert` and `Collection.keeps_ages` |
 | A change is refused exactly when its key is a duplicate or unknown, and then it changes nothing. | `insert`, `update` and `remove` |
 | `explain` returns a chain exactly when the two records are in one cluster. The chain leads from one to the other without a gap, and each link is an identifier that both of its records carry, and that isn't a placeholder. | `Collection.explain` |
-| `members` and `carriers` list just the right records, oldest first, and `size_of` counts the members. `identifiers_of`, `cluster_numbers` and `placeholders` leave nothing out and add nothing, and `is_placeholder` goes by the true count. | Each of those calls |
+| `members` and `carriers` list just the right records, oldest first, and `size_of` counts the members. `identifiers_of`, `cluster_numbers` and `placeholders` leave nothing out and add nothing. `cluster_numbers` is in order, `cluster_count` counts it, and `is_placeholder` goes by the true count. | Each of those calls |
 
-The clustering doesn't depend on your types, and is proved once. The layer that maps your keys and identifiers onto it is proved for the types that the demo and test/scale.stet use, and the two named lemmas for Ints. The proofs take the claims of Stet's own libraries as given, such as those of its sorts and `UnionFind`.
+The clustering doesn't depend on your types, and is proved once. The layer that maps your keys and identifiers onto it is proved for Ints, and for other types only in the calls that the demo and test/scale.stet make. The proofs take the claims of Stet's own libraries as given, such as those of its sorts and `UnionFind`.
 
 ## What's only tested
 - A valid call returns: it doesn't panic or run forever. Indexes, arithmetic and a few assumptions, such as that a split leaves some records behind, are checked at run time.
 - A chain is a shortest one.
 - Which new number each part gets, and that numbers count up from 1 without gaps.
-- The order of `retired`, `cluster_numbers` and `identifiers_of`, that `retired` and `placeholders` have no repeats, and `record_count`.
-- The speed.
+- The order of `retired` and `identifiers_of`, that `retired` and `placeholders` have no repeats, and `record_count`.
+- The speed and the memory, including that an identifier is forgotten with its last carrier.
 
-All but the speed are compared with a plain model (tests/model.tests), as the proved rules are too. That's done after every change to every four records of three identifiers, at limits of 2 and 3, and in generated runs of up to 40 records, which also check the chains. test/scale.stet regroups 100,000 records from scratch, and test/importer.sh releases the example above from a project of its own.
+All but the speed and the memory are compared with a plain model (tests/model.tests), as the proved rules are too. That's done after every change to every four records of three identifiers, at limits of 2 and 3, and in generated runs of up to 40 records, which also check the chains. tests/memory.tests compares a collection that has had a long history with one that hasn't. test/scale.stet regroups 100,000 records from scratch, and test/importer.sh releases the example above from a project of its own.
