@@ -1,11 +1,7 @@
 # Notes
 
 ## Open questions about the spec
-- **Which number survives a merge?** SPEC.md only says for a split. We use the same rule: the largest cluster keeps its number, and a tie goes to the one with the oldest record.
-- **What if one change both splits and merges?** The splits come first. So the largest part keeps the number in the split, and may then lose it by merging into a larger cluster. A part that has only just split off never takes over a cluster that already had a number, however large the part is. For example, if a and b are cluster 1, and a is edited to join a larger cluster, then 1 is retired and b, which nobody touched, gets a new number. The alternative is to leave the number with the largest part that doesn't merge away.
-- **Does a record that's being inserted count toward a size?** No. The clusters that it splits or merges are compared without it, and then it joins one. So the part that lost a tie can end up the larger.
-- **Does an edit make a record younger?** No. Age is the order of insertion. A key that's removed and inserted again is a new record.
-- **Must numbers last beyond one run of the program?** We assume not. A collection can't be saved, and one that's rebuilt from the same records counts from 1 again, so it can give out a number that the earlier one retired. The alternative is calls that save and restore it.
+- **Is 10^18 the right place to start refusing a snapshot's highest?** A highest above it is refused, which leaves over 8 × 10^18 numbers to go on with. Wherever that line is, it clashes with rule 9: a collection that's restored just under it can count past it, and then its own snapshot is refused. From 10^15, that takes 30,000 years at a million numbers a second.
 
 ## Rules that must always hold
 1. My clusters are the ones that I'd get by regrouping my current records from scratch.
@@ -16,7 +12,17 @@
 6. Any two records in one cluster can be explained by a chain of identifiers that really link them.
 7. A change that's refused changes nothing.
 8. A change that's accepted stores just what I gave it, and leaves my other records' identifiers and my limit alone.
+9. Saving and restoring makes no difference. Every later lookup, change and save gives what the original collection would have given, but for the choice among equally short chains and the order of the placeholders.
+10. Whatever a snapshot holds, it's either refused or restored to the clusters that regrouping from scratch gives, and I'm told of just the numbered records whose numbers changed.
+11. A number that was retired in a snapshot never comes back in the collection restored from it.
 
 ## Other rules
+- In a merge, the largest cluster keeps its number, and a tie goes to the one with the oldest record. But a part that has only just split off never takes over a cluster that already had a number, however large the part is.
+- If one change both splits and merges, the splits come first. So the largest part keeps the number in the split, and may then lose it in a merge. For example, if a and b are cluster 1, and a is edited to join a larger cluster, then 1 is retired and b, which nobody touched, gets a new number.
+- A record that's being inserted counts toward no size or tie. The clusters that it splits or merges are compared without it, and then it joins one. So the part that lost a tie can end up the larger.
+- Age is the order of insertion, and an edit doesn't change it. A key that's removed and inserted again is a new record.
 - Cluster numbers count up from 1. The parts that one change splits off are numbered in order of the cluster that they left, and then largest first, with ties going to the oldest record. An inserted record that needs a number gets it last.
 - Splits are listed by the number of the cluster that split, and merges by the number that survived. A split's parts and a merge's absorbed clusters are listed by number.
+- Restoring regroups a snapshot as one change, by all of these rules. The records that share a number count as a cluster, their order gives their ages, and new numbers go on from the highest. A number up to the highest that no record has is already retired, and isn't reported.
+- A snapshot's record that has no number is treated like one that's being inserted, but has the age of its position. Clusters made only of such records get their numbers last, in order of their oldest records.
+- If a snapshot has several faults, one in its highest is reported first, and otherwise the first record that has one. Of two records with one key, the later is at fault, and that's reported before a fault in its number.
