@@ -12,6 +12,7 @@ import ./core/grouping { Path }
 import ./core/links { Links }
 import ./core/reports { is_true_report, retires_real_clusters }
 import ./core/slots { Slot, Slots }
+import ./core/snapshots
 
 // The most records that an identifier can be on and still link them.
 pub type Limit = links.Limit
@@ -21,6 +22,8 @@ pub type Split<K> = changes.Split<K>
 pub type Merge<K> = changes.Merge<K>
 pub type Group<K> = changes.Group<K>
 pub type Link<K, I> = chains.Link<K, I>
+pub type Snapshot<K, I> = snapshots.Snapshot<K, I>
+pub type Record<K, I> = snapshots.Record<K, I>
 
 pub type Problem = duplicate_record | unknown_record
 
@@ -178,6 +181,17 @@ pub fn Collection.explain(self, from: K, to: K) -> List<Link<K, I>>? fails Probl
     identifier: copy @identifiers.value(link.identifier),
     to: copy @keys.value(link.to),
   })
+}
+
+// Returns all that's needed to restore the collection, with its numbers.
+pub fn Collection.save(self) -> Snapshot<K, I> {
+  records = @clustering.partition.oldest_first(@keys.used()).map(record => Record {
+    key: copy @keys.value(record),
+    identifiers: @clustering.links.carried[record].map(slot => copy @identifiers.value(slot)),
+    cluster: @clustering.partition.cluster_of(record),
+  })
+
+  Snapshot { limit: @clustering.links.limit, highest: @clustering.partition.last_number, records }
 }
 
 pub fn Collection.record_count(self) -> Size { @keys.size() }

@@ -21,6 +21,9 @@ pub fn Slots.size(self) -> Size { @slots.size }
 
 pub fn Slots.find(self, value: read T) -> Slot? { try @slots.get(value) }
 
+// Returns the slots that values have, in no particular order.
+pub fn Slots.used(self) -> List<Slot> { @slots.values() }
+
 // Whether some value has this slot.
 pub spec fn Slots.is_used(self, slot: Slot) -> Bool {
   slot < @values.size and @values[slot] is not none

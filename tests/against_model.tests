@@ -92,6 +92,7 @@ fn Pair.compare(self, identifier_count: Size) {
   }
 
   expect @real.placeholders().sorted() == placeholders
+  expect @real.save() == @model.save()
 }
 
 // Checks the explanation from one record to each of the others.

@@ -1,12 +1,10 @@
 // A slow, plain version of the package, written from SPEC.md and NOTES.md. It regroups every record
 // from scratch after each change, and shares no logic with the real one.
 
-import clusters { Changes, Group, Merge, Split }
-
-pub data Record { key: Int, identifiers: List<Int>, cluster: Int? = none }
+import clusters { Changes, Group, Limit, Merge, Record, Snapshot, Split }
 
 // The records are oldest first.
-pub data Model { limit: Int, records: List<Record> = [], last_number: Int = 0 }
+pub data Model { limit: Limit, records: List<Record<Int, Int>> = [], last_number: Int = 0 }
 
 pub fn Model.find(self, key: Int) -> Int? { @records.find_where(record => record.key == key) }
 
@@ -63,6 +61,12 @@ pub fn Model.remove(edit self, key: Int) -> Changes<Int> {
   var changes = @regroup(cluster)
   if was_last { changes.retired = (changes.retired + [cluster]).sorted() }
   changes
+}
+
+pub fn Model.save(self) -> Snapshot<Int, Int> {
+  records =
+    @records.map(record => Record { ..record, identifiers: Set.of(record.identifiers).keys() })
+  Snapshot { limit: @limit, highest: @last_number, records }
 }
 
 fn Model.regroup(edit self, cluster: Int) -> Changes<Int> {
