@@ -24,6 +24,7 @@ pub type Group<K> = changes.Group<K>
 pub type Link<K, I> = chains.Link<K, I>
 pub type Snapshot<K, I> = snapshots.Snapshot<K, I>
 pub type Record<K, I> = snapshots.Record<K, I>
+pub type Refusal = snapshots.Refusal
 
 pub type Problem = duplicate_record | unknown_record
 
@@ -68,6 +69,15 @@ pub type Collection<K: Key + Copy + Owned, I: Key + Copy + Owned> {
     }
   }
 
+// A restored collection, and what regrouping did to the snapshot's numbers. The lists are like
+// those of `Changes`, and leave out the records that had no number.
+pub data Restored<K: Key + Copy + Owned, I: Key + Copy + Owned> {
+  collection: Collection<K, I>,
+  splits: List<Split<K>>,
+  merges: List<Merge<K>>,
+  retired: List<Int>,
+}
+
 // The clusters are always the ones that regrouping the current records from scratch would find.
 pub proof fn Collection.is_regrouped(self, a: K, b: K) {
   require @has(a), @has(b)
@@ -101,6 +111,22 @@ pub fn Collection.new(limit: Limit) -> Collection<K, I> {
   claim every number: Int { not result.is_retired(number) }
 
   Collection { keys: Slots.new(), identifiers: Slots.new(), clustering: Clustering.new(limit) }
+}
+
+// Makes a collection from a snapshot. If the snapshot's numbers don't fit its records, they're
+// regrouped as one change.
+pub fn Collection.restore(snapshot: Snapshot<K, I>) -> Restored<K, I> fails Refusal {
+  keys = snapshots.checked_keys(snapshot)
+  var identifiers = Slots<I>.new(), carried = Links.new(snapshot.limit)
+  for at, record in snapshot.records {
+    _ = carried.set(at, slots_for(edit identifiers, record.identifiers))
+  }
+
+  numbers = snapshot.records.map(record => record.cluster)
+  (clustering, changed) = Clustering.restore(carried, numbers, snapshot.highest)
+  collection = Collection { keys, identifiers, clustering }
+  made = collection.with_keys(changed)
+  Restored { collection, splits: made.splits, merges: made.merges, retired: made.retired }
 }
 
 // Adds a record. That can split clusters too, if it takes an identifier over the limit.

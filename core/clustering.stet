@@ -2,6 +2,7 @@
 
 import ./changes { Changes, Merge, Split }
 import ./grouping { group, is_grouped }
+import ./leaders
 import ./links { Limit, Links }
 import ./merging { is_absorbed }
 import ./partition { Partition, retires_for_good }
@@ -25,6 +26,22 @@ pub fn Clustering.new(limit: Limit) -> Clustering {
   claim every record: Slot { not result.partition.has(record) }
 
   Clustering { links: Links.new(limit), partition: Partition.new() }
+}
+
+// Regroups records that had these numbers, as one change. A record's position is its slot, and
+// gives its age. No one record has changed, so the changes' `cluster` is 0.
+pub fn Clustering.restore(
+  take links: Links,
+  numbers: [Int?],
+  last_number: Int,
+) -> (Clustering, Changes<Slot>) {
+  var partition = Partition.restore(numbers, last_number)
+  led_by = leaders.find(links, partition, numbers.size)
+  splits = splitting.split_by_leader(edit partition, led_by)
+  merges = merging.merge_all(edit partition, to_leaders(partition, led_by), last_number)
+  add_unnumbered(edit partition, led_by)
+  made = Changes { cluster: 0, splits, merges, retired: absorbed(merges).sorted() }
+  (Clustering { links, partition }, made)
 }
 
 pub fn Clustering.insert(edit self, record: Slot, take identifiers: Set<Slot>) -> Changes<Slot> {
@@ -162,6 +179,26 @@ fn regroup(
   }
 
   (splits, merges)
+}
+
+// Pairs each record that's in a cluster with its leader.
+fn to_leaders(partition: Partition, led_by: [Slot]) -> List<(Slot, Slot)> {
+  var pairs = List<(Slot, Slot)>()
+  for record, leader in led_by {
+    if partition.has(record) { pairs.push((record, leader)) }
+  }
+
+  pairs
+}
+
+// Puts each record that's in no cluster in its leader's. One that leads itself gets a new cluster,
+// and comes before its followers.
+fn add_unnumbered(edit partition: Partition, led_by: [Slot]) {
+  for record, leader in led_by {
+    if partition.has(record) { continue }
+    cluster = if leader == record { none } else { partition.cluster_of(leader) }
+    _ = partition.put(record, cluster, serial: record)
+  }
 }
 
 fn absorbed(merges: [Merge<Slot>]) -> List<Int> {

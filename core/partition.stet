@@ -11,7 +11,7 @@ pub type Partition {
   pub readonly places: List<Place?> = [],
   pub readonly members: Map<Int, Roster> = Map(),
   pub readonly last_number: Int = 0,
-  last_serial: Int = 0,
+  pub readonly last_serial: Int = 0,
 }
   // A number that's in use has been given out, so it's retired as soon as it falls out of use.
   claim @last_number >= 0
@@ -181,6 +181,18 @@ pub fn Partition.new() -> Partition {
   Partition {}
 }
 
+// Puts each record in the cluster with its number, and leaves out those that have none. A record's
+// position is both its slot and its serial.
+internal fn Partition.restore(numbers: [Int?], last_number: Int) -> Partition {
+  var places = List<Place?>(), members = Map<Int, Roster>()
+  for record, number in numbers {
+    places.push(number.map(cluster => Place { cluster, serial: record }))
+    if number is some(cluster) { members.get_or_insert(cluster, Roster.new()).add(record) }
+  }
+
+  Partition { places, members, last_number, last_serial: numbers.size }
+}
+
 pub fn Partition.has(self, record: Slot) -> Bool { @places.get(record) is some(some(_)) }
 
 pub fn Partition.is_in(self, record: Slot, cluster: Int) -> Bool {
@@ -311,7 +323,7 @@ fn Partition.move(edit self, record: Slot, cluster: Int?) -> Int {
 }
 
 // Puts a record in a cluster, or else in a new one, and returns that cluster's number.
-fn Partition.put(edit self, record: Slot, cluster: Int?, serial: Int) -> Int {
+internal fn Partition.put(edit self, record: Slot, cluster: Int?, serial: Int) -> Int {
   proved require not @has(record) and serial <= @last_serial
   proved require every other: Slot { @serial(other) != serial }
   claim @has_put(old self, record, cluster, result) and @serial(record) == serial

@@ -1,6 +1,7 @@
 // A collection as plain data, which its user can read, alter, build and store.
 
 import ./links { Limit }
+import ./slots { Slots }
 
 // A record with no cluster number joins the cluster that it's linked to, or gets a new one.
 pub data Record<K, I> { key: K, identifiers: List<I>, cluster: Int? = none }
@@ -11,4 +12,43 @@ pub data Snapshot<K, I> {
   highest: Int,
   // Oldest first.
   records: List<Record<K, I>>,
+}
+
+// The most that a snapshot's highest can be. An Int has over eight times as many numbers above it.
+pub const max_highest = 1_000_000_000_000_000_000
+
+// Why a snapshot can't be restored. `at` is the position in `records` of the first one at fault.
+pub type Refusal =
+  | negative_highest
+  | too_few_numbers_left
+  | duplicate_key(at: Size)
+  | number_below_one(at: Size)
+  | number_above_highest(at: Size)
+
+pub Refusal is Shown {
+  fn text(self) -> Text {
+    match self {
+      :negative_highest => "the snapshot's highest number is negative"
+      :too_few_numbers_left => "the snapshot's highest number is above {max_highest.with_commas()}"
+      :duplicate_key(at) => "the snapshot's records[{at}] has the key of an earlier record"
+      :number_below_one(at) => "the snapshot's records[{at}] has a number below 1"
+      :number_above_highest(at) => "the snapshot's records[{at}] has a number above the highest"
+    }
+  }
+}
+
+// Checks a snapshot, and returns its keys. Each one's slot is its record's position.
+pub fn checked_keys<K: Key + Copy + Owned, I>(snapshot: Snapshot<K, I>) -> Slots<K> fails Refusal {
+  if snapshot.highest < 0 { fail :negative_highest }
+  if snapshot.highest > max_highest { fail :too_few_numbers_left }
+
+  var keys = Slots<K>.new()
+  for at, record in snapshot.records {
+    if keys.find_or_add(record.key) != at { fail :duplicate_key(at) }
+    number = record.cluster else continue
+    if number < 1 { fail :number_below_one(at) }
+    if number > snapshot.highest { fail :number_above_highest(at) }
+  }
+
+  keys
 }

@@ -102,6 +102,29 @@ internal fn split_all(
   splits
 }
 
+// Splits each cluster whose records don't all have the same leader. It reads every record.
+internal fn split_by_leader(edit partition: Partition, leaders: [Slot]) -> List<Split<Slot>> {
+  broken = partition.members.keys()
+    .sorted()
+    .map(cluster => { (cluster, strays(partition, cluster, leaders)) })
+
+  var splits = List<Split<Slot>>()
+  for (cluster, parts) in broken {
+    if parts.is_empty() { continue }
+    splits.push(split(edit partition, cluster, parts))
+  }
+
+  splits
+}
+
+// Groups a cluster's records by their leaders, and returns every group but one, which is the rest.
+fn strays(partition: Partition, cluster: Int, leaders: [Slot]) -> List<List<Slot>> {
+  records = partition.members[cluster].records
+  rest = leaders[records.key_at(0)]
+  others = records.keys().filter(record => leaders[record] != rest)
+  others.group_by(record => leaders[record]).values()
+}
+
 // Returns the clusters that fragments have come off, in order of their numbers.
 fn broken_clusters(partition: Partition, links: Links, loose_ends: [Slot]) -> List<Broken> {
   claim are_broken(result, links, partition, loose_ends)
