@@ -1,6 +1,6 @@
 // Takes the same steps in the package and in the model, and compares all that a user can see.
 
-import clusters { Changes, Collection, Limit }
+import clusters { Changes, Collection, Limit, Record, Restored, Snapshot }
 import random
 import ./model { Model }
 
@@ -13,6 +13,41 @@ type Pair {
 }
 
 fn Pair.new(limit: Limit) -> Pair { Pair { real: Collection.new(limit), model: Model { limit } } }
+
+fn changes_of(restored: Restored<Int, Int>) -> Changes<Int> {
+  Changes {
+    cluster: 0,
+    splits: restored.splits,
+    merges: restored.merges,
+    retired: restored.retired,
+  }
+}
+
+fn Pair.restore(snapshot: Snapshot<Int, Int>) -> Pair {
+  restored = Collection.restore(snapshot)
+  (expected, changes) = Model.restore(snapshot)
+  expect changes_of(restored) == changes
+
+  var pair = Pair { real: restored.collection, model: expected }
+  for number in 1..=snapshot.highest {
+    if snapshot.records.all(record => record.cluster != number) { pair.retired.add(number) }
+  }
+
+  for record in snapshot.records {
+    pair.followed[record.key] =
+      record.cluster else pair.real.cluster_of(record.key) else panic("lost")
+  }
+
+  pair.follow(changes)
+  pair
+}
+
+// Saves and restores the real collection. The model isn't told, so it stands for the original.
+fn Pair.restart(edit self) {
+  restored = Collection.restore(@real.save())
+  expect changes_of(restored) == Changes<Int> { cluster: 0 }
+  @real = restored.collection
+}
 
 // Inserts the record, or updates it if it's there.
 fn Pair.put(edit self, key: Int, identifiers: [Int]) -> Changes<Int> {
@@ -119,17 +154,33 @@ fn Pair.compare_chains(self, start: Int) {
 type Small = Int where 0 <= it < 6
 type Step = put(Small, List<Small>) | remove(Small)
 
-test "generated steps agree with the model" (limit: Small, steps: List<Step>) {
-  var pair = Pair.new(limit)
+fn Pair.run(edit self, steps: [Step]) {
   for step in steps {
     match step {
-      :put(key, identifiers) => _ = pair.put(key, identifiers.map(identifier => Int(identifier)))
-      :remove(key) => pair.remove(key)
+      :put(key, identifiers) => _ = @put(key, identifiers.map(identifier => Int(identifier)))
+      :remove(key) => @remove(key)
     }
 
-    pair.compare(6)
-    for key in 0..6 { pair.compare_chains(key) }
+    @compare(6)
+    for key in 0..6 { @compare_chains(key) }
   }
+}
+
+test "generated steps agree with the model" (limit: Small, steps: List<Step>) {
+  var pair = Pair.new(limit)
+  pair.run(steps)
+}
+
+test "saving and restoring makes no difference" (
+  limit: Small,
+  before: List<Step>,
+  after: List<Step>,
+) {
+  var pair = Pair.new(limit)
+  pair.run(before)
+  pair.restart()
+  pair.compare(6)
+  pair.run(after)
 }
 
 fn subset(bits: Int) -> List<Int> { [0, 1, 2].filter(bit => (bits >> bit) & 1 == 1) }
@@ -154,21 +205,34 @@ test "every change to every four records of three identifiers agrees with the mo
 
 // These have long chains, rings, and many searches at once, which the small cases can't.
 fn random_run(seed: u64, limit: Limit, identifier_count: Size) -> List<Changes<Int>> {
-  var rng = random.new(seed), pair = Pair.new(limit), history = List<Changes<Int>>()
-  for _ in 0..300 {
+  var rng = random.new(seed), pair = Pair.new(limit)
+  pair.run_at_random(edit rng, 300, identifier_count)
+}
+
+fn Pair.run_at_random(
+  edit self,
+  edit rng: random.Rng,
+  steps: Size,
+  identifier_count: Size,
+) -> List<Changes<Int>> {
+  var history = List<Changes<Int>>()
+  for _ in 0..steps {
     key = rng.below(40)
     if rng.below(5) == 0 {
-      pair.remove(key)
+      @remove(key)
     } else {
-      identifiers = List.filled_by(rng.below(5), _ => Int(rng.below(identifier_count)))
-      history.push(pair.put(key, identifiers))
+      history.push(@put(key, random_identifiers(edit rng, identifier_count)))
     }
 
-    pair.compare(identifier_count)
-    pair.compare_chains(key)
+    @compare(identifier_count)
+    @compare_chains(key)
   }
 
   history
+}
+
+fn random_identifiers(edit rng: random.Rng, identifier_count: Size) -> List<Int> {
+  List.filled_by(rng.below(5), _ => Int(rng.below(identifier_count)))
 }
 
 test "long runs on 40 records agree with the model" (seed: u64, limit: Small, spread: Small) {
@@ -182,4 +246,83 @@ test "a long run has changes that split several clusters, merge several, and do 
   expect history.any(changes => changes.merges.size > 1)
   expect history.any(changes => changes.splits.any(split => split.parts.size > 2))
   expect history.any(changes => not changes.splits.is_empty() and not changes.merges.is_empty())
+}
+
+test "every snapshot of four records, three identifiers and two numbers agrees with the model" {
+  set_time_limit(300s)
+  limit = each(2, 3)
+  numbers: [Int?; 3] = [none, 1, 3]
+  for world in 0..1 << 12 {
+    for numbering in 0..3.pow(4) {
+      records = List.filled_by(4, key => Record {
+        key: Int(key),
+        identifiers: subset(world >> (3 * key)),
+        cluster: numbers[numbering / 3.pow(key) % 3],
+      })
+
+      Pair.restore(Snapshot { limit, highest: 3, records }).compare(3)
+    }
+  }
+}
+
+// Changes the limit, the highest and the ages, and drops, corrects or renumbers some records.
+fn alter(edit snapshot: Snapshot<Int, Int>, edit rng: random.Rng, identifier_count: Size) {
+  snapshot.limit = rng.below(7)
+  snapshot.highest += 1 + rng.below(3)
+  rng.shuffle(edit snapshot.records)
+  snapshot.records.retain(_ => rng.below(10) > 0)
+  for edit record in snapshot.records {
+    match rng.below(8) {
+      0 => record.identifiers = random_identifiers(edit rng, identifier_count)
+      1 => record.cluster = snapshot.highest - rng.below(min(snapshot.highest, 4))
+      2 | 3 => record.cluster = none
+      else => {}
+    }
+  }
+}
+
+test "altered snapshots of 40 records agree with the model" (seed: u64, spread: Small) {
+  set_time_limit(120s)
+  identifier_count = 10 + 10 * spread
+  var rng = random.new(seed), pair = Pair.new(3)
+  for _ in 0..6 {
+    _ = pair.run_at_random(edit rng, 20, identifier_count)
+    pair.restart()
+    _ = pair.run_at_random(edit rng, 10, identifier_count)
+
+    var snapshot = pair.real.save()
+    alter(edit snapshot, edit rng, identifier_count)
+    pair = Pair.restore(snapshot)
+    pair.compare(identifier_count)
+  }
+}
+
+fn is_refused_or_restored_like_the_model(snapshot: Snapshot<Int, Int>) -> Bool {
+  restored = Collection.restore(snapshot) catch refusal {
+    return model.refusal(snapshot) == refusal
+  }
+
+  (expected, changes) = Model.restore(snapshot)
+  model.refusal(snapshot) is none
+    and changes_of(restored) == changes
+    and restored.collection.save() == expected.save()
+}
+
+test "any snapshot at all is refused or restored" (snapshot: Snapshot<Int, Int>) {
+  expect is_refused_or_restored_like_the_model(snapshot)
+}
+
+test "numbers at the edges of their range are refused or restored" {
+  edges = [Int.min_value(), -1, 0, 1, 2, 10.pow(15), 10.pow(18), 10.pow(18) + 1, Int.max_value()]
+  numbers = edges.map(number => some(number)) + [none]
+  records: List<Record<Int, Int>> = [
+    Record { key: 0, identifiers: [0], cluster: each(numbers) },
+    Record { key: each(0, 1), identifiers: [0], cluster: each(numbers) },
+  ]
+
+  expect is_refused_or_restored_like_the_model(Snapshot {
+    limit: each(0, 2),
+    highest: each(edges),
+    records,
+  })
 }

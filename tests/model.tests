@@ -1,7 +1,7 @@
 // A slow, plain version of the package, written from SPEC.md and NOTES.md. It regroups every record
 // from scratch after each change, and shares no logic with the real one.
 
-import clusters { Changes, Group, Limit, Merge, Record, Snapshot, Split }
+import clusters { Changes, Group, Limit, Merge, Record, Refusal, Snapshot, Split }
 
 // The records are oldest first.
 pub data Model { limit: Limit, records: List<Record<Int, Int>> = [], last_number: Int = 0 }
@@ -40,11 +40,7 @@ pub fn Model.distances(self, start: Int) -> Map<Int, Int> {
 pub fn Model.insert(edit self, key: Int, identifiers: [Int]) -> Changes<Int> {
   @records.push(Record { key, identifiers })
   changes = @regroup(0)
-  linked = @distances(key)
-  neighbor = @records.find_where(record => record.key != key and linked.has(record.key))
-  cluster = if neighbor is some(at) { @cluster_of(@records[at].key) } else { @fresh_number() }
-  @assign([key], cluster)
-  Changes { ..changes, cluster }
+  Changes { ..changes, cluster: @admit(key) }
 }
 
 pub fn Model.update(edit self, key: Int, identifiers: [Int]) -> Changes<Int> {
@@ -67,6 +63,43 @@ pub fn Model.save(self) -> Snapshot<Int, Int> {
   records =
     @records.map(record => Record { ..record, identifiers: Set.of(record.identifiers).keys() })
   Snapshot { limit: @limit, highest: @last_number, records }
+}
+
+pub fn Model.restore(snapshot: Snapshot<Int, Int>) -> (Model, Changes<Int>) {
+  var model = Model {
+    limit: snapshot.limit,
+    records: snapshot.records,
+    last_number: snapshot.highest,
+  }
+
+  changes = model.regroup(0)
+  for record in snapshot.records {
+    if record.cluster is none { _ = model.admit(record.key) }
+  }
+
+  (model, changes)
+}
+
+pub fn refusal(snapshot: Snapshot<Int, Int>) -> Refusal? {
+  if snapshot.highest < 0 { return :negative_highest }
+  if snapshot.highest > 10.pow(18) { return :too_few_numbers_left }
+  for at, record in snapshot.records {
+    if snapshot.records[..at].any(other => other.key == record.key) { return :duplicate_key(at) }
+    if record.cluster is some(number) and not (1 <= number <= snapshot.highest) {
+      return if number < 1 { :number_below_one(at) } else { :number_above_highest(at) }
+    }
+  }
+
+  none
+}
+
+// Gives a record that has no number that of the cluster that it's linked to, or else a new one.
+fn Model.admit(edit self, key: Int) -> Int {
+  linked = @distances(key)
+  neighbor = @records.find_where(record => record.cluster is not none and linked.has(record.key))
+  cluster = if neighbor is some(at) { @cluster_of(@records[at].key) } else { @fresh_number() }
+  @assign([key], cluster)
+  cluster
 }
 
 fn Model.regroup(edit self, cluster: Int) -> Changes<Int> {
