@@ -1,7 +1,7 @@
 // Runs large collections in the shapes that are hardest on the package, checks the answers, and
 // prints how long each took. A change that walked a whole cluster would make this take hours.
 
-import clusters { Collection }
+import clusters { Collection, Record, Restored, Snapshot }
 import graph { UnionFind }
 import random
 
@@ -106,9 +106,13 @@ fn tangle(size: Size, limit: Size) {
     for key in 0..size by 100 { _ = records.explain(key, rng.below(size)) }
   })
 
-  // Each cluster has to be exactly one of the groups that are found from scratch.
+  check_groups(records, size, size, limit)
+}
+
+// Each cluster has to be exactly one of the groups that are found from scratch.
+fn check_groups(records: Records, size: Size, identifier_count: Size, limit: Size) {
   var groups = UnionFind.new(), numbers = Map<Size, Int?>()
-  for identifier in 0..size {
+  for identifier in 0..identifier_count {
     carriers = records.carriers(identifier)
     if carriers.size > limit { continue }
     for key in carriers { _ = groups.union(carriers[0], key) }
@@ -122,11 +126,97 @@ fn tangle(size: Size, limit: Size) {
   check(numbers.size == records.cluster_count(), "a cluster has one group")
 }
 
+// Times restoring a snapshot, and then saving the result.
+fn restore<K: Key + Copy + Owned, I: Key + Copy + Owned>(
+  name: Str,
+  snapshot: Snapshot<K, I>,
+) -> Restored<K, I> {
+  start = Clock.monotonic()
+  restored = Collection.restore(snapshot)
+  Console.print("{name}: restore: {(Clock.monotonic() - start).ms()} ms")
+  timed("{name}: save", () => {
+    check(restored.collection.save().records.size == snapshot.records.size, "all are saved")
+  })
+
+  restored
+}
+
+// A ring that's whole, and then one that a lower limit breaks at every link.
+fn saved_ring(size: Size) {
+  records = List.filled_by(size, key => Record<Int, Int> {
+    key,
+    identifiers: [key, (key + 1) % size],
+    cluster: 1,
+  })
+
+  var snapshot = Snapshot { limit: 2, highest: 1, records }
+  whole = restore("whole ring", snapshot)
+  check(whole.splits.is_empty() and whole.merges.is_empty() and whole.retired.is_empty(), "nothing")
+  check(whole.collection.save() == snapshot, "the same snapshot")
+
+  snapshot.limit = 1
+  broken = restore("broken ring", snapshot)
+  check(broken.splits.size == 1 and broken.splits[0].parts.size == size - 1, "one split")
+  check(broken.merges.is_empty() and broken.collection.members(1) == [0], "the oldest stays")
+  for at, part in broken.splits[0].parts {
+    check(part.cluster == at + 2 and part.records == [at + 1], "record i splits off as i + 1")
+  }
+}
+
+// Sparse numbers, which tie as they all merge into the oldest record's.
+fn saved_hub(size: Size) {
+  records = List.filled_by(size, key => Record<Int, Int> {
+    key,
+    identifiers: [0],
+    cluster: (size - key) << 29,
+  })
+
+  merged = restore("sparse hub", Snapshot { limit: size, highest: size << 29, records })
+  check(merged.collection.cluster_numbers() == [size << 29], "the oldest survives")
+  check(merged.retired.size == size - 1, "the others are retired")
+}
+
+// Numbers that have nothing to do with the links, so that nearly every record splits off and then
+// merges. One in ten has no number.
+fn saved_tangle(size: Size) {
+  var rng = random.new(1)
+  records = List.filled_by(size, key => Record<Int, Int> {
+    key,
+    identifiers: [-1, rng.below(2 * size), rng.below(2 * size)],
+    cluster: if key % 10 == 0 { none } else { 1 + rng.below(size.ceil_div(4)) },
+  })
+
+  check_groups(
+    restore("misnumbered tangle", Snapshot { limit: 6, highest: size, records }).collection,
+    size,
+    2 * size,
+    6,
+  )
+}
+
+// The usual case, with Text for keys and identifiers.
+fn saved_catalog(size: Size) {
+  records = List.filled_by(size, at => Record<Text, Text> {
+    key: "listing {at}",
+    identifiers: ["ean {at / 4}", "part {at / 8} {at % 2}", "n/a"],
+    cluster: 1 + at / 8,
+  })
+
+  restored = restore("catalog", Snapshot { limit: 50, highest: size, records })
+  check(restored.splits.is_empty() and restored.merges.is_empty(), "nothing")
+}
+
 fn main() {
   size = match Env.args() {
     [count] => count.to_int() else panic("the argument is a number of records")
     else => 100_000
   }
+
+  // Restoring is quick in every shape, so it always gets the full million.
+  saved_catalog(1_000_000)
+  saved_ring(1_000_000)
+  saved_hub(1_000_000)
+  saved_tangle(1_000_000)
 
   catalog(size)
   chain(size)
