@@ -27,7 +27,7 @@ fn main() {
 demo/main.stet is a longer program, which `stet run demo/main.stet` runs.
 
 ## Calls
-`Collection<K, I>` knows a record by a key of type K, and holds only its identifiers, of type I. Identifiers are compared with `==`, so tidy their spelling first, and use a variant, as the demo does, to keep barcodes apart from part numbers. One that a record lists twice counts once. The collection is kept in memory, and a new one numbers its clusters from 1.
+`Collection<K, I>` knows a record by a key of type K, and holds only its identifiers, of type I. Identifiers are compared with `==`, so tidy their spelling first, and use a variant, as the demo does, to keep barcodes apart from part numbers. One that a record lists twice counts once. The collection is kept in memory, and a new one numbers its clusters from 1, so save it if the numbers have to last.
 
 | Call | What it does |
 |-|-|
@@ -39,6 +39,7 @@ demo/main.stet is a longer program, which `stet run demo/main.stet` runs.
 | `members(number)`, `size_of(number)`, `is_retired(number)` | Look up a cluster. Members are listed oldest first. |
 | `carriers(identifier)`, `is_placeholder(identifier)` | Look up an identifier. |
 | `record_count()`, `cluster_count()`, `cluster_numbers()`, `placeholders()` | Look at the whole collection. |
+| `save()`, `Collection.restore(snapshot)` | Keep a collection from one run to the next, as the next section shows. |
 
 The first three return `Changes`. Any of them can both split and merge, since it can take an identifier over the limit or bring it back.
 
@@ -51,6 +52,62 @@ The first three return `Changes`. Any of them can both split and merge, since it
 
 To keep a table of your own in step, delete a removed record, apply the splits, then the merges, and then add an inserted record. A record that's edited out of one cluster and into another shows as a split and then a merge. NOTES.md has the finer rules.
 
+## Saving and restoring
+This program adds one listing each time it's run, as in `main acme/kettle "ean 4006381"`, and keeps the collection in a file between runs. `stet needs src/main.stet --fix` allows it to write that file.
+
+```stet
+import io
+import json { Json }
+import shop/clusters { Collection, Snapshot }
+
+// To write a snapshot in a format, put it in a type of your own.
+data Catalog is Json { listings: Snapshot<Text, Text> }
+
+fn load(file: Path) -> Collection<Text, Text> {
+  // Only a missing file is a first run. Starting afresh for any other failure would reuse numbers.
+  contents = io.read(file) catch io.Error { reason: :missing, .. } { return Collection.new(50) }
+  restored = Collection.restore(json.decode<Catalog>(contents).listings)
+
+  // There are none of these unless the file has been altered. Apply them to your own tables.
+  for split in restored.splits { Console.print("{split.cluster} split") }
+  for merge in restored.merges { Console.print("{merge.cluster} absorbed others") }
+  restored.collection
+}
+
+fn main() {
+  file: Path = "catalog.json"
+  words = Env.args().map(word => "{word}")
+  [key, ..] = words else return Log.line("usage: main KEY IDENTIFIER...")
+  var listings = load(file)
+  added = listings.insert(key, words[1..])
+
+  // Save before anyone sees a new number, so that a crash can't lose it.
+  io.save(file, json.encode(Catalog { listings: listings.save() }))
+  Console.print("{key} is in cluster {added.cluster}")
+}
+```
+
+**If numbers were given out after the last save, raise the snapshot's `highest` past them before you restore it.** Otherwise they'll be given out again, to other clusters. If you don't know how far they got, add more than could have been used, since a gap costs nothing. The changes since the save are still lost, so a cluster that they retired is back until you make them again.
+
+A `Snapshot` is plain data, which you can read, alter or build yourself.
+
+| Field | What it holds |
+|-|-|
+| `limit` | The limit. Its type doesn't allow a negative one. |
+| `highest` | The highest cluster number ever given out, or 0. New numbers go on from it, and each number from 1 up to it that no record has is retired. |
+| `records` | Each `Record`, oldest first, with its `key`, its `identifiers` in order, and its `cluster` number, which you can leave as none. |
+
+`restore` returns the `collection`, with the `splits`, `merges` and `retired` numbers that restoring caused. An unaltered snapshot causes none, and its collection behaves just as the original would, but for the choice among equally short chains and the order of `placeholders`. If you've changed the limit, corrected identifiers or dropped records, the numbers may no longer fit, and the records are regrouped as one change, by the usual rules. A record with no number links and counts toward the limit, but counts toward no size or tie, and is listed in no split or merge. Look up its number with `cluster_of`.
+
+`restore` fails with a `Refusal`, in which `at` is the position in `records` of the first record at fault, counting from 0.
+
+| Refusal | Why |
+|-|-|
+| `:negative_highest` | `highest` is below 0. |
+| `:too_few_numbers_left` | `highest` is above 10^18, so refusals begin at 1,000,000,000,000,000,001. That goes for a collection that has counted up to there by itself, too. |
+| `:duplicate_key(at)` | An earlier record has the same key. |
+| `:number_below_one(at)`, `:number_above_highest(at)` | The record's number is out of range. |
+
 ## Speed
 A change doesn't regroup everything. It searches outward from the links that it broke, and stops once it knows what has come off. These times are for a million records, from test/scale.stet, which peaks at 850 MB.
 
@@ -62,6 +119,8 @@ A change doesn't regroup everything. It searches outward from the links that it 
 | The worst case, in which a change reads its whole cluster, as when it cuts a ring | 0.4 s |
 | The worst case for an explanation, which reads the whole cluster even though its chain is short, as when one record is linked to all the others | 0.3 s |
 | One change that splits or merges a million clusters | 1 s |
+| Saving | 0.1 to 0.3 s |
+| Restoring, however large or sparse the numbers | 0.6 to 1.4 s, or 3 to 4 s if nearly every record both splits off and merges |
 
 Memory depends on the most records and identifiers that the collection has held at once, and doesn't grow with the number of changes.
 

@@ -1,5 +1,5 @@
 #!/bin/sh
-# Releases the README's example from a project of its own, as a user would. A `proved require` on a
+# Releases the README's examples from a project of its own, as a user would. A `proved require` on a
 # pub function would make that release prove much of the package again.
 set -eu
 
@@ -10,13 +10,20 @@ cd "$project"
 
 stet new . tool empty
 stet add "$package" shop/clusters
-sed -n '/^```stet$/,/^```$/p' "$package/README.md" | sed '/^```/d' > src/main.stet
-stet release > release.log 2>&1 || { cat release.log; exit 1; }
-if grep '^Proved' release.log; then
-  echo "the example has no claims, so its release shouldn't have to prove any"
-  exit 1
-fi
 
+# Releases the README's nth example as out/main.
+release_example() {
+  awk -v n="$1" '/^```$/ { inside = 0 } inside { print } /^```stet$/ { inside = ++seen == n }' \
+    "$package/README.md" > src/main.stet
+  stet needs src/main.stet --fix
+  stet release > release.log 2>&1 || { cat release.log; exit 1; }
+  if grep '^Proved' release.log; then
+    echo "the example has no claims, so its release shouldn't have to prove any"
+    exit 1
+  fi
+}
+
+release_example 1
 out/main > printed
 diff - printed <<END
 2 merged into 1
@@ -24,3 +31,32 @@ acme/kettle and city/kettle share ean 4006381
 city/kettle and bolt/kettle share part KT-200
 bolt/kettle split off as 3
 END
+
+# Each run restores what the last one saved. Before the last, the file's limit is lowered and its
+# highest is raised.
+release_example 2
+{
+  out/main acme/kettle "ean 4006381"
+  out/main bolt/kettle "part KT-200"
+  out/main city/kettle "ean 4006381" "part KT-200"
+  out/main acme/lamp
+  sed -e 's/"limit":50/"limit":1/' -e 's/"highest":3/"highest":1000/' catalog.json > altered.json
+  mv altered.json catalog.json
+  out/main bolt/rake
+} > printed
+diff - printed <<END
+acme/kettle is in cluster 1
+bolt/kettle is in cluster 2
+city/kettle is in cluster 1
+acme/lamp is in cluster 3
+1 split
+bolt/rake is in cluster 1003
+END
+
+# A damaged file stops the program, and isn't overwritten.
+echo '{"listings":{"limit":-1,"highest":0,"records":[]}}' > catalog.json
+status=0
+out/main city/sofa 2> complaint || status=$?
+test "$status" = 1
+grep -q 'listings.limit' complaint
+grep -q '"limit":-1' catalog.json
