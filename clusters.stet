@@ -116,15 +116,39 @@ pub fn Collection.new(limit: Limit) -> Collection<K, I> {
 // Makes a collection from a snapshot. If the snapshot's numbers don't fit its records, they're
 // regrouped as one change.
 pub fn Collection.restore(snapshot: Snapshot<K, I>) -> Restored<K, I> fails Refusal {
+  claim succeeds == snapshot.is_valid()
+  claim if fails refusal { snapshot.has_fault(refusal) }
+  claim if succeeds { result.collection.holds(snapshot) }
+
   keys = snapshots.checked_keys(snapshot)
   var identifiers = Slots<I>.new(), carried = Links.new(snapshot.limit)
   for at, record in snapshot.records {
+    invariant carried.limit == snapshot.limit and carried.carried.size == at
+    invariant every done: Slot {
+      every slot: Slot {
+        if carried.carries(done, slot) { identifiers.is_used(slot) }
+      }
+    }
+
+    invariant every done in 0..at {
+      every identifier: I {
+        snapshot.records[done].identifiers.has(identifier)
+          == (identifiers.find(identifier) is some(slot) and carried.carries(done, slot))
+      }
+    }
+
     _ = carried.set(at, slots_for(edit identifiers, record.identifiers))
   }
 
   numbers = snapshot.records.map(record => record.cluster)
   (clustering, changed) = Clustering.restore(carried, numbers, snapshot.highest)
   collection = Collection { keys, identifiers, clustering }
+  prove every key: K {
+    if collection.keys.find(key) is some(at) {
+      at < snapshot.records.size and snapshot.records[at].key == key
+    }
+  }
+
   made = collection.with_keys(changed)
   Restored { collection, splits: made.splits, merges: made.merges, retired: made.retired }
 }
@@ -369,6 +393,18 @@ pub spec fn Collection.lists(self, cluster: Int, records: [K]) -> Bool {
 // The record is there, with these identifiers and no others.
 pub spec fn Collection.stores(self, key: K, identifiers: [I]) -> Bool {
   @has(key) and every identifier: I { @carries(key, identifier) == identifiers.has(identifier) }
+}
+
+// It has the snapshot's limit, and just its records, with their identifiers, in its order of age.
+pub spec fn Collection.holds(self, snapshot: Snapshot<K, I>) -> Bool {
+  @limit() == snapshot.limit
+    and (every key: K {
+      @has(key) == any record in snapshot.records { record.key == key }
+    })
+    and (every record in snapshot.records { @stores(record.key, record.identifiers) })
+    and every j in 0..snapshot.records.size {
+      every i in 0..j { @is_older(snapshot.records[i].key, snapshot.records[j].key) }
+    }
 }
 
 // No record but this one has come, gone, or had its identifiers changed.

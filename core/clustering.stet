@@ -2,12 +2,14 @@
 
 import ./changes { Changes, Merge, Split }
 import ./grouping { group, is_grouped }
-import ./leaders
+import ./leaders { are_leaders }
 import ./links { Limit, Links }
 import ./merging { is_absorbed }
 import ./partition { Partition, retires_for_good }
 import ./repair { Cause, is_repairable }
-import ./reports { is_true_report, leads_through, lists_retired, retires_real_clusters }
+import ./reports {
+  is_restored, is_true_report, leads_through, lists_retired, retires_real_clusters,
+}
 import ./slots { Slot }
 import ./splitting
 
@@ -35,12 +37,56 @@ pub fn Clustering.restore(
   numbers: [Int?],
   last_number: Int,
 ) -> (Clustering, Changes<Slot>) {
+  require last_number >= 0, links.carried.size <= numbers.size
+  require every number in numbers {
+    if number is some(cluster) { 1 <= cluster <= last_number }
+  }
+
+  claim identical(result.0.links, old links)
+  claim every record: Slot {
+    result.0.partition.serial(record) == if record < numbers.size { record } else { none }
+  }
+
+  claim is_restored(result.1, numbers, last_number, result.0.partition)
+
   var partition = Partition.restore(numbers, last_number)
+  spec saved = partition
   led_by = leaders.find(links, partition, numbers.size)
-  splits = splitting.split_by_leader(edit partition, led_by)
-  merges = merging.merge_all(edit partition, to_leaders(partition, led_by), last_number)
-  add_unnumbered(edit partition, led_by)
+  splits = splitting.split_by_leader(edit partition, links, led_by)
+  spec between = partition
+  pairs = to_leaders(partition, led_by)
+  merges = merging.merge_all(edit partition, pairs, last_number)
+  spec regrouped = partition
+  proof {
+    prove every record: Slot {
+      saved.has(record) == between.has(record) and between.has(record) == partition.has(record)
+    }
+
+    prove grouping.are_real(links, pairs)
+    prove grouping.is_connected(links, between)
+    prove every record, leader in led_by {
+      if partition.has(record) { partition.number(record) == partition.number(leader) }
+    }
+
+    prove is_grouped(links, partition)
+    prove leads_through(splits, merges, saved, between, partition)
+    prove every merge in merges {
+      every part in merge.absorbed { between.members.has(part.cluster) }
+    } by {
+      prove between.number(part.records[0]) == part.cluster
+    }
+
+    prove every number: Int {
+      is_absorbed(merges, number) == (partition.is_retired(number) and not saved.is_retired(number))
+    }
+  }
+
+  add_unnumbered(edit partition, links, led_by)
   made = Changes { cluster: 0, splits, merges, retired: absorbed(merges).sorted() }
+  proof reports.ignores_new_records(made, saved, between, regrouped, partition)
+  prove retires_for_good(saved, partition)
+  prove lists_retired(made.retired, saved, partition)
+  prove retires_real_clusters(made, saved)
   (Clustering { links, partition }, made)
 }
 
@@ -183,6 +229,14 @@ fn regroup(
 
 // Pairs each record that's in a cluster with its leader.
 fn to_leaders(partition: Partition, led_by: [Slot]) -> List<(Slot, Slot)> {
+  claim every pair in result {
+    pair.0 < led_by.size and partition.has(pair.0) and pair.1 == led_by[pair.0]
+  }
+
+  claim every record, leader in led_by {
+    if partition.has(record) { result.has((record, leader)) }
+  }
+
   var pairs = List<(Slot, Slot)>()
   for record, leader in led_by {
     if partition.has(record) { pairs.push((record, leader)) }
@@ -193,10 +247,40 @@ fn to_leaders(partition: Partition, led_by: [Slot]) -> List<(Slot, Slot)> {
 
 // Puts each record that's in no cluster in its leader's. One that leads itself gets a new cluster,
 // and comes before its followers.
-fn add_unnumbered(edit partition: Partition, led_by: [Slot]) {
+fn add_unnumbered(edit partition: Partition, links: Links, led_by: [Slot]) {
+  proved require are_leaders(led_by, links, partition) and is_grouped(links, partition)
+  proved require led_by.size <= partition.last_serial and every record: Slot {
+    if partition.has(record) { record < led_by.size and partition.serial(record) == record }
+  }
+
+  claim is_grouped(links, partition)
+  claim partition.extends(old partition) and retires_for_good(old partition, partition)
+  claim every number: Int {
+    partition.is_retired(number) == (old partition).is_retired(number)
+  }
+
+  claim every record: Slot {
+    partition.serial(record) == if record < led_by.size { record } else { none }
+  }
+
   for record, leader in led_by {
+    invariant is_grouped(links, partition) and led_by.size <= partition.last_serial
+    invariant partition.extends(old partition) and retires_for_good(old partition, partition)
+    invariant every number: Int {
+      partition.is_retired(number) == (old partition).is_retired(number)
+    }
+
+    invariant every other: Slot {
+      partition.serial(other)
+        == if other < record or (old partition).has(other) { other } else { none }
+    }
+
     if partition.has(record) { continue }
     cluster = if leader == record { none } else { partition.cluster_of(leader) }
+    prove every other: Slot {
+      if leader == record and partition.has(other) { group(links, other) != group(links, record) }
+    }
+
     _ = partition.put(record, cluster, serial: record)
   }
 }

@@ -122,6 +122,15 @@ pub spec fn Partition.keeps_records_except(self, before: Partition, record: Slot
   every other: Slot { other == record or @serial(other) == before.serial(other) }
 }
 
+// Each record that was here is where it was, and is the same age.
+pub spec fn Partition.extends(self, before: Partition) -> Bool {
+  every record: Slot {
+    if before.has(record) {
+      @number(record) == before.number(record) and @serial(record) == before.serial(record)
+    }
+  }
+}
+
 pub spec fn Partition.is_youngest(self, record: Slot) -> Bool {
   every other: Slot {
     if other != record and @has(other) { @is_older(other, record) }
@@ -167,6 +176,14 @@ pub spec fn Partition.is_oldest_first(self, records: [Slot]) -> Bool {
   }
 }
 
+// It has just the records that have numbers, and a record's position is its slot and its serial.
+pub spec fn Partition.is_numbered(self, numbers: [Int?], last_number: Int) -> Bool {
+  @last_number == last_number and every record: Slot {
+    @number(record) == (if record < numbers.size { numbers[record] } else { none })
+      and (not @has(record) or @serial(record) == record)
+  }
+}
+
 // Each number that had been retired still is.
 pub spec fn retires_for_good(before: Partition, after: Partition) -> Bool {
   before.last_number <= after.last_number and every cluster, _ in after.members {
@@ -184,8 +201,30 @@ pub fn Partition.new() -> Partition {
 // Puts each record in the cluster with its number, and leaves out those that have none. A record's
 // position is both its slot and its serial.
 internal fn Partition.restore(numbers: [Int?], last_number: Int) -> Partition {
+  proved require last_number >= 0 and every number in numbers {
+    if number is some(cluster) { 1 <= cluster <= last_number }
+  }
+
+  claim result.is_numbered(numbers, last_number) and result.last_serial == numbers.size
+
   var places = List<Place?>(), members = Map<Int, Roster>()
   for record, number in numbers {
+    invariant places.size == record and every done in 0..record {
+      if numbers[done] is some(cluster) {
+        places[done] == Place { cluster, serial: done }
+          and members.has(cluster)
+          and members[cluster].records.has(done)
+      } else {
+        places[done] is none
+      }
+    }
+
+    invariant every cluster, roster in members {
+      1 <= cluster <= last_number
+        and roster.records.size > 0
+        and every done in roster.records { done < record and numbers[done] == cluster }
+    }
+
     places.push(number.map(cluster => Place { cluster, serial: record }))
     if number is some(cluster) { members.get_or_insert(cluster, Roster.new()).add(record) }
   }
@@ -327,6 +366,7 @@ internal fn Partition.put(edit self, record: Slot, cluster: Int?, serial: Int) -
   proved require not @has(record) and serial <= @last_serial
   proved require every other: Slot { @serial(other) != serial }
   claim @has_put(old self, record, cluster, result) and @serial(record) == serial
+  claim @last_serial == old @last_serial
   claim every other: Int {
     if other != result { @size(other) == (old self).size(other) }
   }

@@ -2,7 +2,7 @@
 
 import ./changes { Changes, Merge, Split }
 import ./merging { are_merges, is_absorbed }
-import ./partition { Partition }
+import ./partition { Partition, retires_for_good }
 import ./slots { Slot }
 import ./splitting { are_splits }
 
@@ -54,6 +54,22 @@ pub spec fn lists_retired(retired: [Int], before: Partition, after: Partition) -
 pub spec fn retires_real_clusters(changes: Changes<Slot>, before: Partition) -> Bool {
   every number in changes.retired {
     before.members.has(number) or is_absorbed(changes.merges, number)
+  }
+}
+
+// The changes say just what has happened to records that had these numbers.
+pub spec fn is_restored(
+  changes: Changes<Slot>,
+  numbers: [Int?],
+  last_number: Int,
+  after: Partition,
+) -> Bool {
+  any before: Partition {
+    before.is_numbered(numbers, last_number)
+      and retires_for_good(before, after)
+      and is_true_report(changes, before, after)
+      and lists_retired(changes.retired, before, after)
+      and retires_real_clusters(changes, before)
   }
 }
 
@@ -110,6 +126,30 @@ pub proof fn ignores_a_record(
     prove are_splits(changes.splits, before, between)
     prove are_merges(changes.merges, between, after, before.last_number)
   }
+}
+
+// Adding any number of records afterward leaves a report true.
+pub proof fn ignores_new_records(
+  changes: Changes<Slot>,
+  before: Partition,
+  between: Partition,
+  end: Partition,
+  after: Partition,
+) {
+  require leads_through(changes.splits, changes.merges, before, between, end)
+  require end.keeps_records(before), after.extends(end)
+  claim is_true_report(changes, before, after)
+
+  prove every record: Slot {
+    if between.has(record) {
+      end.has(record) and after.number(record) == end.number(record)
+    }
+  }
+
+  prove is_overlap(between, before, after)
+  prove are_merges(changes.merges, between, after, before.last_number)
+
+  is_reported(changes, before, between, after)
 }
 
 pub proof fn true_reports_can_be_followed(

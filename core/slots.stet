@@ -29,6 +29,11 @@ pub spec fn Slots.is_used(self, slot: Slot) -> Bool {
   slot < @values.size and @values[slot] is not none
 }
 
+// The first `count` slots are used, and no others ever have been.
+pub spec fn Slots.is_packed(self, count: Int) -> Bool {
+  @vacant.size == 0 and @values.size == count and every held in @values { held is not none }
+}
+
 pub spec fn Slots.held(self, slot: Slot) -> T {
   require @is_used(slot)
   claim @find(result) == slot
@@ -67,6 +72,12 @@ pub fn Slots.find_or_add(edit self, value: read T) -> Slot {
 
   claim every slot: Slot {
     @is_used(slot) == (slot == result or (old self).is_used(slot))
+  }
+
+  claim every count: Int {
+    if (old self).is_packed(count) and (old self).find(value) is none {
+      result == count and @is_packed(count + 1)
+    }
   }
 
   if @find(value) is some(slot) { return slot }

@@ -37,13 +37,62 @@ pub Refusal is Shown {
   }
 }
 
+pub spec fn Snapshot.is_valid<K: Equal, I>(self) -> Bool {
+  0 <= @highest <= max_highest and @is_valid_before(@records.size)
+}
+
+// None of the records before this position is at fault.
+pub spec fn Snapshot.is_valid_before<K: Equal, I>(self, end: Int) -> Bool {
+  every at, record in @records {
+    if at < end {
+      not @repeats_key(at)
+        and if record.cluster is some(number) { 1 <= number <= @highest } else { true }
+    }
+  }
+}
+
+pub spec fn Snapshot.repeats_key<K: Equal, I>(self, at: Int) -> Bool {
+  0 <= at < @records.size and any earlier in 0..at { @records[earlier].key == @records[at].key }
+}
+
+// The snapshot has this fault, and if it's in a record, no earlier record has one.
+pub spec fn Snapshot.has_fault<K: Equal, I>(self, refusal: Refusal) -> Bool {
+  match refusal {
+    :negative_highest => @highest < 0
+    :too_few_numbers_left => @highest > max_highest
+    :duplicate_key(at) => @is_valid_before(at) and @repeats_key(at)
+    :number_below_one(at) => @is_valid_before(at)
+      and at < @records.size
+      and @records[at].cluster is some(number)
+      and number < 1
+    :number_above_highest(at) => @is_valid_before(at)
+      and at < @records.size
+      and @records[at].cluster is some(number)
+      and number > @highest
+  }
+}
+
 // Checks a snapshot, and returns its keys. Each one's slot is its record's position.
 pub fn checked_keys<K: Key + Copy + Owned, I>(snapshot: Snapshot<K, I>) -> Slots<K> fails Refusal {
+  claim succeeds == snapshot.is_valid()
+  claim if fails refusal { snapshot.has_fault(refusal) }
+  claim if succeeds {
+    result.is_packed(snapshot.records.size)
+      and every at, record in snapshot.records { result.find(record.key) == at }
+  }
+
   if snapshot.highest < 0 { fail :negative_highest }
   if snapshot.highest > max_highest { fail :too_few_numbers_left }
 
   var keys = Slots<K>.new()
   for at, record in snapshot.records {
+    invariant snapshot.is_valid_before(at) and keys.is_packed(at)
+    invariant every done in 0..at { keys.find(snapshot.records[done].key) == done }
+
+    prove if keys.find(record.key) is some(slot) {
+      slot < at and snapshot.records[slot].key == record.key
+    }
+
     if keys.find_or_add(record.key) != at { fail :duplicate_key(at) }
     number = record.cluster else continue
     if number < 1 { fail :number_below_one(at) }

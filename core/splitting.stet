@@ -6,6 +6,7 @@ import ./changes { Group, Split, are_in_order }
 import ./components { Components }
 import ./fragments { are_disjoint, are_fragments, are_whole, is_listed }
 import ./grouping { are_real, group }
+import ./leaders { names_groups }
 import ./links { Links }
 import ./partition { Partition, retires_for_good }
 import ./repair { has_one_rest, is_repairable, is_tied, rest_ends_meet }
@@ -26,6 +27,25 @@ pub spec fn are_splits(splits: [Split<Slot>], before: Partition, after: Partitio
     and every record: Slot {
       if after.number(record) is some(number) {
         before.number(record) == number or any split in splits { has_part(split, number) }
+      }
+    }
+}
+
+// The splits retired nothing, and left two records together exactly if they're connected.
+pub spec fn is_split_into_groups(
+  splits: [Split<Slot>],
+  links: Links,
+  before: Partition,
+  after: Partition,
+) -> Bool {
+  are_splits(splits, before, after)
+    and (every number: Int { after.is_retired(number) == before.is_retired(number) })
+    and every a: Slot {
+      every b: Slot {
+        if after.has(a) and after.has(b) {
+          (after.number(a) == after.number(b))
+            == (before.number(a) == before.number(b) and group(links, a) == group(links, b))
+        }
       }
     }
 }
@@ -103,26 +123,91 @@ internal fn split_all(
 }
 
 // Splits each cluster whose records don't all have the same leader. It reads every record.
-internal fn split_by_leader(edit partition: Partition, leaders: [Slot]) -> List<Split<Slot>> {
+internal fn split_by_leader(
+  edit partition: Partition,
+  links: Links,
+  led_by: [Slot],
+) -> List<Split<Slot>> {
+  proved require names_groups(led_by, links) and every record: Slot {
+    if partition.has(record) { record < led_by.size }
+  }
+
+  claim retires_for_good(old partition, partition) and partition.keeps_records(old partition)
+  claim partition.last_serial == old partition.last_serial
+  claim is_split_into_groups(result, links, old partition, partition)
+
   broken = partition.members.keys()
     .sorted()
-    .map(cluster => { (cluster, strays(partition, cluster, leaders)) })
+    .map(cluster => { (cluster, strays(partition, cluster, led_by)) })
+
+  prove is_rising(broken)
+  prove every entry in broken {
+    partition.members.has(entry.0)
+      and are_parts(entry.1, partition, entry.0)
+      and are_groups(entry.1, links, partition, entry.0)
+  }
+
+  prove every cluster, _ in partition.members { is_pending(broken, cluster) }
 
   var splits = List<Split<Slot>>()
-  for (cluster, parts) in broken {
-    if parts.is_empty() { continue }
-    splits.push(split(edit partition, cluster, parts))
+  for at, (cluster, parts) in broken {
+    invariant retires_for_good(old partition, partition) and partition.keeps_records(old partition)
+    invariant is_split_but_for(broken[at..], splits, links, old partition, partition)
+
+    spec before = partition
+    spec earlier = splits
+    prove broken[at..][0] == broken[at] and is_pending(broken[at..], cluster)
+    if parts.is_empty() {
+      proof one_is_whole(broken[at..], splits, links, old partition, partition)
+      continue
+    }
+
+    made = split(edit partition, cluster, parts)
+    proof one_more_split(made, broken[at..], earlier, links, old partition, before, partition)
+    splits.push(made)
   }
 
   splits
 }
 
 // Groups a cluster's records by their leaders, and returns every group but one, which is the rest.
-fn strays(partition: Partition, cluster: Int, leaders: [Slot]) -> List<List<Slot>> {
+fn strays(partition: Partition, cluster: Int, led_by: [Slot]) -> List<List<Slot>> {
+  claim are_parts(result, partition, cluster)
+  claim every a in 0..led_by.size {
+    every b in 0..led_by.size {
+      if partition.number(a) == cluster and partition.number(b) == cluster {
+        are_together(result, a, b) == (led_by[a] == led_by[b])
+      }
+    }
+  }
+
   records = partition.members[cluster].records
-  rest = leaders[records.key_at(0)]
-  others = records.keys().filter(record => leaders[record] != rest)
-  others.group_by(record => leaders[record]).values()
+  rest = led_by[records.key_at(0)]
+  var parts = Map<Slot, List<Slot>>()
+  for record in records {
+    invariant every leader, part in parts {
+      leader != rest and part.size > 0 and part.all_distinct(done => done) and every done in part {
+        records.has(done) and not _rest.has(done) and done < led_by.size and led_by[done] == leader
+      }
+    }
+
+    invariant every done in records {
+      _rest.has(done)
+        or (done < led_by.size
+          and (led_by[done] == rest or (parts.get(led_by[done]) is some(part) and part.has(done))))
+    }
+
+    if led_by[record] != rest { parts.get_or_insert(led_by[record], []).push(record) }
+  }
+
+  listed = parts.values()
+  prove every at, part in listed { part == parts.value_at(at) }
+  prove every record in records {
+    led_by[record] == rest
+      or (parts.position(led_by[record]) is some(at) and listed[at].has(record))
+  }
+
+  listed
 }
 
 // Returns the clusters that fragments have come off, in order of their numbers.
