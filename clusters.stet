@@ -10,7 +10,7 @@ import ./core/changes
 import ./core/clustering { Clustering }
 import ./core/grouping { Path }
 import ./core/links { Links }
-import ./core/reports { is_true_report, retires_real_clusters }
+import ./core/reports { is_restored, is_true_report, retires_real_clusters }
 import ./core/slots { Slot, Slots }
 import ./core/snapshots
 
@@ -104,6 +104,16 @@ pub proof fn Collection.can_be_followed(self, made: Changes<K>, before: Collecti
   @follows_by_slot(made, before, key)
 }
 
+// Restoring lists just the numbered records whose numbers it changes.
+pub proof fn Restored.can_be_followed(self, snapshot: Snapshot<K, I>, at: Size) {
+  require @reports(snapshot), at < snapshot.records.size
+
+  spec record = snapshot.records[at]
+  claim @changes().can_be_followed(record.key, record.cluster, @collection.number(record.key))
+
+  @follows_by_slot(snapshot, at)
+}
+
 // An identifier on more than `limit` records is a placeholder, and links nothing.
 pub fn Collection.new(limit: Limit) -> Collection<K, I> {
   claim result.limit() == limit
@@ -118,7 +128,20 @@ pub fn Collection.new(limit: Limit) -> Collection<K, I> {
 pub fn Collection.restore(snapshot: Snapshot<K, I>) -> Restored<K, I> fails Refusal {
   claim succeeds == snapshot.is_valid()
   claim if fails refusal { snapshot.has_fault(refusal) }
-  claim if succeeds { result.collection.holds(snapshot) }
+  claim if succeeds {
+    result.collection.holds(snapshot) and result.reports(snapshot)
+  }
+
+  // What was retired stays retired, and only the numbers that restoring retires are listed.
+  claim if succeeds {
+    every number: Int {
+      if snapshot.has_retired(number) {
+        result.collection.is_retired(number) and not result.retired.has(number)
+      } else {
+        result.collection.is_retired(number) == result.retired.has(number)
+      }
+    }
+  }
 
   keys = snapshots.checked_keys(snapshot)
   var identifiers = Slots<I>.new(), carried = Links.new(snapshot.limit)
@@ -150,7 +173,15 @@ pub fn Collection.restore(snapshot: Snapshot<K, I>) -> Restored<K, I> fails Refu
   }
 
   made = collection.with_keys(changed)
-  Restored { collection, splits: made.splits, merges: made.merges, retired: made.retired }
+  restored = Restored {
+    collection,
+    splits: made.splits,
+    merges: made.merges,
+    retired: made.retired,
+  }
+
+  proof restored.is_reported(changed, snapshot)
+  restored
 }
 
 // Adds a record. That can split clusters too, if it takes an identifier over the limit.
@@ -235,11 +266,23 @@ pub fn Collection.explain(self, from: K, to: K) -> List<Link<K, I>>? fails Probl
 
 // Returns all that's needed to restore the collection, with its numbers.
 pub fn Collection.save(self) -> Snapshot<K, I> {
-  records = @clustering.partition.oldest_first(@keys.used()).map(record => Record {
-    key: copy @keys.value(record),
-    identifiers: @clustering.links.carried[record].map(slot => copy @identifiers.value(slot)),
-    cluster: @clustering.partition.cluster_of(record),
-  })
+  claim @is_saved_as(result)
+  claim result.is_valid() == (result.highest <= snapshots.max_highest)
+  claim every number: Int { result.has_retired(number) == @is_retired(number) }
+
+  by_age = @clustering.partition.oldest_first(@keys.used())
+  records = by_age.map(record => @saved(record))
+  prove every slot: Slot { by_age.has(slot) == @keys.is_used(slot) }
+  prove every at, record in records { @keys.find(record.key) == by_age[at] }
+  prove every key: K {
+    @has(key) == any record in records { record.key == key }
+  }
+
+  prove every number, roster in @clustering.partition.members {
+    any record in records { record.cluster == number }
+  } by {
+    prove by_age.has(roster.records.key_at(0))
+  }
 
   Snapshot { limit: @clustering.links.limit, highest: @clustering.partition.last_number, records }
 }
@@ -407,6 +450,13 @@ pub spec fn Collection.holds(self, snapshot: Snapshot<K, I>) -> Bool {
     }
 }
 
+// It has the snapshot's numbers too.
+pub spec fn Collection.is_saved_as(self, snapshot: Snapshot<K, I>) -> Bool {
+  @holds(snapshot)
+    and @clustering.partition.last_number == snapshot.highest
+    and every record in snapshot.records { @number(record.key) == record.cluster }
+}
+
 // No record but this one has come, gone, or had its identifiers changed.
 pub spec fn Collection.keeps_others(self, before: Collection<K, I>, key: K) -> Bool {
   every other: K {
@@ -430,6 +480,26 @@ pub spec fn Collection.reports(self, made: Changes<K>, before: Collection<K, I>)
         and is_true_report(changed, before.clustering.partition, @clustering.partition)
         and retires_real_clusters(changed, before.clustering.partition)
     }
+}
+
+// The lists say just what has happened to the snapshot's numbers, as those of any change do.
+pub spec fn Restored.reports(self, snapshot: Snapshot<K, I>) -> Bool {
+  any changed: Changes<Slot> { @reports_by_slot(changed, snapshot) }
+}
+
+spec fn Restored.reports_by_slot(self, changed: Changes<Slot>, snapshot: Snapshot<K, I>) -> Bool {
+  (every at, record in snapshot.records { @collection.keys.find(record.key) == at })
+    and @collection.has_keys(@changes(), changed)
+    and is_restored(
+      changed,
+      snapshot.records.map(record => record.cluster),
+      snapshot.highest,
+      @collection.clustering.partition,
+    )
+}
+
+pub spec fn Restored.changes(self) -> Changes<K> {
+  Changes { cluster: 0, splits: @splits, merges: @merges, retired: @retired }
 }
 
 // A slot that's used both before and after is the same record's.
@@ -459,6 +529,17 @@ pub spec fn Collection.is_chain(self, chain: [Link<K, I>], from: K, to: K) -> Bo
   })
     and (every at in 1..chain.size { chain[at - 1].to == chain[at].from })
     and every link in chain { @links(link.from, link.identifier, link.to) }
+}
+
+fn Collection.saved(self, record: Slot) -> Record<K, I> {
+  claim @keys.find(result.key) == record and @number(result.key) == result.cluster
+  claim @stores(result.key, result.identifiers)
+
+  Record {
+    key: copy @keys.value(record),
+    identifiers: @clustering.links.carried[record].map(slot => copy @identifiers.value(slot)),
+    cluster: @clustering.partition.cluster_of(record),
+  }
 }
 
 fn Collection.oldest_first(self, records: Set<Slot>) -> List<K> {

@@ -47,7 +47,7 @@ pub fn Clustering.restore(
     result.0.partition.serial(record) == if record < numbers.size { record } else { none }
   }
 
-  claim is_restored(result.1, numbers, last_number, result.0.partition)
+  claim result.1.cluster == 0 and is_restored(result.1, numbers, last_number, result.0.partition)
 
   var partition = Partition.restore(numbers, last_number)
   spec saved = partition

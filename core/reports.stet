@@ -65,12 +65,15 @@ pub spec fn is_restored(
   after: Partition,
 ) -> Bool {
   any before: Partition {
-    before.is_numbered(numbers, last_number)
-      and retires_for_good(before, after)
-      and is_true_report(changes, before, after)
-      and lists_retired(changes.retired, before, after)
-      and retires_real_clusters(changes, before)
+    before.is_numbered(numbers, last_number) and is_one_change(changes, before, after)
   }
+}
+
+pub spec fn is_one_change(changes: Changes<Slot>, before: Partition, after: Partition) -> Bool {
+  retires_for_good(before, after)
+    and is_true_report(changes, before, after)
+    and lists_retired(changes.retired, before, after)
+    and retires_real_clusters(changes, before)
 }
 
 // It has all the records of `whole` but at most one, and they're as they are there.
@@ -204,5 +207,57 @@ proof fn returns_nowhere(
     prove between.number(stayed) == cluster and before.number(stayed) == cluster
     prove any merge in changes.merges { merge.cluster == cluster }
     prove after.number(stayed) == cluster
+  }
+}
+
+pub proof fn restoring_can_be_followed(
+  changes: Changes<Slot>,
+  numbers: [Int?],
+  last_number: Int,
+  after: Partition,
+  record: Slot,
+) {
+  require is_restored(changes, numbers, last_number, after), record < numbers.size
+
+  spec goal = changes.can_be_followed(record, numbers[record], after.number(record))
+  claim goal
+
+  prove every before: Partition {
+    if before.is_numbered(numbers, last_number) and is_one_change(changes, before, after) { goal }
+  } by {
+    true_reports_can_be_followed(changes, before, after, record)
+  }
+}
+
+pub proof fn keeps_numbers_retired(
+  changes: Changes<Slot>,
+  numbers: [Int?],
+  last_number: Int,
+  after: Partition,
+) {
+  require is_restored(changes, numbers, last_number, after)
+
+  spec goal = every number: Int {
+    if 1 <= number <= last_number and not numbers.has(some(number)) {
+      after.is_retired(number) and not changes.retired.has(number)
+    } else {
+      after.is_retired(number) == changes.retired.has(number)
+    }
+  }
+
+  claim goal
+
+  prove every before: Partition {
+    if before.is_numbered(numbers, last_number) and is_one_change(changes, before, after) { goal }
+  } by {
+    prove every number, roster in before.members { numbers.has(some(number)) } by {
+      prove before.number(roster.records.key_at(0)) == number
+    }
+
+    prove every record, number in numbers {
+      if number is some(cluster) {
+        before.number(record) == cluster and before.members.has(cluster)
+      }
+    }
   }
 }

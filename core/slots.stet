@@ -22,7 +22,12 @@ pub fn Slots.size(self) -> Size { @slots.size }
 pub fn Slots.find(self, value: read T) -> Slot? { try @slots.get(value) }
 
 // Returns the slots that values have, in no particular order.
-pub fn Slots.used(self) -> List<Slot> { @slots.values() }
+pub fn Slots.used(self) -> List<Slot> {
+  claim result.all_distinct(slot => slot)
+  claim every slot: Slot { result.has(slot) == @is_used(slot) }
+
+  @slots.values()
+}
 
 // Whether some value has this slot.
 pub spec fn Slots.is_used(self, slot: Slot) -> Bool {

@@ -37,6 +37,11 @@ pub Refusal is Shown {
   }
 }
 
+// The number had been given out, and no record has it.
+pub spec fn Snapshot.has_retired(self, number: Int) -> Bool {
+  1 <= number <= @highest and every record in @records { record.cluster != number }
+}
+
 pub spec fn Snapshot.is_valid<K: Equal, I>(self) -> Bool {
   0 <= @highest <= max_highest and @is_valid_before(@records.size)
 }

@@ -69,22 +69,86 @@ proof fn Collection.follows_by_slot(self, made: Changes<K>, before: Collection<K
         changed, before.clustering.partition, @clustering.partition, record,
       )
       prove before.number(key) == before.clustering.partition.number(record)
-      prove every at, split in made.splits {
-        every i, part in split.parts {
-          part.records.has(key) == changed.splits[at].parts[i].records.has(record)
-        }
-      }
-
-      prove every at, merge in made.merges {
-        every i, part in merge.absorbed {
-          part.records.has(key) == changed.merges[at].absorbed[i].records.has(record)
-        }
-      }
-
-      prove made.splits_off(key) == changed.splits_off(record)
-      prove made.absorbs(key) == changed.absorbs(record)
+      @follows_by_key(made, changed, key, record, before.number(key), @number(key))
     } else {
       prove not made.splits_off(key) and not made.absorbs(key)
     }
+  }
+}
+
+proof fn Collection.follows_by_key(
+  self,
+  made: Changes<K>,
+  changed: Changes<Slot>,
+  key: K,
+  record: Slot,
+  before: Int?,
+  after: Int?,
+) {
+  require @has_keys(made, changed), @keys.find(key) == record
+  require changed.can_be_followed(record, before, after)
+  claim made.can_be_followed(key, before, after)
+
+  prove every at, split in made.splits {
+    every i, part in split.parts {
+      part.records.has(key) == changed.splits[at].parts[i].records.has(record)
+    }
+  }
+
+  prove every at, merge in made.merges {
+    every i, part in merge.absorbed {
+      part.records.has(key) == changed.merges[at].absorbed[i].records.has(record)
+    }
+  }
+
+  prove made.splits_off(key) == changed.splits_off(record)
+  prove made.absorbs(key) == changed.absorbs(record)
+}
+
+proof fn Restored.is_reported(self, changed: Changes<Slot>, snapshot: Snapshot<K, I>) {
+  require @reports_by_slot(changed, snapshot)
+  claim @reports(snapshot)
+  claim every number: Int {
+    if snapshot.has_retired(number) {
+      @collection.is_retired(number) and not @retired.has(number)
+    } else {
+      @collection.is_retired(number) == @retired.has(number)
+    }
+  }
+
+  numbers = snapshot.records.map(record => record.cluster)
+  prove every at, record in snapshot.records { numbers[at] == record.cluster }
+  prove every number: Int {
+    snapshot.has_retired(number)
+      == (1 <= number <= snapshot.highest and not numbers.has(some(number)))
+  }
+
+  reports.keeps_numbers_retired(
+    changed, numbers, snapshot.highest, @collection.clustering.partition,
+  )
+}
+
+proof fn Restored.follows_by_slot(self, snapshot: Snapshot<K, I>, at: Size) {
+  require @reports(snapshot), at < snapshot.records.size
+
+  spec record = snapshot.records[at]
+  spec goal = @changes().can_be_followed(record.key, record.cluster, @collection.number(record.key))
+  claim goal
+
+  prove every changed: Changes<Slot> {
+    if @reports_by_slot(changed, snapshot) { goal }
+  } by {
+    numbers = snapshot.records.map(each => each.cluster)
+    reports.restoring_can_be_followed(
+      changed, numbers, snapshot.highest, @collection.clustering.partition, at,
+    )
+    @collection.follows_by_key(
+      @changes(),
+      changed,
+      record.key,
+      at,
+      record.cluster,
+      @collection.number(record.key),
+    )
   }
 }
