@@ -114,6 +114,20 @@ pub proof fn Restored.can_be_followed(self, snapshot: Snapshot<K, I>, at: Size) 
   @follows_by_slot(snapshot, at)
 }
 
+// Restoring an unaltered snapshot causes nothing, and gives a collection with the same limit,
+// highest number, records, identifiers, ages and cluster numbers.
+pub proof fn Collection.is_restored_alike(
+  self,
+  snapshot: Snapshot<K, I>,
+  restored: Restored<K, I>,
+) {
+  require @is_saved_as(snapshot), restored.collection.holds(snapshot), restored.reports(snapshot)
+  claim restored.changes().is_empty() and restored.collection.is_saved_as(snapshot)
+
+  @groups_alike(restored.collection, snapshot)
+  restored.keeps_fitting_numbers(snapshot)
+}
+
 // An identifier on more than `limit` records is a placeholder, and links nothing.
 pub fn Collection.new(limit: Limit) -> Collection<K, I> {
   claim result.limit() == limit

@@ -28,6 +28,10 @@ pub spec fn are_in_order<K>(groups: [Group<K>]) -> Bool {
   }
 }
 
+pub spec fn Changes.is_empty(self) -> Bool {
+  @splits.size == 0 and @merges.size == 0 and @retired.size == 0
+}
+
 pub spec fn Changes.splits_off<K: Equal>(self, record: K) -> Bool {
   any split in @splits {
     any part in split.parts { part.records.has(record) }

@@ -261,3 +261,89 @@ pub proof fn keeps_numbers_retired(
     }
   }
 }
+
+// If the numbers already fit the clusters, restoring leaves them alone.
+pub proof fn fitting_numbers_stay(
+  changes: Changes<Slot>,
+  numbers: [Int?],
+  last_number: Int,
+  after: Partition,
+) {
+  require is_restored(changes, numbers, last_number, after)
+  require every record: Slot { after.has(record) == (record < numbers.size) }
+  require every a in 0..numbers.size {
+    numbers[a] is not none and every b in 0..numbers.size {
+      (numbers[a] == numbers[b]) == (after.number(a) == after.number(b))
+    }
+  }
+
+  spec goal = changes.is_empty()
+    and after.last_number == last_number
+    and every record, number in numbers { after.number(record) == number }
+  claim goal
+
+  prove every before: Partition {
+    if before.is_numbered(numbers, last_number) and is_one_change(changes, before, after) { goal }
+  } by {
+    unfold is_true_report(changes, before, after)
+    prove every between: Partition {
+      if leads_through(changes.splits, changes.merges, before, between, after) { goal }
+    } by {
+      same_clusters_stay(changes, before, between, after)
+    }
+  }
+}
+
+proof fn same_clusters_stay(
+  changes: Changes<Slot>,
+  before: Partition,
+  between: Partition,
+  after: Partition,
+) {
+  require is_one_change(changes, before, after),
+    leads_through(changes.splits, changes.merges, before, between, after)
+  require every a: Slot {
+    before.has(a) == after.has(a) and every b: Slot {
+      if before.has(a) and before.has(b) {
+        (before.number(a) == before.number(b)) == (after.number(a) == after.number(b))
+      }
+    }
+  }
+
+  claim changes.is_empty() and after.last_number == before.last_number
+  claim every record: Slot { after.number(record) == before.number(record) }
+
+  prove every record: Slot { between.has(record) == before.has(record) }
+
+  // A split would part two records that stayed together, and a merge would join two that didn't.
+  if changes.splits.size > 0 {
+    split = changes.splits[0]
+    (stayed, left) = (between.members[split.cluster].records.key_at(0), split.parts[0].records[0])
+    prove between.number(left) == split.parts[0].cluster and before.number(left) == split.cluster
+    prove between.number(stayed) == split.cluster and before.number(stayed) == split.cluster
+  }
+
+  prove changes.splits.size == 0
+  if changes.merges.size > 0 {
+    merge = changes.merges[0]
+    (stayed, joined) =
+      (between.members[merge.cluster].records.key_at(0), merge.absorbed[0].records[0])
+    prove between.number(stayed) == merge.cluster
+      and between.number(joined) == merge.absorbed[0].cluster
+    prove after.number(stayed) == merge.cluster and after.number(joined) == merge.cluster
+  }
+
+  prove changes.merges.size == 0
+  prove every record: Slot { after.number(record) == before.number(record) }
+  prove every number, roster in before.members { after.members.has(number) } by {
+    prove after.number(roster.records.key_at(0)) == number
+  }
+
+  prove every number, roster in after.members { before.members.has(number) } by {
+    prove before.number(roster.records.key_at(0)) == number
+  }
+
+  if changes.retired.size > 0 { prove changes.retired.has(changes.retired[0]) }
+  prove changes.retired.size == 0
+  prove not after.is_retired(after.last_number) or before.is_retired(after.last_number)
+}

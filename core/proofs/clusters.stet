@@ -152,3 +152,104 @@ proof fn Restored.follows_by_slot(self, snapshot: Snapshot<K, I>, at: Size) {
     )
   }
 }
+
+proof fn Restored.keeps_fitting_numbers(self, snapshot: Snapshot<K, I>) {
+  require @collection.holds(snapshot), @reports(snapshot)
+  require every a in snapshot.records {
+    a.cluster is not none and every b in snapshot.records {
+      (a.cluster == b.cluster) == (@collection.number(a.key) == @collection.number(b.key))
+    }
+  }
+
+  spec goal = @changes().is_empty() and @collection.is_saved_as(snapshot)
+  claim goal
+
+  prove every changed: Changes<Slot> {
+    if @reports_by_slot(changed, snapshot) { goal }
+  } by {
+    numbers = snapshot.records.map(record => record.cluster)
+    partition = @collection.clustering.partition
+    prove every at, record in snapshot.records {
+      numbers[at] == record.cluster
+        and partition.number(at) == @collection.number(record.key)
+        and partition.has(at)
+    }
+
+    prove every record: Slot {
+      if partition.has(record) { record < numbers.size }
+    } by {
+      prove @collection.has(@collection.keys.held(record))
+    }
+
+    reports.fitting_numbers_stay(changed, numbers, snapshot.highest, partition)
+  }
+}
+
+// Two collections with the same records and limit have the same links, and so the same clusters.
+proof fn Collection.groups_alike(self, other: Collection<K, I>, snapshot: Snapshot<K, I>) {
+  require @holds(snapshot), other.holds(snapshot)
+  claim every a in snapshot.records {
+    every b in snapshot.records {
+      (@number(a.key) == @number(b.key)) == (other.number(a.key) == other.number(b.key))
+    }
+  }
+
+  prove every key: K {
+    every identifier: I { @carries(key, identifier) == other.carries(key, identifier) }
+  }
+
+  prove every identifier: I {
+    @carrier_count(identifier) == other.carrier_count(identifier)
+  } by {
+    @counts_no_more(other, identifier)
+    other.counts_no_more(self, identifier)
+  }
+
+  prove every a in snapshot.records {
+    every b in snapshot.records {
+      (@number(a.key) == @number(b.key)) == (other.number(a.key) == other.number(b.key))
+    }
+  } by {
+    @is_regrouped(a.key, b.key)
+    other.is_regrouped(a.key, b.key)
+    prove every chain: Chain<K, I> {
+      @is_chain(chain.links, a.key, b.key) == other.is_chain(chain.links, a.key, b.key)
+    }
+  }
+}
+
+proof fn Collection.counts_no_more(self, other: Collection<K, I>, identifier: I) {
+  require every key: K {
+    if @carries(key, identifier) { other.carries(key, identifier) }
+  }
+
+  claim @carrier_count(identifier) <= other.carrier_count(identifier)
+
+  if @identifiers.find(identifier) is some(slot) and @carrier_count(identifier) > 0 {
+    mine = @clustering.links.carriers[slot].records.keys()
+    prove every record in mine {
+      @keys.is_used(record) and @carries(@keys.held(record), identifier)
+    }
+
+    prove other.carries(@keys.held(mine[0]), identifier)
+    if other.identifiers.find(identifier) is some(its_slot) {
+      theirs = other.clustering.links.carriers[its_slot].records.keys()
+      moved = mine.map(record => @slot_in(other, record))
+      prove every at, record in mine { other.keys.find(@keys.held(record)) == moved[at] }
+      prove every record in moved { other.clustering.links.carries(record, its_slot) }
+      prove every record in moved { theirs.has(record) }
+      prove every j in 0..mine.size {
+        every i in 0..j {
+          @keys.held(mine[i]) != @keys.held(mine[j]) and moved[i] != moved[j]
+        }
+      }
+
+      pigeonhole(moved, record => record, theirs)
+    }
+  }
+}
+
+// The slot that this record's key has in the other collection.
+spec fn Collection.slot_in(self, other: Collection<K, I>, record: Slot) -> Slot {
+  if @keys.is_used(record) { other.keys.find(@keys.held(record)) else 0 } else { 0 }
+}
