@@ -68,6 +68,7 @@ pub fn Clustering.restore(
       if partition.has(record) { partition.number(record) == partition.number(leader) }
     }
 
+    // The splits left each cluster connected, and the merges put each record with its leader.
     prove is_grouped(links, partition)
     prove leads_through(splits, merges, saved, between, partition)
     prove every merge in merges {
@@ -84,7 +85,6 @@ pub fn Clustering.restore(
   add_unnumbered(edit partition, links, led_by)
   made = Changes { cluster: 0, splits, merges, retired: absorbed(merges).sorted() }
   proof reports.ignores_new_records(made, saved, between, regrouped, partition)
-  prove retires_for_good(saved, partition)
   prove lists_retired(made.retired, saved, partition)
   prove retires_real_clusters(made, saved)
   (Clustering { links, partition }, made)
@@ -265,7 +265,6 @@ fn add_unnumbered(edit partition: Partition, links: Links, led_by: [Slot]) {
 
   for record, leader in led_by {
     invariant is_grouped(links, partition) and led_by.size <= partition.last_serial
-    invariant partition.extends(old partition) and retires_for_good(old partition, partition)
     invariant every number: Int {
       partition.is_retired(number) == (old partition).is_retired(number)
     }

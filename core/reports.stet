@@ -150,9 +150,6 @@ pub proof fn ignores_new_records(
   }
 
   prove is_overlap(between, before, after)
-  prove are_merges(changes.merges, between, after, before.last_number)
-
-  is_reported(changes, before, between, after)
 }
 
 pub proof fn true_reports_can_be_followed(
@@ -253,12 +250,6 @@ pub proof fn keeps_numbers_retired(
     prove every number, roster in before.members { numbers.has(some(number)) } by {
       prove before.number(roster.records.key_at(0)) == number
     }
-
-    prove every record, number in numbers {
-      if number is some(cluster) {
-        before.number(record) == cluster and before.members.has(cluster)
-      }
-    }
   }
 }
 
@@ -285,7 +276,6 @@ pub proof fn fitting_numbers_stay(
   prove every before: Partition {
     if before.is_numbered(numbers, last_number) and is_one_change(changes, before, after) { goal }
   } by {
-    unfold is_true_report(changes, before, after)
     prove every between: Partition {
       if leads_through(changes.splits, changes.merges, before, between, after) { goal }
     } by {

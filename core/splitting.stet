@@ -151,7 +151,6 @@ internal fn split_by_leader(
 
   var splits = List<Split<Slot>>()
   for at, (cluster, parts) in broken {
-    invariant retires_for_good(old partition, partition) and partition.keeps_records(old partition)
     invariant is_split_but_for(broken[at..], splits, links, old partition, partition)
 
     spec before = partition

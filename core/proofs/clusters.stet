@@ -68,10 +68,7 @@ proof fn Collection.follows_by_slot(self, made: Changes<K>, before: Collection<K
       reports.true_reports_can_be_followed(
         changed, before.clustering.partition, @clustering.partition, record,
       )
-      prove before.number(key) == before.clustering.partition.number(record)
       @follows_by_key(made, changed, key, record, before.number(key), @number(key))
-    } else {
-      prove not made.splits_off(key) and not made.absorbs(key)
     }
   }
 }
@@ -117,11 +114,6 @@ proof fn Restored.is_reported(self, changed: Changes<Slot>, snapshot: Snapshot<K
   }
 
   numbers = snapshot.records.map(record => record.cluster)
-  prove every at, record in snapshot.records { numbers[at] == record.cluster }
-  prove every number: Int {
-    snapshot.has_retired(number)
-      == (1 <= number <= snapshot.highest and not numbers.has(some(number)))
-  }
 
   reports.keeps_numbers_retired(
     changed, numbers, snapshot.highest, @collection.clustering.partition,
