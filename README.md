@@ -109,7 +109,7 @@ A `Snapshot` is plain data, which you can read, alter or build yourself.
 | `:number_below_one(at)`, `:number_above_highest(at)` | The record's number is out of range. |
 
 ## Speed
-A change doesn't regroup everything. It searches outward from the links that it broke, and stops once it knows what has come off. These times are for a million records, from test/scale.stet, which peaks at 850 MB.
+A change doesn't regroup everything. It searches outward from the links that it broke, and stops once it knows what has come off. These times are for a million records, from test/scale.stet, which peaks at 950 MB.
 
 | Shape | Time |
 |-|-|
@@ -139,14 +139,21 @@ These hold for every call that returns. The claims are in clusters.stet, and the
 | A change is refused exactly when its key is a duplicate or unknown, and then it changes nothing. | `insert`, `update` and `remove` |
 | `explain` returns a chain exactly when the two records are in one cluster. The chain leads from one to the other without a gap, and each link is an identifier that both of its records carry, and that isn't a placeholder. | `Collection.explain` |
 | `members` and `carriers` list just the right records, oldest first, and `size_of` counts the members. `identifiers_of`, `cluster_numbers` and `placeholders` leave nothing out and add nothing. `cluster_numbers` is in order, `cluster_count` counts it, and `is_placeholder` goes by the true count. | Each of those calls |
+| A snapshot has the limit, the highest number, and just the collection's records, oldest first, each with its identifiers and its number. | `Collection.save` |
+| A snapshot is refused exactly when it has one of the faults above. The refusal names a fault that it has, and if that's in a record, no earlier record has one. A saved snapshot has no fault, unless its highest has passed 10^18. | `Collection.restore`, `Collection.save` and core/snapshots.stet |
+| A restored collection has the snapshot's limit, records, identifiers and ages, and its clusters are those of the first rule. Its splits and merges obey the rules above, and list just the numbered records whose numbers changed. | `Collection.restore` and `Restored.can_be_followed` |
+| A number that was retired in a snapshot is retired in the restored collection, and so never comes back. `retired` has just the others that restoring retired. | `Collection.restore` |
+| Restoring an unaltered snapshot causes nothing, and gives a collection with the same limit, highest number, records, identifiers, ages and cluster numbers. | `Collection.is_restored_alike` |
 
 The clustering doesn't depend on your types, and is proved once. The layer that maps your keys and identifiers onto it is proved for Ints, and for other types only in the calls that the demo and test/scale.stet make. The proofs take the claims of Stet's own libraries as given, such as those of its sorts and `UnionFind`.
 
 ## What's only tested
-- A valid call returns: it doesn't panic or run forever. Indexes, arithmetic and a few assumptions, such as that a split leaves some records behind, are checked at run time.
+- A valid call returns: it doesn't panic or run forever. That includes restoring any snapshot. Indexes, arithmetic and a few assumptions, such as that a split leaves some records behind, are checked at run time.
 - A chain is a shortest one.
-- Which new number each part gets, and that numbers count up from 1 without gaps.
-- The order of `retired` and `identifiers_of`, that `retired` and `placeholders` have no repeats, and `record_count`.
+- Which new number each part gets, or each cluster of records that had none, and that numbers count up without gaps.
+- That a restored collection goes on to give the very same answers as the original. It's proved to start out alike, and to obey the same rules.
+- Which fault is reported when the highest and a record both have one, or one record has two.
+- The order of `retired`, `identifiers_of` and a saved record's identifiers, that `retired` and `placeholders` have no repeats, and `record_count`.
 - The speed and the memory, including that an identifier is forgotten with its last carrier.
 
-All but the speed and the memory are compared with a plain model (tests/model.tests), as the proved rules are too. That's done after every change to every four records of three identifiers, at limits of 2 and 3, and in generated runs of up to 40 records, which also check the chains. tests/memory.tests compares a collection that has had a long history with one that hasn't. test/scale.stet regroups 100,000 records from scratch, and test/importer.sh releases the example above from a project of its own.
+All but the speed and the memory are compared with a plain model (tests/model.tests), as the proved rules are too. That's done after every change to every four records of three identifiers, at limits of 2 and 3, and in generated runs of up to 40 records, which also check the chains. Restoring is compared for every snapshot of four records, three identifiers and two numbers or none, for numbers at the edges of their range, and in generated runs that save, alter, restore and carry on. tests/memory.tests compares a collection that has had a long history with one that hasn't. test/scale.stet regroups 100,000 records from scratch, and saves and restores a million. test/importer.sh releases both examples above from a project of its own, and runs them.

@@ -152,6 +152,7 @@ test "none is a key and an identifier like any other" {
   _ = records.insert(1, [none])
   _ = records.insert(2, ["x"])
   expect records.has(none) and records.size_of(1) == 3 and records.carriers(none).size == 2
+  expect Collection.restore(records.save()).collection.members(1) == [none, 1, 2]
   expect records.remove(none).splits.size == 1
   expect not records.has(none) and records.record_count() == 2
 }
