@@ -1,20 +1,21 @@
 # Notes
 
 ## Open questions about the spec
-- **Is 10^18 the right place to start refusing a snapshot's highest?** A highest above it is refused, which leaves over 8 × 10^18 numbers to go on with. Wherever that line is, it clashes with rule 9: a collection that's restored just under it can count past it, and then its own snapshot is refused. From 10^15, that takes 30,000 years at a million numbers a second.
+None.
 
 ## Rules that must always hold
-1. My clusters are the ones that I'd get by regrouping my current records from scratch.
-2. An identifier on more records than the limit links nothing, and links again once it's back within the limit.
+1. My clusters are the ones that I'd get by regrouping my current records from scratch, leaving out the placeholders and the ignored identifiers.
+2. An identifier on more records than the limit links nothing, and links again once it's back within the limit, unless it's ignored.
 3. When a cluster splits, its largest part keeps the number, and a tie goes to the part with the oldest record. A merge in the same change comes after that.
 4. A cluster number that has been retired never comes back.
 5. I'm told of every merge and split, and of none that didn't happen.
-6. Any two records in one cluster can be explained by a chain of identifiers that really link them.
+6. Any two records in one cluster can be explained by a chain of identifiers that really link them. No explanation uses an ignored identifier.
 7. A change that's refused changes nothing.
-8. A change that's accepted stores just what I gave it, and leaves my other records' identifiers and my limit alone.
+8. A change that's accepted stores just what I gave it, and leaves my other records' identifiers, my limit and whatever else I ignore alone.
 9. Saving and restoring makes no difference. Every later lookup, change and save gives what the original collection would have given, but for the choice among equally short chains and the order of the placeholders.
 10. Whatever a snapshot holds, it's either refused or restored to the clusters that regrouping from scratch gives, and I'm told of just the numbered records whose numbers changed.
 11. A number that was retired in a snapshot never comes back in the collection restored from it.
+12. Ignoring an identifier, or ceasing to, alters no record's identifiers or age, and I'm told of just the splits and merges that it caused.
 
 ## Other rules
 - In a merge, the largest cluster keeps its number, and a tie goes to the one with the oldest record. But a part that has only just split off never takes over a cluster that already had a number, however large the part is.
@@ -26,3 +27,6 @@
 - Restoring regroups a snapshot as one change, by all of these rules. The records that share a number count as a cluster, their order gives their ages, and new numbers go on from the highest. A number up to the highest that no record has is already retired, and isn't reported.
 - A snapshot's record that has no number is treated like one that's being inserted, but has the age of its position. Clusters made only of such records get their numbers last, in order of their oldest records.
 - If a snapshot has several faults, one in its highest is reported first, and otherwise the first record that has one. Of two records with one key, the later is at fault, and that's reported before a fault in its number.
+- A snapshot whose highest is above 10^18 is refused. That's the one exception to rule 9: a collection that has counted past 10^18 can't be restored from its own snapshot.
+- A snapshot lists the ignored identifiers in order, even those that no record carries, as rule 9 needs. One that's listed twice counts once, at its first position. A snapshot with no such list ignores nothing.
+- Ignoring an identifier that's already ignored keeps its place in the list. One that I stop ignoring and then ignore again goes last.
