@@ -5,7 +5,7 @@ import ./grouping { group }
 import ./links { Links }
 import ./slots { Slot }
 
-// Two records, and an identifier that they both carry and that isn't a placeholder.
+// Two records, and an identifier that they both carry and that's neither a placeholder nor ignored.
 pub data Link<K, I> { from: K, identifier: I, to: K }
 
 pub type Hop = Link<Slot, Slot>
@@ -120,7 +120,7 @@ fn Side.widen(edit self, links: Links, other: Side) -> Slot? {
         if links.connects(from, done, from) { _rest.has(done) or @crossed.has(done) }
       }
 
-      if links.is_placeholder(identifier) or not @crossed.add(identifier) { continue }
+      if not links.is_linking(identifier) or not @crossed.add(identifier) { continue }
       carriers = links.carriers[identifier].records
       for to in carriers {
         invariant @is_sound(links) and not @has_reached(other.start)

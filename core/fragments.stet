@@ -153,7 +153,7 @@ fn leads_into(cluster: Int, node: Node, links: Links, partition: Partition) -> B
     // cluster never depended on it.
     :identifier(identifier) => {
       carriers = links.carriers[identifier].records
-      if carriers.size < 2 or links.is_placeholder(identifier) { return false }
+      if carriers.size < 2 or not links.is_linking(identifier) { return false }
       partition.is_in(carriers.key_at(0), cluster) or partition.is_in(carriers.key_at(1), cluster)
     }
   }

@@ -62,7 +62,7 @@ fn joined_by(links: Links) -> UnionFind {
   for identifier, roster in links.carriers {
     invariant joins_connected(joined, links) and joins_below(joined, links, identifier)
 
-    if links.is_placeholder(identifier) { continue }
+    if not links.is_linking(identifier) { continue }
     for record in roster.records {
       invariant joins_connected(joined, links) and joins_below(joined, links, identifier)
       invariant every done in roster.records {

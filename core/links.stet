@@ -1,6 +1,7 @@
 // Which records carry which identifiers, and which of those identifiers link them. It knows nothing
 // of clusters.
 
+import ./ordered_set { OrderedSet }
 import ./roster { Roster }
 import ./slots { Slot }
 
@@ -11,6 +12,7 @@ pub type Links {
   pub readonly limit: Limit,
   pub readonly carried: List<Set<Slot>>,
   pub readonly carriers: List<Roster>,
+  pub readonly ignored: OrderedSet,
 }
   // An identifier's carriers are exactly the records that carry it, so its count is never stale.
   claim every record: Slot {
@@ -72,13 +74,13 @@ pub spec fn Links.all(self, holds: fn(Slot, Slot) -> Bool) -> Bool {
   }
 }
 
-// Where a change to one record may have broken or made connections.
+// Where a change may have broken or made connections.
 pub data Disturbance {
   // If a cluster has come apart, each of its parts has one of these records.
   loose_ends: List<Slot> = [],
   // For each identifier that has begun to link the record, one of its other carriers.
   new_neighbors: List<Slot> = [],
-  // Pairs that chain together the carriers of each identifier that stopped being a placeholder.
+  // Pairs that chain together the carriers of each identifier that has begun to link again.
   revived: List<(Slot, Slot)> = [],
 }
 
@@ -142,10 +144,44 @@ spec fn Disturbance.includes(self, before: Disturbance) -> Bool {
     and every pair in before.revived { @revived.has(pair) }
 }
 
-pub fn Links.new(limit: Limit) -> Links { Links { limit, carried: [], carriers: [] } }
+pub fn Links.new(limit: Limit) -> Links {
+  Links { limit, carried: [], carriers: [], ignored: OrderedSet.new() }
+}
 
 pub fn Links.is_placeholder(self, identifier: Slot) -> Bool {
   @carriers[identifier].records.size > @limit
+}
+
+// The most records that this identifier can be on and still link them.
+pub fn Links.limit_of(self, identifier: Slot) -> Limit { limit_for(@limit, @ignored, identifier) }
+
+fn limit_for(limit: Limit, ignored: OrderedSet, identifier: Slot) -> Limit {
+  if ignored.has(identifier) { 0 } else { limit }
+}
+
+// Whether an identifier links all of its carriers.
+pub fn Links.is_linking(self, identifier: Slot) -> Bool {
+  @carriers[identifier].records.size <= @limit_of(identifier)
+}
+
+// Ignores an identifier or stops ignoring it, which disturbs its carriers as crossing the limit
+// does.
+pub fn Links.set_ignored(edit self, identifier: Slot, is_ignored: Bool) -> Disturbance {
+  @carriers.grow_to(identifier + 1, Roster.new())
+  was_linking = @is_linking(identifier)
+  if is_ignored { @ignored.add(identifier) } else { @ignored.remove(identifier) }
+
+  var disturbance = Disturbance {}
+  if @is_linking(identifier) != was_linking {
+    carriers = @carriers[identifier].records
+    if was_linking {
+      disturbance.note_unlinked(carriers)
+    } else {
+      disturbance.note_revived(carriers)
+    }
+  }
+
+  disturbance
 }
 
 // Replaces a record's identifiers. A record that's new had none, and one that's removed gets none.
@@ -192,7 +228,8 @@ pub fn Links.set(edit self, record: Slot, take identifiers: Set<Slot>) -> Distur
 
     if identifiers.has(identifier) { continue }
     @carriers[identifier].remove(record)
-    disturbance.note_dropped(record, @carriers[identifier].records, @limit)
+    limit = limit_for(@limit, @ignored, identifier)
+    disturbance.note_dropped(record, @carriers[identifier].records, limit)
   }
 
   for identifier in identifiers {
@@ -240,7 +277,8 @@ pub fn Links.set(edit self, record: Slot, take identifiers: Set<Slot>) -> Distur
 
     if before.has(identifier) { continue }
     @carriers.grow_to(identifier + 1, Roster.new())
-    disturbance.note_gained(@carriers[identifier].records, @limit)
+    limit = limit_for(@limit, @ignored, identifier)
+    disturbance.note_gained(@carriers[identifier].records, limit)
     @carriers[identifier].add(record)
   }
 
@@ -275,7 +313,7 @@ fn Disturbance.note_dropped(edit self, record: Slot, others: Set<Slot>, limit: L
   }
 
   if others.size == limit {
-    for at in 1..others.size { @revived.push((others.key_at(0), others.key_at(at))) }
+    @note_revived(others)
   } else if 0 < others.size < limit {
     // The others are still linked to each other, so one of them can stand for all.
     @loose_ends.extend([record, others.key_at(0)])
@@ -296,8 +334,18 @@ fn Disturbance.note_gained(edit self, others: Set<Slot>, limit: Limit) {
   claim if 0 < others.size < limit { @new_neighbors.has(others.key_at(0)) }
 
   if others.size == limit {
-    for other in others { @loose_ends.push(other) }
+    @note_unlinked(others)
   } else if 0 < others.size < limit {
     @new_neighbors.push(others.key_at(0))
   }
+}
+
+// An identifier has stopped linking these carriers.
+fn Disturbance.note_unlinked(edit self, carriers: Set<Slot>) {
+  for record in carriers { @loose_ends.push(record) }
+}
+
+// An identifier has begun to link these carriers again.
+fn Disturbance.note_revived(edit self, carriers: Set<Slot>) {
+  for at in 1..carriers.size { @revived.push((carriers.key_at(0), carriers.key_at(at))) }
 }
