@@ -258,6 +258,22 @@ pub fn Collection.remove(edit self, key: K) -> Changes<K> fails Problem {
   made
 }
 
+// Makes an identifier link nothing, however few records carry it. They keep it, and none has to
+// carry it yet. If it's already ignored, nothing changes.
+pub fn Collection.ignore(edit self, identifier: I) -> Changes<K> {
+  slot = @identifiers.find_or_add(identifier)
+  changed = @clustering.set_ignored(slot, true)
+  @with_keys(changed)
+}
+
+// Lets an identifier link again, if it's within the limit. If it isn't ignored, nothing changes.
+pub fn Collection.stop_ignoring(edit self, identifier: I) -> Changes<K> {
+  slot = @identifiers.find(identifier) else return Changes { cluster: 0 }
+  changed = @clustering.set_ignored(slot, false)
+  forget_unused(edit @identifiers, @clustering.links, [slot])
+  @with_keys(changed)
+}
+
 // Returns a shortest chain of links from one record to another, or none if they're in different
 // clusters. The chain from a record to itself is empty.
 pub fn Collection.explain(self, from: K, to: K) -> List<Link<K, I>>? fails Problem {
@@ -360,7 +376,8 @@ pub fn Collection.is_retired(self, cluster: Int) -> Bool {
   @clustering.partition.is_retired(cluster)
 }
 
-// Returns the records that carry an identifier, oldest first, even if it's a placeholder.
+// Returns the records that carry an identifier, oldest first, even if it's a placeholder or
+// ignored.
 pub fn Collection.carriers(self, identifier: I) -> List<K> {
   claim every key: K { result.has(key) == @carries(key, identifier) }
   claim @is_oldest_first(result) and result.size == @carrier_count(identifier)
@@ -369,7 +386,7 @@ pub fn Collection.carriers(self, identifier: I) -> List<K> {
   @oldest_first(@clustering.links.carriers[slot].records)
 }
 
-// Whether more records carry an identifier than the limit.
+// Whether more records carry an identifier than the limit, be it ignored or not.
 pub fn Collection.is_placeholder(self, identifier: I) -> Bool {
   claim result == (@carrier_count(identifier) > @limit())
 
@@ -395,6 +412,15 @@ pub fn Collection.placeholders(self) -> List<I> {
   }
 
   found
+}
+
+pub fn Collection.is_ignored(self, identifier: I) -> Bool {
+  @identifiers.find(identifier) is some(slot) and @clustering.links.ignored.has(slot)
+}
+
+// Returns the ignored identifiers, in the order that they were ignored.
+pub fn Collection.ignored(self) -> List<I> {
+  @clustering.links.ignored.in_order().map(slot => copy @identifiers.value(slot))
 }
 
 // The spec functions below are the terms that the claims are written in. None of them runs.
@@ -593,7 +619,9 @@ fn forget_unused<I: Key + Copy + Owned>(edit known: Slots<I>, links: Links, iden
   }
 
   for identifier in identifiers {
-    if links.carriers[identifier].records.is_empty() { known.release(identifier) }
+    if links.carriers[identifier].records.is_empty() and not links.ignored.has(identifier) {
+      known.release(identifier)
+    }
   }
 }
 

@@ -12,7 +12,8 @@ pub data Merge<K> { cluster: Int, absorbed: List<Group<K>> }
 // To follow a change, apply its splits and then its merges. A removed record is gone before either,
 // and an inserted one arrives after both, so neither is ever listed in them.
 pub data Changes<K> {
-  // The cluster that the record is in now, or for a removal, the one that it was in.
+  // The cluster that the record is in now, or for a removal, the one that it was in. It's 0,
+  // which no cluster has, if the change was to ignore an identifier or to stop ignoring it.
   cluster: Int,
   splits: List<Split<K>> = [],
   merges: List<Merge<K>> = [],

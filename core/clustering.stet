@@ -179,6 +179,13 @@ pub fn Clustering.remove(edit self, record: Slot) -> Changes<Slot> {
   made
 }
 
+// No one record has changed, so the changes' `cluster` is 0.
+pub fn Clustering.set_ignored(edit self, identifier: Slot, is_ignored: Bool) -> Changes<Slot> {
+  disturbance = @links.set_ignored(identifier, is_ignored)
+  (splits, merges) = regroup(edit @partition, @links, disturbance.loose_ends, disturbance.revived)
+  Changes { cluster: 0, splits, merges, retired: absorbed(merges).sorted() }
+}
+
 // Makes the splits and merges that a change calls for.
 fn regroup(
   edit partition: Partition,

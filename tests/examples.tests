@@ -2,10 +2,10 @@
 
 import clusters { Changes, Collection, Group, Limit, Link, Merge, Split }
 
-type Records = Collection<Text, Text>
+pub type Records = Collection<Text, Text>
 
 // Each record is its key and then its identifiers, with spaces between them.
-fn collection_of(limit: Limit, lines: [Str]) -> Records {
+pub fn collection_of(limit: Limit, lines: [Str]) -> Records {
   var records = Records.new(limit)
   for line in lines {
     words = line.words().map(word => copy word)
@@ -15,11 +15,11 @@ fn collection_of(limit: Limit, lines: [Str]) -> Records {
   records
 }
 
-fn split(from: Int, to: Int, take records: List<Text>) -> Split<Text> {
+pub fn split(from: Int, to: Int, take records: List<Text>) -> Split<Text> {
   Split { cluster: from, parts: [Group { cluster: to, records }] }
 }
 
-fn merge(from: Int, to: Int, take records: List<Text>) -> Merge<Text> {
+pub fn merge(from: Int, to: Int, take records: List<Text>) -> Merge<Text> {
   Merge { cluster: to, absorbed: [Group { cluster: from, records }] }
 }
 
