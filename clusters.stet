@@ -177,6 +177,7 @@ pub fn Collection.restore(snapshot: Snapshot<K, I>) -> Restored<K, I> fails Refu
     _ = carried.set(at, slots_for(edit identifiers, record.identifiers))
   }
 
+  ignore_all(edit identifiers, edit carried, snapshot.ignored)
   numbers = snapshot.records.map(record => record.cluster)
   (clustering, changed) = Clustering.restore(carried, numbers, snapshot.highest)
   collection = Collection { keys, identifiers, clustering }
@@ -314,7 +315,12 @@ pub fn Collection.save(self) -> Snapshot<K, I> {
     prove by_age.has(roster.records.key_at(0))
   }
 
-  Snapshot { limit: @clustering.links.limit, highest: @clustering.partition.last_number, records }
+  Snapshot {
+    limit: @clustering.links.limit,
+    highest: @clustering.partition.last_number,
+    records,
+    ignored: @ignored(),
+  }
 }
 
 pub fn Collection.record_count(self) -> Size { @keys.size() }
@@ -610,6 +616,10 @@ fn slots_for<I: Key + Copy + Owned>(edit known: Slots<I>, identifiers: [I]) -> S
   }
 
   slots
+}
+
+fn ignore_all<I: Key + Copy + Owned>(edit known: Slots<I>, edit links: Links, identifiers: [I]) {
+  for identifier in identifiers { _ = links.set_ignored(known.find_or_add(identifier), true) }
 }
 
 fn forget_unused<I: Key + Copy + Owned>(edit known: Slots<I>, links: Links, identifiers: [Slot]) {

@@ -12,6 +12,9 @@ pub data Snapshot<K, I> {
   highest: Int,
   // Oldest first.
   records: List<Record<K, I>>,
+  // In the order that they were ignored. The default lets a snapshot that was stored without this
+  // field be read.
+  ignored: List<I> = [],
 }
 
 // The most that a snapshot's highest can be. An Int has over eight times as many numbers above it.

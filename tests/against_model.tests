@@ -265,10 +265,12 @@ test "every snapshot of four records, three identifiers and two numbers agrees w
   }
 }
 
-// Changes the limit, the highest and the ages, and drops, corrects or renumbers some records.
+// Changes the limit, the highest, the ages and what's ignored, and drops, corrects or renumbers
+// some records.
 fn alter(edit snapshot: Snapshot<Int, Int>, edit rng: random.Rng, identifier_count: Size) {
   snapshot.limit = rng.below(7)
   snapshot.highest += 1 + rng.below(3)
+  snapshot.ignored = random_identifiers(edit rng, identifier_count)
   rng.shuffle(edit snapshot.records)
   snapshot.records.retain(_ => rng.below(10) > 0)
   for edit record in snapshot.records {

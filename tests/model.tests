@@ -4,7 +4,12 @@
 import clusters { Changes, Group, Limit, Merge, Record, Refusal, Snapshot, Split }
 
 // The records are oldest first.
-pub data Model { limit: Limit, records: List<Record<Int, Int>> = [], last_number: Int = 0 }
+pub data Model {
+  limit: Limit,
+  records: List<Record<Int, Int>> = [],
+  last_number: Int = 0,
+  ignored: List<Int> = [],
+}
 
 pub fn Model.find(self, key: Int) -> Int? { @records.find_where(record => record.key == key) }
 
@@ -27,7 +32,7 @@ pub fn Model.distances(self, start: Int) -> Map<Int, Int> {
     (key, distance) = (distances.key_at(at), distances.value_at(at))
     for identifier in @records[@position(key)].identifiers {
       carriers = @carriers(identifier)
-      if carriers.size > @limit { continue }
+      if carriers.size > @limit or @ignored.has(identifier) { continue }
       for other in carriers { _ = distances.get_or_insert(other, distance + 1) }
     }
 
@@ -62,7 +67,7 @@ pub fn Model.remove(edit self, key: Int) -> Changes<Int> {
 pub fn Model.save(self) -> Snapshot<Int, Int> {
   records =
     @records.map(record => Record { ..record, identifiers: Set.of(record.identifiers).keys() })
-  Snapshot { limit: @limit, highest: @last_number, records }
+  Snapshot { limit: @limit, highest: @last_number, records, ignored: @ignored }
 }
 
 pub fn Model.restore(snapshot: Snapshot<Int, Int>) -> (Model, Changes<Int>) {
@@ -70,6 +75,7 @@ pub fn Model.restore(snapshot: Snapshot<Int, Int>) -> (Model, Changes<Int>) {
     limit: snapshot.limit,
     records: snapshot.records,
     last_number: snapshot.highest,
+    ignored: Set.of(snapshot.ignored).keys(),
   }
 
   changes = model.regroup(0)

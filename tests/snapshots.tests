@@ -1,6 +1,7 @@
 // Saving and restoring, in cases that are worked out by hand.
 
 import clusters { Changes, Collection, Group, Limit, Merge, Record, Refusal, Snapshot, Split }
+import json { Json }
 
 type Records = Collection<Text, Text>
 
@@ -149,4 +150,35 @@ test "a highest above 10^18 is refused, and up to there it leaves numbers to go 
 
   var records = Records.restore(snapshot_of(2, most, ["a {most}", "b {most}", "c -"])).collection
   expect records.insert("d", []).cluster == most + 3
+}
+
+test "a snapshot has the ignored identifiers in order, even those that no record carries" {
+  var records = Records.new(3)
+  for key in ["a", "b"] { _ = records.insert(key, ["x"]) }
+  for identifier in ["w", "z", "x", "y"] { _ = records.ignore(identifier) }
+  _ = records.stop_ignoring("w")
+  expect records.save()
+    == Snapshot { ..snapshot_of(3, 2, ["a x 1", "b x 2"]), ignored: ["z", "x", "y"] }
+
+  var restored = quietly_restored(records.save())
+  expect restored.ignored() == ["z", "x", "y"]
+  expect restored.insert("c", ["z"]).cluster == 3 and restored.insert("d", ["z"]).cluster == 4
+  expect restored.stop_ignoring("x") == records.stop_ignoring("x")
+}
+
+test "altering what a snapshot ignores regroups it, and an identifier listed twice counts once" {
+  snapshot = snapshot_of(3, 3, ["a x 1", "b x 1", "c y 2", "d y 3"])
+  restored = Records.restore(Snapshot { ..snapshot, ignored: ["z", "x", "z"] })
+  expect restored.splits == [Split { cluster: 1, parts: [group(4, ["b"])] }]
+  expect restored.merges == [Merge { cluster: 2, absorbed: [group(3, ["d"])] }]
+  expect restored.retired == [3] and restored.collection.ignored() == ["z", "x"]
+}
+
+data Stored is Json { listings: Snapshot<Text, Text> }
+
+test "a snapshot that was stored with no list of ignored identifiers ignores nothing" {
+  records =
+    `[{"key":"a","identifiers":["x"],"cluster":1},{"key":"b","identifiers":["x"],"cluster":1}]`
+  stored = json.decode<Stored>(`{"listings":{"limit":3,"highest":1,"records":` + records + "}}")
+  expect quietly_restored(stored.listings).save() == snapshot_of(3, 1, ["a x 1", "b x 1"])
 }
