@@ -80,6 +80,20 @@ fn Pair.remove(edit self, key: Int) {
   @follow(changes)
 }
 
+fn Pair.ignore(edit self, identifier: Int) -> Changes<Int> {
+  changes = @real.ignore(identifier)
+  expect changes == @model.ignore(identifier)
+  @follow(changes)
+  changes
+}
+
+fn Pair.stop_ignoring(edit self, identifier: Int) -> Changes<Int> {
+  changes = @real.stop_ignoring(identifier)
+  expect changes == @model.stop_ignoring(identifier)
+  @follow(changes)
+  changes
+}
+
 fn Pair.follow(edit self, changes: Changes<Int>) {
   for split in changes.splits {
     for part in split.parts {
@@ -123,10 +137,12 @@ fn Pair.compare(self, identifier_count: Size) {
     carriers = @model.carriers(identifier)
     expect @real.carriers(identifier) == carriers
     expect @real.is_placeholder(identifier) == (carriers.size > @model.limit)
+    expect @real.is_ignored(identifier) == @model.ignored.has(identifier)
     if carriers.size > @model.limit { placeholders.push(identifier) }
   }
 
   expect @real.placeholders().sorted() == placeholders
+  expect @real.ignored() == @model.ignored
   expect @real.save() == @model.save()
 }
 
@@ -143,7 +159,7 @@ fn Pair.compare_chains(self, start: Int) {
     for link in chain {
       carriers = @model.carriers(link.identifier)
       expect link.from == at and carriers.has(link.from) and carriers.has(link.to)
-      expect carriers.size <= @model.limit
+      expect carriers.size <= @model.limit and not @model.ignored.has(link.identifier)
       at = link.to
     }
 
@@ -152,13 +168,15 @@ fn Pair.compare_chains(self, start: Int) {
 }
 
 type Small = Int where 0 <= it < 6
-type Step = put(Small, List<Small>) | remove(Small)
+type Step = put(Small, List<Small>) | remove(Small) | ignore(Small) | stop_ignoring(Small)
 
 fn Pair.run(edit self, steps: [Step]) {
   for step in steps {
     match step {
       :put(key, identifiers) => _ = @put(key, identifiers.map(identifier => Int(identifier)))
       :remove(key) => @remove(key)
+      :ignore(identifier) => _ = @ignore(identifier)
+      :stop_ignoring(identifier) => _ = @stop_ignoring(identifier)
     }
 
     @compare(6)
@@ -185,20 +203,39 @@ test "saving and restoring makes no difference" (
 
 fn subset(bits: Int) -> List<Int> { [0, 1, 2].filter(bit => (bits >> bit) & 1 == 1) }
 
+// Record 4 is a new one, and the choice after the last subset is a removal.
+fn Pair.try_every_change(self) {
+  for key in 0..=4 {
+    for choice in 0..=8 {
+      var pair = copy self
+      if choice == 8 { pair.remove(key) } else { _ = pair.put(key, subset(choice)) }
+      pair.compare(3)
+    }
+  }
+}
+
 test "every change to every four records of three identifiers agrees with the model" {
   set_time_limit(300s)
   limit = each(2, 3)
   for world in 0..1 << 12 {
     var start = Pair.new(limit)
     for key in 0..4 { _ = start.put(key, subset(world >> (3 * key))) }
+    start.try_every_change()
+  }
+}
 
-    // Record 4 is a new one, and the choice after the last subset is a removal.
-    for key in 0..=4 {
-      for choice in 0..=8 {
-        var pair = copy start
-        if choice == 8 { pair.remove(key) } else { _ = pair.put(key, subset(choice)) }
-        pair.compare(3)
-      }
+// The worlds have the identifiers in every arrangement, so it's enough to ignore the first.
+test "ignoring an identifier of every four records, and every next change, agree with the model" {
+  set_time_limit(300s)
+  limit = each(2, 3)
+  for world in 0..1 << 12 {
+    var start = Pair.new(limit)
+    for key in 0..4 { _ = start.put(key, subset(world >> (3 * key))) }
+    start.run([:ignore(0)])
+    start.try_every_change()
+    for step in [Step.ignore(0), :ignore(1), :stop_ignoring(0), :stop_ignoring(1)] {
+      var pair = copy start
+      pair.run([step])
     }
   }
 }
@@ -246,6 +283,37 @@ test "a long run has changes that split several clusters, merge several, and do 
   expect history.any(changes => changes.merges.size > 1)
   expect history.any(changes => changes.splits.any(split => split.parts.size > 2))
   expect history.any(changes => not changes.splits.is_empty() and not changes.merges.is_empty())
+}
+
+// Between other changes, it ignores identifiers and stops, and now and then saves and restores.
+fn random_run_with_ignoring(seed: u64, limit: Limit, identifier_count: Size) -> List<Changes<Int>> {
+  var rng = random.new(seed), pair = Pair.new(limit), history = List<Changes<Int>>()
+  for _ in 0..100 {
+    _ = pair.run_at_random(edit rng, 1, identifier_count)
+    identifier = rng.below(identifier_count)
+    history.push(
+      if rng.below(3) == 0 { pair.ignore(identifier) } else { pair.stop_ignoring(identifier) }
+    )
+    if rng.below(20) == 0 { pair.restart() }
+    pair.compare(identifier_count)
+  }
+
+  history
+}
+
+test "long runs that ignore identifiers agree with the model" (
+  seed: u64,
+  limit: Small,
+  spread: Small,
+) {
+  set_time_limit(120s)
+  _ = random_run_with_ignoring(seed, limit + 2, 10 + 10 * spread)
+}
+
+test "in a long run, ignoring splits off several parts, and ceasing to merges several" {
+  history = random_run_with_ignoring(1, 5, 20)
+  expect history.any(changes => changes.splits.any(split => split.parts.size > 1))
+  expect history.any(changes => changes.retired.size > 1)
 }
 
 test "every snapshot of four records, three identifiers and two numbers agrees with the model" {

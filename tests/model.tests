@@ -64,6 +64,16 @@ pub fn Model.remove(edit self, key: Int) -> Changes<Int> {
   changes
 }
 
+pub fn Model.ignore(edit self, identifier: Int) -> Changes<Int> {
+  if not @ignored.has(identifier) { @ignored.push(identifier) }
+  @regroup(0)
+}
+
+pub fn Model.stop_ignoring(edit self, identifier: Int) -> Changes<Int> {
+  @ignored.retain(other => other != identifier)
+  @regroup(0)
+}
+
 pub fn Model.save(self) -> Snapshot<Int, Int> {
   records =
     @records.map(record => Record { ..record, identifiers: Set.of(record.identifiers).keys() })
