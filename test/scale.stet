@@ -1,7 +1,7 @@
 // Runs large collections in the shapes that are hardest on the package, checks the answers, and
 // prints how long each took. A change that walked a whole cluster would make this take hours.
 
-import clusters { Collection, Record, Restored, Snapshot }
+import clusters { Collection, Group, Merge, Record, Restored, Snapshot, Split }
 import graph { UnionFind }
 import random
 
@@ -11,10 +11,12 @@ fn check(is_true: Bool, what: Str) {
   if not is_true { panic("wrong: {what}") }
 }
 
-fn timed<E>(name: Str, work: fn() fails E) fails E {
+fn timed<E>(name: Str, work: fn() fails E) -> ignorable Duration fails E {
   start = Clock.monotonic()
   work()
-  Console.print("{name}: {(Clock.monotonic() - start).ms()} ms")
+  taken = Clock.monotonic() - start
+  Console.print("{name}: {taken.ms()} ms")
+  taken
 }
 
 // A cluster as deep as it can be.
@@ -52,6 +54,13 @@ fn hubs(size: Size) {
     check(records.remove(-1).merges[0].absorbed.size == size - 1, "all come together")
   })
 
+  _ = records.ignore(1)
+  timed("hubs: ignore and stop", () => {
+    check(records.ignore(3).splits[0].parts.size == size - 1, "all come apart")
+    check(records.stop_ignoring(3).merges[0].absorbed.size == size - 1, "all come together")
+  })
+
+  _ = records.stop_ignoring(1)
   timed("hubs: remove", () => for key in 0..size { _ = records.remove(key) })
   check(records.cluster_count() == 0, "nothing is left")
 }
@@ -124,6 +133,42 @@ fn check_groups(records: Records, size: Size, identifier_count: Size, limit: Siz
   }
 
   check(numbers.size == records.cluster_count(), "a cluster has one group")
+}
+
+// Ignoring doesn't get slower with more records, or with more identifiers that are ignored.
+fn ignored_pairs(pairs: Size, ignored: Size) -> Duration {
+  var records = Records.new(2)
+  for key in 0..2 * pairs { _ = records.insert(key, [key / 2]) }
+  timed("pairs: ignore {ignored} and stop", () => {
+    for i in 0..ignored {
+      parts: List<Group<Int>> = [Group { cluster: pairs + 1 + i, records: [2 * i + 1] }]
+      check(records.ignore(i).splits == [Split { cluster: i + 1, parts }], "the younger splits off")
+    }
+
+    for i in 0..ignored {
+      absorbed: List<Group<Int>> = [Group { cluster: pairs + 1 + i, records: [2 * i + 1] }]
+      check(records.stop_ignoring(i).merges == [Merge { cluster: i + 1, absorbed }], "it returns")
+    }
+  })
+}
+
+// Neither ignoring a placeholder nor editing a carrier of what's ignored reads all the carriers.
+fn ignored_hub(size: Size) {
+  var records = Records.new(size - 1)
+  for key in 0..size { _ = records.insert(key, [-1, key, key + 1]) }
+  timed("ignored hub: stop and ignore a placeholder", () => {
+    for _ in 0..size {
+      check(records.stop_ignoring(-1).merges.is_empty(), "no merge")
+      check(records.ignore(-1).splits.is_empty(), "no split")
+    }
+  })
+
+  timed("ignored hub: return to the limit and pass it", () => {
+    for key in 0..size {
+      check(records.update(key, [key, key + 1]).merges.is_empty(), "no merge")
+      check(records.update(key, [-1, key, key + 1]).splits.is_empty(), "no split")
+    }
+  })
 }
 
 // Times restoring a snapshot, and then saving the result.
@@ -224,4 +269,8 @@ fn main() {
   hubs(size)
   star(size)
   tangle(size, 6)
+
+  check(ignored_pairs(500_000, 10_000) < 1s, "20,000 changes take under a second")
+  _ = ignored_pairs(size / 2, size / 2)
+  ignored_hub(size)
 }
