@@ -52,11 +52,16 @@ pub type Collection<K: Key + Copy + Owned, I: Key + Copy + Owned> {
       }
     }
   }
+  // An identifier is also kept while it's ignored, so another can't inherit that with its slot.
+  claim every identifier: Slot {
+    if @clustering.links.ignored.has(identifier) { @identifiers.is_used(identifier) }
+  }
   // Each record is in a cluster, and nothing else is.
   claim every record: Slot { @keys.is_used(record) == @clustering.partition.has(record) }
   // No change makes a record older or younger than another.
   claim every pub method { @keeps_ages(old self) }
   claim every pub method { @limit() == (old self).limit() }
+  claim every pub method except [ignore, stop_ignoring] { @keeps_ignored(old self) }
   // A number that falls out of use is retired, and stays retired.
   claim every pub method {
     every number: Int {
@@ -115,7 +120,7 @@ pub proof fn Restored.can_be_followed(self, snapshot: Snapshot<K, I>, at: Size) 
 }
 
 // Restoring an unaltered snapshot causes nothing, and gives a collection with the same limit,
-// highest number, records, identifiers, ages and cluster numbers.
+// ignored identifiers, highest number, records, identifiers, ages and cluster numbers.
 pub proof fn Collection.is_restored_alike(
   self,
   snapshot: Snapshot<K, I>,
@@ -132,6 +137,7 @@ pub proof fn Collection.is_restored_alike(
 pub fn Collection.new(limit: Limit) -> Collection<K, I> {
   claim result.limit() == limit
   claim every key: K { not result.has(key) }
+  claim every identifier: I { not result.is_ignored(identifier) }
   claim every number: Int { not result.is_retired(number) }
 
   Collection { keys: Slots.new(), identifiers: Slots.new(), clustering: Clustering.new(limit) }
@@ -161,6 +167,7 @@ pub fn Collection.restore(snapshot: Snapshot<K, I>) -> Restored<K, I> fails Refu
   var identifiers = Slots<I>.new(), carried = Links.new(snapshot.limit)
   for at, record in snapshot.records {
     invariant carried.limit == snapshot.limit and carried.carried.size == at
+    invariant every slot: Slot { not carried.ignored.has(slot) }
     invariant every done: Slot {
       every slot: Slot {
         if carried.carries(done, slot) { identifiers.is_used(slot) }
@@ -177,7 +184,7 @@ pub fn Collection.restore(snapshot: Snapshot<K, I>) -> Restored<K, I> fails Refu
     _ = carried.set(at, slots_for(edit identifiers, record.identifiers))
   }
 
-  ignore_all(edit identifiers, edit carried, snapshot.ignored)
+  ignore_all(edit carried, slots_for(edit identifiers, snapshot.ignored))
   numbers = snapshot.records.map(record => record.cluster)
   (clustering, changed) = Clustering.restore(carried, numbers, snapshot.highest)
   collection = Collection { keys, identifiers, clustering }
@@ -262,6 +269,12 @@ pub fn Collection.remove(edit self, key: K) -> Changes<K> fails Problem {
 // Makes an identifier link nothing, however few records carry it. They keep it, and none has to
 // carry it yet. If it's already ignored, nothing changes.
 pub fn Collection.ignore(edit self, identifier: I) -> Changes<K> {
+  claim @is_ignored(identifier) and @keeps_all_but_ignoring(old self, identifier)
+  claim result.cluster == 0 and @reports(result, old self)
+  claim if (old self).is_ignored(identifier) { result.is_empty() and identical(self, old self) }
+
+  if @is_ignored(identifier) { return @no_changes() }
+
   slot = @identifiers.find_or_add(identifier)
   changed = @clustering.set_ignored(slot, true)
   @with_keys(changed)
@@ -269,10 +282,18 @@ pub fn Collection.ignore(edit self, identifier: I) -> Changes<K> {
 
 // Lets an identifier link again, if it's within the limit. If it isn't ignored, nothing changes.
 pub fn Collection.stop_ignoring(edit self, identifier: I) -> Changes<K> {
-  slot = @identifiers.find(identifier) else return Changes { cluster: 0 }
+  claim not @is_ignored(identifier) and @keeps_all_but_ignoring(old self, identifier)
+  claim result.cluster == 0 and @reports(result, old self)
+  claim if not (old self).is_ignored(identifier) { result.is_empty() and identical(self, old self) }
+
+  if not @is_ignored(identifier) { return @no_changes() }
+
+  slot = @identifiers.find(identifier) else never
   changed = @clustering.set_ignored(slot, false)
   forget_unused(edit @identifiers, @clustering.links, [slot])
-  @with_keys(changed)
+  made = @with_keys(changed)
+  proof @is_reported(made, changed, old self)
+  made
 }
 
 // Returns a shortest chain of links from one record to another, or none if they're in different
@@ -281,6 +302,9 @@ pub fn Collection.explain(self, from: K, to: K) -> List<Link<K, I>>? fails Probl
   claim succeeds == (@has(from) and @has(to))
   claim if succeeds { (result is none) == (@number(from) != @number(to)) }
   claim if succeeds and result is some(found) { @is_chain(found, from, to) }
+  claim if succeeds and result is some(found) {
+    every link in found { not @is_ignored(link.identifier) }
+  }
 
   start = @keys.find(from) else fail :unknown_record
   end = @keys.find(to) else fail :unknown_record
@@ -426,6 +450,8 @@ pub fn Collection.is_ignored(self, identifier: I) -> Bool {
 
 // Returns the ignored identifiers, in the order that they were ignored.
 pub fn Collection.ignored(self) -> List<I> {
+  claim @ignores_just(result)
+
   @clustering.links.ignored.in_order().map(slot => copy @identifiers.value(slot))
 }
 
@@ -466,6 +492,10 @@ pub spec fn Collection.keeps_ages(self, before: Collection<K, I>) -> Bool {
   }
 }
 
+pub spec fn Collection.keeps_ignored(self, before: Collection<K, I>) -> Bool {
+  every identifier: I { @is_ignored(identifier) == before.is_ignored(identifier) }
+}
+
 pub spec fn Collection.is_oldest_first(self, records: [K]) -> Bool {
   every j in 0..records.size {
     every i in 0..j { @is_older(records[i], records[j]) }
@@ -484,9 +514,15 @@ pub spec fn Collection.stores(self, key: K, identifiers: [I]) -> Bool {
   @has(key) and every identifier: I { @carries(key, identifier) == identifiers.has(identifier) }
 }
 
-// It has the snapshot's limit, and just its records, with their identifiers, in its order of age.
+pub spec fn Collection.ignores_just(self, identifiers: [I]) -> Bool {
+  every identifier: I { @is_ignored(identifier) == identifiers.has(identifier) }
+}
+
+// It has the snapshot's limit and ignored identifiers, and just its records, with their
+// identifiers, in its order of age.
 pub spec fn Collection.holds(self, snapshot: Snapshot<K, I>) -> Bool {
   @limit() == snapshot.limit
+    and @ignores_just(snapshot.ignored)
     and (every key: K {
       @has(key) == any record in snapshot.records { record.key == key }
     })
@@ -512,6 +548,22 @@ pub spec fn Collection.keeps_others(self, before: Collection<K, I>, key: K) -> B
       }
     }
   }
+}
+
+// No record has come, gone, or had its identifiers changed, and no identifier but this one has
+// begun or ceased to be ignored.
+pub spec fn Collection.keeps_all_but_ignoring(
+  self,
+  before: Collection<K, I>,
+  identifier: I,
+) -> Bool {
+  (every key: K {
+    @has(key) == before.has(key)
+      and every other: I { @carries(key, other) == before.carries(key, other) }
+  })
+    and every other: I {
+      other == identifier or @is_ignored(other) == before.is_ignored(other)
+    }
 }
 
 // The changes say just what has happened since `before`. core/reports.stet says what that means, in
@@ -557,16 +609,19 @@ spec fn Collection.has_keys(self, made: Changes<K>, changed: Changes<Slot>) -> B
   changes.are_alike(changed, made, (record, key) => @keys.find(key) == record)
 }
 
-// Both records carry the identifier, and it isn't a placeholder.
+// Both records carry the identifier, and it's neither a placeholder nor ignored.
 pub spec fn Collection.links(self, a: K, identifier: I, b: K) -> Bool {
-  @carries(a, identifier) and @carries(b, identifier) and @carrier_count(identifier) <= @limit()
+  @carries(a, identifier)
+    and @carries(b, identifier)
+    and @carrier_count(identifier) <= @limit()
+    and not @is_ignored(identifier)
 }
 
 // A chain of any length.
 pub spec data Chain<K, I> { links: List<Link<K, I>> }
 
 // Each link starts where the one before it ended, and is an identifier that both of its records
-// carry and that isn't a placeholder.
+// carry and that's neither a placeholder nor ignored.
 pub spec fn Collection.is_chain(self, chain: [Link<K, I>], from: K, to: K) -> Bool {
   (if chain.size == 0 {
     from == to
@@ -618,14 +673,20 @@ fn slots_for<I: Key + Copy + Owned>(edit known: Slots<I>, identifiers: [I]) -> S
   slots
 }
 
-fn ignore_all<I: Key + Copy + Owned>(edit known: Slots<I>, edit links: Links, identifiers: [I]) {
-  for identifier in identifiers { _ = links.set_ignored(known.find_or_add(identifier), true) }
+fn ignore_all(edit links: Links, identifiers: Set<Slot>) {
+  proved require every slot: Slot { not links.ignored.has(slot) }
+  claim links.limit == old links.limit and identical(links.carried, old links.carried)
+  claim every slot: Slot { links.ignored.has(slot) == identifiers.has(slot) }
+
+  for identifier in identifiers { _ = links.set_ignored(identifier, true) }
 }
 
 fn forget_unused<I: Key + Copy + Owned>(edit known: Slots<I>, links: Links, identifiers: [Slot]) {
   claim (old known).extends(known)
   claim every slot: Slot {
-    if (old known).is_used(slot) and links.carrier_count(slot) > 0 { known.is_used(slot) }
+    if (old known).is_used(slot) and (links.carrier_count(slot) > 0 or links.ignored.has(slot)) {
+      known.is_used(slot)
+    }
   }
 
   for identifier in identifiers {
@@ -633,6 +694,18 @@ fn forget_unused<I: Key + Copy + Owned>(edit known: Slots<I>, links: Links, iden
       known.release(identifier)
     }
   }
+}
+
+fn Collection.no_changes(self) -> Changes<K> {
+  claim result.cluster == 0 and result.is_empty() and @reports(result, self)
+
+  made = Changes<K> { cluster: 0 }
+  spec changed = Changes<Slot> { cluster: 0 }
+  proof reports.is_reported(
+    changed, @clustering.partition, @clustering.partition, @clustering.partition,
+  )
+  proof @is_reported(made, changed, self)
+  made
 }
 
 fn Collection.with_keys(self, changed: Changes<Slot>) -> Changes<K> {

@@ -26,6 +26,7 @@ pub type Clustering { pub readonly links: Links, pub readonly partition: Partiti
 pub fn Clustering.new(limit: Limit) -> Clustering {
   claim result.links.limit == limit and result.partition.last_number == 0
   claim every record: Slot { not result.partition.has(record) }
+  claim every identifier: Slot { not result.links.ignored.has(identifier) }
 
   Clustering { links: Links.new(limit), partition: Partition.new() }
 }
@@ -181,9 +182,23 @@ pub fn Clustering.remove(edit self, record: Slot) -> Changes<Slot> {
 
 // No one record has changed, so the changes' `cluster` is 0.
 pub fn Clustering.set_ignored(edit self, identifier: Slot, is_ignored: Bool) -> Changes<Slot> {
+  claim @links.has_set_ignored(old @links, identifier, is_ignored)
+  claim @partition.keeps_records(old @partition)
+  claim result.cluster == 0
+  claim is_true_report(result, old @partition, @partition)
+  claim lists_retired(result.retired, old @partition, @partition)
+  claim retires_real_clusters(result, old @partition)
+
   disturbance = @links.set_ignored(identifier, is_ignored)
+
+  // Every record keeps its identifiers, so any slot will do as the one that might not have.
+  spec cause = Cause { before: old @links, record: 0, disturbance, hub: 0 }
+  proof cause.leaves_it_repairable(@links, @partition, disturbance.loose_ends, disturbance.revived)
+
   (splits, merges) = regroup(edit @partition, @links, disturbance.loose_ends, disturbance.revived)
-  Changes { cluster: 0, splits, merges, retired: absorbed(merges).sorted() }
+  made = Changes { cluster: 0, splits, merges, retired: absorbed(merges).sorted() }
+  proof reports.ignores_a_record(made, 0, old @partition, old @partition, @partition, @partition)
+  made
 }
 
 // Makes the splits and merges that a change calls for.

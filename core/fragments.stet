@@ -51,7 +51,7 @@ pub spec fn is_followed(
   cluster: Int,
   identifier: Slot,
 ) -> Bool {
-  2 <= links.carrier_count(identifier) <= links.limit
+  2 <= links.carrier_count(identifier) <= links.limit_of(identifier)
     and (partition.number(links.carriers[identifier].records.key_at(0)) == cluster
       or partition.number(links.carriers[identifier].records.key_at(1)) == cluster)
 }

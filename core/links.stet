@@ -41,9 +41,10 @@ pub spec fn Links.carrier_count(self, identifier: Slot) -> Int {
   if identifier < @carriers.size { @carriers[identifier].records.size } else { 0 }
 }
 
-// The record has these identifiers, and the limit and all other records are as they were before.
+// The record has these identifiers, and all other records, the limit and what's ignored are as they
+// were before.
 pub spec fn Links.stores(self, before: Links, record: Slot, identifiers: Set<Slot>) -> Bool {
-  @limit == before.limit and every other: Slot {
+  @limit == before.limit and identical(@ignored, before.ignored) and every other: Slot {
     every identifier: Slot {
       @carries(other, identifier)
         == if other == record {
@@ -55,12 +56,20 @@ pub spec fn Links.stores(self, before: Links, record: Slot, identifiers: Set<Slo
   }
 }
 
-// Both records carry the identifier, and no more records do than the limit.
+// The identifier is ignored or not, as given, and all else is as it was before.
+pub spec fn Links.has_set_ignored(self, before: Links, identifier: Slot, is_ignored: Bool) -> Bool {
+  @limit == before.limit and identical(@carried, before.carried) and every other: Slot {
+    @ignored.has(other) == if other == identifier { is_ignored } else { before.ignored.has(other) }
+  }
+}
+
+// Both records carry the identifier, no more records do than the limit, and it isn't ignored.
 pub spec fn Links.connects(self, a: Slot, identifier: Slot, b: Slot) -> Bool {
   has(@carried, a, identifier)
     and has(@carried, b, identifier)
     and identifier < @carriers.size
     and @carriers[identifier].records.size <= @limit
+    and not @ignored.has(identifier)
 }
 
 // Whether this is true of every two records that are linked.
@@ -84,17 +93,18 @@ pub data Disturbance {
   revived: List<(Slot, Slot)> = [],
 }
 
-// The disturbance covers all that the change to this record did to the links, and each new link
-// that it reports is real.
+// The disturbance covers all that a change did to the links, and each new link that it reports is
+// real. The change altered the identifiers of no record but this one.
 pub spec fn Disturbance.describes(self, before: Links, after: Links, record: Slot) -> Bool {
   (every identifier: Slot {
     @covers(
       record,
       records_at(before.carriers, identifier),
       records_at(after.carriers, identifier),
-      after.limit,
+      before.limit_of(identifier),
+      after.limit_of(identifier),
     )
-  }) and @is_real(after.carriers, after.limit, record)
+  }) and @is_real(after, record)
 }
 
 // It covers what happened to one identifier, whose carriers went from `before` to `after`.
@@ -103,13 +113,14 @@ pub spec fn Disturbance.covers(
   record: Slot,
   before: Set<Slot>,
   after: Set<Slot>,
-  limit: Limit,
+  limit_before: Limit,
+  limit_after: Limit,
 ) -> Bool {
-  if before.size > limit {
-    after.size > limit or every other in after {
+  if before.size > limit_before {
+    after.size > limit_after or every other in after {
       other == after.key_at(0) or @revived.has((after.key_at(0), other))
     }
-  } else if after.size > limit {
+  } else if after.size > limit_after {
     every other in before { @loose_ends.has(other) }
   } else if before.has(record) and not after.has(record) {
     after.size == 0 or (@loose_ends.has(record) and @loose_ends.has(after.key_at(0)))
@@ -120,17 +131,13 @@ pub spec fn Disturbance.covers(
   }
 }
 
-pub spec fn Disturbance.is_real(self, carriers: [Roster], limit: Limit, record: Slot) -> Bool {
-  (every other in @new_neighbors { other != record and share(carriers, limit, record, other) })
-    and every pair in @revived {
-      pair.0 != record and pair.1 != record and share(carriers, limit, pair.0, pair.1)
-    }
+pub spec fn Disturbance.is_real(self, links: Links, record: Slot) -> Bool {
+  (every other in @new_neighbors { other != record and share(links, record, other) })
+    and every pair in @revived { share(links, pair.0, pair.1) }
 }
 
-pub spec fn share(carriers: [Roster], limit: Limit, a: Slot, b: Slot) -> Bool {
-  any roster in carriers {
-    roster.records.has(a) and roster.records.has(b) and roster.records.size <= limit
-  }
+pub spec fn share(links: Links, a: Slot, b: Slot) -> Bool {
+  any identifier: Slot { links.connects(a, identifier, b) }
 }
 
 pub spec fn records_at(carriers: [Roster], identifier: Slot) -> Set<Slot> {
@@ -167,6 +174,9 @@ pub fn Links.is_linking(self, identifier: Slot) -> Bool {
 // Ignores an identifier or stops ignoring it, which disturbs its carriers as crossing the limit
 // does.
 pub fn Links.set_ignored(edit self, identifier: Slot, is_ignored: Bool) -> Disturbance {
+  claim @has_set_ignored(old self, identifier, is_ignored) and result.new_neighbors.size == 0
+  claim every record: Slot { result.describes(old self, self, record) }
+
   @carriers.grow_to(identifier + 1, Roster.new())
   was_linking = @is_linking(identifier)
   if is_ignored { @ignored.add(identifier) } else { @ignored.remove(identifier) }
@@ -188,6 +198,7 @@ pub fn Links.set_ignored(edit self, identifier: Slot, is_ignored: Bool) -> Distu
 pub fn Links.set(edit self, record: Slot, take identifiers: Set<Slot>) -> Disturbance {
   claim @stores(old self, record, old identifiers)
   claim result.describes(old self, self, record)
+  claim every pair in result.revived { pair.0 != record and pair.1 != record }
 
   @carried.grow_to(record + 1, Set())
   var disturbance = Disturbance {}
@@ -209,7 +220,8 @@ pub fn Links.set(edit self, record: Slot, take identifiers: Set<Slot>) -> Distur
           record,
           records_at(carriers_before, key),
           records_at(@carriers, key),
-          @limit,
+          (old self).limit_of(key),
+          (old self).limit_of(key),
         )
       } else {
         identical(records_at(@carriers, key), records_at(carriers_before, key))
@@ -222,7 +234,7 @@ pub fn Links.set(edit self, record: Slot, take identifiers: Set<Slot>) -> Distur
           and not _rest.has(key)
           and lists(@carriers, key, pair.0)
           and lists(@carriers, key, pair.1)
-          and @carriers[key].records.size <= @limit
+          and @carriers[key].records.size <= (old self).limit_of(key)
       }
     }
 
@@ -253,7 +265,8 @@ pub fn Links.set(edit self, record: Slot, take identifiers: Set<Slot>) -> Distur
           record,
           records_at(carriers_before, key),
           records_at(@carriers, key),
-          @limit,
+          (old self).limit_of(key),
+          (old self).limit_of(key),
         )
       }
     }
@@ -263,7 +276,7 @@ pub fn Links.set(edit self, record: Slot, take identifiers: Set<Slot>) -> Distur
         not identifiers.has(key)
           and lists(@carriers, key, pair.0)
           and lists(@carriers, key, pair.1)
-          and @carriers[key].records.size <= @limit
+          and @carriers[key].records.size <= (old self).limit_of(key)
       }
     }
 
@@ -271,7 +284,7 @@ pub fn Links.set(edit self, record: Slot, take identifiers: Set<Slot>) -> Distur
       other != record and any key in identifiers {
         not _rest.has(key)
           and lists(@carriers, key, other)
-          and @carriers[key].records.size <= @limit
+          and @carriers[key].records.size <= (old self).limit_of(key)
       }
     }
 
@@ -342,10 +355,21 @@ fn Disturbance.note_gained(edit self, others: Set<Slot>, limit: Limit) {
 
 // An identifier has stopped linking these carriers.
 fn Disturbance.note_unlinked(edit self, carriers: Set<Slot>) {
+  claim @includes(old self) and every record in carriers { @loose_ends.has(record) }
+
   for record in carriers { @loose_ends.push(record) }
 }
 
 // An identifier has begun to link these carriers again.
 fn Disturbance.note_revived(edit self, carriers: Set<Slot>) {
+  claim @includes(old self)
+  claim every pair in @revived {
+    (old @revived).has(pair) or (carriers.has(pair.0) and carriers.has(pair.1))
+  }
+
+  claim every other in carriers {
+    other == carriers.key_at(0) or @revived.has((carriers.key_at(0), other))
+  }
+
   for at in 1..carriers.size { @revived.push((carriers.key_at(0), carriers.key_at(at))) }
 }

@@ -7,15 +7,16 @@ import ./links { Disturbance, Links, records_at, share }
 import ./partition { Partition }
 import ./slots { Slot }
 
-// A change to one record, whose new neighbors are linked to `hub`.
+// A change that altered the identifiers of no record but this one, whose new neighbors are linked
+// to `hub`.
 pub spec data Cause { before: Links, record: Slot, disturbance: Disturbance, hub: Slot }
 
 // The partition was right before the change. It has every record that carries an identifier, but
 // for one that's being inserted or removed.
 pub spec fn Cause.upsets(self, links: Links, partition: Partition) -> Bool {
   is_grouped(@before, partition)
-    and links.limit == @before.limit
     and @disturbance.describes(@before, links, @record)
+    and (every pair in @disturbance.revived { partition.has(pair.0) and partition.has(pair.1) })
     and (every other: Slot {
       every identifier: Slot {
         other == @record
@@ -46,7 +47,7 @@ pub spec fn Cause.gives(
     }
 }
 
-// The partition was right until one record changed, and these are what that change left.
+// The partition was right until the last change, and these are what that change left.
 pub spec fn is_repairable(
   links: Links,
   partition: Partition,
@@ -273,6 +274,7 @@ pub proof fn Cause.links_its_neighbors(self, links: Links, partition: Partition)
 // A new record is in its hub's group, or else it's alone.
 pub proof fn Cause.places_a_new_record(self, links: Links, partition: Partition) {
   require @upsets(links, partition),
+    not partition.has(@record),
     every identifier: Slot { not @before.carries(@record, identifier) }
   claim if @disturbance.new_neighbors.size > 0 {
     group(links, @hub) == group(links, @record)
@@ -291,7 +293,13 @@ pub proof fn Cause.places_a_new_record(self, links: Links, partition: Partition)
     } by {
       (before, after) =
         (records_at(@before.carriers, identifier), records_at(links.carriers, identifier))
-      prove @disturbance.covers(@record, before, after, links.limit)
+      prove @disturbance.covers(
+        @record,
+        before,
+        after,
+        @before.limit_of(identifier),
+        links.limit_of(identifier),
+      )
       prove after.has(@record) and after.has(other) and not before.has(@record)
       prove other == @record or before.has(other)
     }
@@ -305,7 +313,7 @@ pub proof fn Cause.places_a_new_record(self, links: Links, partition: Partition)
 }
 
 proof fn sharing_links(links: Links, a: Slot, b: Slot) {
-  require share(links.carriers, links.limit, a, b)
+  require share(links, a, b)
   claim group(links, a) == group(links, b) and any identifier: Slot {
     links.carries(a, identifier) and links.carries(b, identifier)
   }
@@ -355,10 +363,16 @@ proof fn Cause.ties_a_link<T: Exact>(
 
   (before, after) =
     (records_at(@before.carriers, identifier), records_at(links.carriers, identifier))
-  prove @disturbance.covers(@record, before, after, links.limit)
+  prove @disturbance.covers(
+    @record,
+    before,
+    after,
+    @before.limit_of(identifier),
+    links.limit_of(identifier),
+  )
   prove after.has(a) and after.has(b)
   @links_its_neighbors(links, partition)
-  if before.size > links.limit {
+  if before.size > @before.limit_of(identifier) {
     prove every other in after {
       other == after.key_at(0)
         or (new_links.has((after.key_at(0), other))
@@ -396,9 +410,15 @@ proof fn Cause.leaves_an_end(
 
   (before, after) =
     (records_at(@before.carriers, identifier), records_at(links.carriers, identifier))
-  prove @disturbance.covers(@record, before, after, links.limit)
+  prove @disturbance.covers(
+    @record,
+    before,
+    after,
+    @before.limit_of(identifier),
+    links.limit_of(identifier),
+  )
   prove before.has(a) and before.has(b)
-  if after.size <= links.limit {
+  if after.size <= links.limit_of(identifier) {
     end = after.key_at(0)
     prove @disturbance.loose_ends.has(end) and links.carries(end, identifier)
     @keeps_inner(links, partition, end, identifier, b)

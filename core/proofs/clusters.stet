@@ -177,7 +177,8 @@ proof fn Restored.keeps_fitting_numbers(self, snapshot: Snapshot<K, I>) {
   }
 }
 
-// Two collections with the same records and limit have the same links, and so the same clusters.
+// Two collections with the same records, limit and ignored identifiers have the same links, and so
+// the same clusters.
 proof fn Collection.groups_alike(self, other: Collection<K, I>, snapshot: Snapshot<K, I>) {
   require @holds(snapshot), other.holds(snapshot)
   claim every a in snapshot.records {
