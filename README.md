@@ -1,5 +1,5 @@
 # clusters
-A Stet package that clusters the records that share any identifier, directly or through a chain, and splits the clusters again when records change. An identifier on more records than your limit is a placeholder, like "n/a", and links nothing. Each change returns the merges and splits that it caused, and any link can be explained.
+A Stet package that clusters the records that share any identifier, directly or through a chain, and splits the clusters again when records change. An identifier on more records than your limit is a placeholder, like "n/a", and links nothing. Nor does one that you ignore by hand. Each change returns the merges and splits that it caused, and any link can be explained.
 
 Add it to your project with `stet add PATH/TO/THIS/FOLDER shop/clusters`, where `shop` is any scope that you like.
 
@@ -35,22 +35,44 @@ demo/main.stet is a longer program, which `stet run demo/main.stet` runs.
 | `update(key, identifiers)` | Replaces a record's identifiers. It fails with `:unknown_record` if the key isn't there, as do the next two. |
 | `remove(key)` | Removes a record. |
 | `explain(from, to)` | Returns a shortest chain of links, or none if the two are in different clusters. |
+| `ignore(identifier)`, `stop_ignoring(identifier)` | Make an identifier link nothing, or let it link again if it's within the limit. Repeating either changes nothing. |
 | `has(key)`, `cluster_of(key)`, `identifiers_of(key)` | Look up a record. One that's linked to nothing is a cluster of its own. |
 | `members(number)`, `size_of(number)`, `is_retired(number)` | Look up a cluster. Members are listed oldest first. |
-| `carriers(identifier)`, `is_placeholder(identifier)` | Look up an identifier. |
-| `record_count()`, `cluster_count()`, `cluster_numbers()`, `placeholders()` | Look at the whole collection. |
-| `save()`, `Collection.restore(snapshot)` | Keep a collection from one run to the next, as the next section shows. |
+| `carriers(identifier)`, `is_placeholder(identifier)`, `is_ignored(identifier)` | Look up an identifier. |
+| `record_count()`, `cluster_count()`, `cluster_numbers()`, `placeholders()`, `ignored()` | Look at the whole collection. Ignored identifiers are listed in the order that you ignored them. |
+| `save()`, `Collection.restore(snapshot)` | Keep a collection from one run to the next, as shown below. |
 
-The first three return `Changes`. Any of them can both split and merge, since it can take an identifier over the limit or bring it back.
+The first three return `Changes`, as do `ignore` and `stop_ignoring`. Any of the three can both split and merge, since it can take an identifier over the limit or bring it back.
 
 | Field | What it holds |
 |-|-|
-| `cluster` | The cluster that the record is in now, or for a removal, the one that it was in. |
+| `cluster` | The cluster that the record is in now, or for a removal, the one that it was in. For `ignore` and `stop_ignoring` it's 0, which is no cluster's number. |
 | `splits` | For each `cluster` that split, the `parts` that left it, each with its new `cluster` number and its `records`. The largest part keeps the number and isn't listed. A tie goes to the part with the oldest record. |
 | `merges` | For each `cluster` that survived a merge, the clusters that it `absorbed`, each with its old `cluster` number and its `records`. The survivor is chosen in the same way, except that a part that has only just split off never takes over an older cluster. |
 | `retired` | The numbers that the change retired, by a merge or by removing a cluster's last record. |
 
 To keep a table of your own in step, delete a removed record, apply the splits, then the merges, and then add an inserted record. A record that's edited out of one cluster and into another shows as a split and then a merge. NOTES.md has the finer rules.
+
+## Ignoring an identifier
+Junk that stays under the limit chains unrelated records together. When an explanation shows you some, ignore it.
+
+```stet
+import shop/clusters { Collection }
+
+fn main() {
+  var listings = Collection<Text, Text>.new(50)
+  _ = listings.insert("acme/kettle", ["see photo"])
+  _ = listings.insert("bolt/rake", ["see photo"])
+
+  part = listings.ignore("see photo").splits[0].parts[0]
+  Console.print("{part.records[0]} split off as {part.cluster}")  // bolt/rake split off as 2
+
+  merge = listings.stop_ignoring("see photo").merges[0]
+  Console.print("{merge.absorbed[0].cluster} merged into {merge.cluster}")  // 2 merged into 1
+}
+```
+
+Records keep an ignored identifier, and gain or drop it as usual. Its carriers are still listed, and their count alone decides whether it's a placeholder. You can ignore one that no record carries yet, and it stays ignored when its last carrier goes, and when you save and restore.
 
 ## Saving and restoring
 This program adds one listing each time it's run, as in `main acme/kettle "ean 4006381"`, and keeps the collection in a file between runs. `stet needs src/main.stet --fix` allows it to write that file.
@@ -96,8 +118,9 @@ A `Snapshot` is plain data, which you can read, alter or build yourself.
 | `limit` | The limit. Its type doesn't allow a negative one. |
 | `highest` | The highest cluster number ever given out, or 0. New numbers go on from it, and each number from 1 up to it that no record has is retired. |
 | `records` | Each `Record`, oldest first, with its `key`, its `identifiers` in order, and its `cluster` number, which you can leave as none. |
+| `ignored` | The ignored identifiers, in order. One that's listed twice counts once. You can leave the field out, as older files do, and then nothing is ignored. |
 
-`restore` returns the `collection`, with the `splits`, `merges` and `retired` numbers that restoring caused. An unaltered snapshot causes none, and its collection behaves just as the original would, but for the choice among equally short chains and the order of `placeholders`. If you've changed the limit, corrected identifiers or dropped records, the numbers may no longer fit, and the records are regrouped as one change, by the usual rules. A record with no number links and counts toward the limit, but counts toward no size or tie, and is listed in no split or merge. Look up its number with `cluster_of`.
+`restore` returns the `collection`, with the `splits`, `merges` and `retired` numbers that restoring caused. An unaltered snapshot causes none, and its collection behaves just as the original would, but for the choice among equally short chains and the order of `placeholders`. If you've changed the limit or what's ignored, corrected identifiers or dropped records, the numbers may no longer fit, and the records are regrouped as one change, by the usual rules. A record with no number links and counts toward the limit, but counts toward no size or tie, and is listed in no split or merge. Look up its number with `cluster_of`.
 
 `restore` fails with a `Refusal`, in which `at` is the position in `records` of the first record at fault, counting from 0.
 
@@ -119,6 +142,7 @@ A change doesn't regroup everything. It searches outward from the links that it 
 | The worst case, in which a change reads its whole cluster, as when it cuts a ring | 0.4 s |
 | The worst case for an explanation, which reads the whole cluster even though its chain is short, as when one record is linked to all the others | 0.3 s |
 | One change that splits or merges a million clusters | 1 s |
+| Ignoring an identifier, or ceasing to | As for an edit that takes it over the limit or back: 1 µs in small clusters, however many are ignored |
 | Saving | 0.1 to 0.3 s |
 | Restoring, however large or sparse the numbers | 0.6 to 1.4 s, or 3 to 4 s if nearly every record both splits off and merges |
 
@@ -129,21 +153,22 @@ These hold for every call that returns. The claims are in clusters.stet, and the
 
 | Rule | Where |
 |-|-|
-| Two records are in the same cluster exactly when a chain of shared identifiers connects them, leaving out any identifier that's on more records than the limit. | `Collection.is_regrouped`. core/repair.stet has the argument. |
+| Two records are in the same cluster exactly when a chain of shared identifiers connects them, leaving out any identifier that's ignored or is on more records than the limit. | `Collection.is_regrouped`. core/repair.stet has the argument. |
 | When a cluster splits, its largest part keeps the number, and a tie goes to the part with the oldest record. The other parts get new numbers. A record that's being inserted doesn't count toward a size, and a merge in the same change can still retire the number that was kept. A merge's survivor is chosen as NOTES.md says. | `is_split` in core/splitting.stet, and `is_fair` in core/merging.stet |
 | The changes list every split and merge, once, and no others. Each part or absorbed cluster lists just its records, oldest first. Nothing is split only to be merged back. | core/reports.stet |
-| No record changes its number without being listed, and none is listed unless it does, so a table that follows the changes stays right. `cluster` is the changed record's number. | `Collection.can_be_followed` |
+| No record changes its number without being listed, and none is listed unless it does, so a table that follows the changes stays right. `cluster` is the changed record's number, or 0 if there's none. | `Collection.can_be_followed` |
 | `retired` has just the numbers that the change retired. A number that falls out of use is retired, stays retired, and is never a record's cluster again. | `Collection.reports`, and the claims on `Collection` |
 | After `insert` or `update`, the record is there with just the identifiers that were given, and after `remove` it's gone. Every other record stays, and keeps its identifiers. The limit is always the one that was given. | `Collection.stores`, `Collection.keeps_others` and `Collection.new` |
+| After `ignore` the identifier is ignored, and after `stop_ignoring` it isn't. If that was so already, nothing changes. Every record stays, and keeps its identifiers. No other change alters whether an identifier is ignored, and a new collection ignores none. | `ignore`, `stop_ignoring` and `Collection.keeps_ignored` |
 | An inserted record is the youngest, and no change alters which of two records is older. | `Collection.insert` and `Collection.keeps_ages` |
 | A change is refused exactly when its key is a duplicate or unknown, and then it changes nothing. | `insert`, `update` and `remove` |
-| `explain` returns a chain exactly when the two records are in one cluster. The chain leads from one to the other without a gap, and each link is an identifier that both of its records carry, and that isn't a placeholder. | `Collection.explain` |
-| `members` and `carriers` list just the right records, oldest first, and `size_of` counts the members. `identifiers_of`, `cluster_numbers` and `placeholders` leave nothing out and add nothing. `cluster_numbers` is in order, `cluster_count` counts it, and `is_placeholder` goes by the true count. | Each of those calls |
-| A snapshot has the limit, the highest number, and just the collection's records, oldest first, each with its identifiers and its number. | `Collection.save` |
+| `explain` returns a chain exactly when the two records are in one cluster. The chain leads from one to the other without a gap, and each link is an identifier that both of its records carry, and that's neither a placeholder nor ignored. | `Collection.explain` |
+| `members` and `carriers` list just the right records, oldest first, and `size_of` counts the members. `identifiers_of`, `cluster_numbers`, `placeholders` and `ignored` leave nothing out and add nothing. `cluster_numbers` is in order, `cluster_count` counts it, and `is_placeholder` goes by the true count. | Each of those calls |
+| A snapshot has the limit, the highest number, just the ignored identifiers, and just the collection's records, oldest first, each with its identifiers and its number. | `Collection.save` |
 | A snapshot is refused exactly when it has one of the faults above. The refusal names a fault that it has, and if that's in a record, no earlier record has one. A saved snapshot has no fault, unless its highest has passed 10^18. | `Collection.restore`, `Collection.save` and core/snapshots.stet |
-| A restored collection has the snapshot's limit, records, identifiers and ages, and its clusters are those of the first rule. Its splits and merges obey the rules above, and list just the numbered records whose numbers changed. | `Collection.restore` and `Restored.can_be_followed` |
+| A restored collection has the snapshot's limit, ignored identifiers, records, identifiers and ages, and its clusters are those of the first rule. Its splits and merges obey the rules above, and list just the numbered records whose numbers changed. | `Collection.restore` and `Restored.can_be_followed` |
 | A number that was retired in a snapshot is retired in the restored collection, and so never comes back. `retired` has just the others that restoring retired. | `Collection.restore` |
-| Restoring an unaltered snapshot causes nothing, and gives a collection with the same limit, highest number, records, identifiers, ages and cluster numbers. | `Collection.is_restored_alike` |
+| Restoring an unaltered snapshot causes nothing, and gives a collection with the same limit, ignored identifiers, highest number, records, identifiers, ages and cluster numbers. | `Collection.is_restored_alike` |
 
 The clustering doesn't depend on your types, and is proved once. The layer that maps your keys and identifiers onto it is proved for Ints, and for other types only in the calls that the demo and test/scale.stet make. The proofs take the claims of Stet's own libraries as given, such as those of its sorts and `UnionFind`.
 
@@ -154,6 +179,7 @@ The clustering doesn't depend on your types, and is proved once. The layer that 
 - That a restored collection goes on to give the very same answers as the original. It's proved to start out alike, and to obey the same rules.
 - Which fault is reported when the highest and a record both have one, or one record has two.
 - The order of `retired`, `identifiers_of` and a saved record's identifiers, that `retired` and `placeholders` have no repeats, and `record_count`.
-- The speed and the memory, including that an identifier is forgotten with its last carrier.
+- That the ignored identifiers are listed, saved and restored in order, and without repeats.
+- The speed and the memory, including that an identifier is forgotten once it's neither carried nor ignored.
 
-All but the speed and the memory are compared with a plain model (tests/model.tests), as the proved rules are too. That's done after every change to every four records of three identifiers, at limits of 2 and 3, and in generated runs of up to 40 records, which also check the chains. Restoring is compared for every snapshot of four records, three identifiers and two numbers or none, for numbers at the edges of their range, and in generated runs that save, alter, restore and carry on. tests/memory.tests compares a collection that has had a long history with one that hasn't. test/scale.stet regroups 100,000 records from scratch, and saves and restores a million. test/importer.sh releases both examples above from a project of its own, and runs them.
+All but the speed and the memory are compared with a plain model (tests/model.tests), as the proved rules are too. That's done after every change to every four records of three identifiers, at limits of 2 and 3, with one identifier ignored and with none, and in generated runs of up to 40 records, which also check the chains. Restoring is compared for every snapshot of four records, three identifiers and two numbers or none, for numbers at the edges of their range, and in generated runs that save, alter, restore and carry on. tests/memory.tests compares a collection that has had a long history with one that hasn't. test/scale.stet regroups 100,000 records from scratch, and saves and restores a million. test/importer.sh releases the three examples above from a project of its own, and runs them.

@@ -1,5 +1,6 @@
 // A collection that clusters the records that share any identifier, and splits the clusters again
-// when records change. An identifier that's too common to mean anything links nothing.
+// when records change. An identifier that's too common to mean anything links nothing, and nor does
+// one that's ignored by hand.
 
 pub module
 

@@ -32,9 +32,16 @@ city/kettle and bolt/kettle share part KT-200
 bolt/kettle split off as 3
 END
 
+release_example 2
+out/main > printed
+diff - printed <<END
+bolt/rake split off as 2
+2 merged into 1
+END
+
 # Each run restores what the last one saved. Before the last, the file's limit is lowered and its
 # highest is raised.
-release_example 2
+release_example 3
 {
   out/main acme/kettle "ean 4006381"
   out/main bolt/kettle "part KT-200"
@@ -52,6 +59,11 @@ acme/lamp is in cluster 3
 1 split
 bolt/rake is in cluster 1003
 END
+
+# What's ignored lasts from one run to the next.
+echo '{"listings":{"limit":50,"highest":0,"records":[],"ignored":["see photo"]}}' > catalog.json
+test "$(out/main acme/kettle "see photo")" = "acme/kettle is in cluster 1"
+test "$(out/main bolt/rake "see photo")" = "bolt/rake is in cluster 2"
 
 # A damaged file stops the program, and isn't overwritten.
 echo '{"listings":{"limit":-1,"highest":0,"records":[]}}' > catalog.json
