@@ -353,10 +353,6 @@ fn Searches.join(edit self, a: Size, b: Size) {
   other = replace(edit @searches[loser], Search {})
   @searches[root].absorb(other)
 
-  prove every cursor in (old @searches)[b].cursors.items() {
-    @searches[root].cursors.items().has(cursor)
-  }
-
   prove every node: Node {
     @owner(node) == if (old self).owner(node) == loser { root } else { (old self).owner(node) }
   }

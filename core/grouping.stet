@@ -133,8 +133,6 @@ proof fn connected_backward(links: Links, a: Slot, b: Slot) {
 proof fn connected_onward(links: Links, a: Slot, b: Slot, c: Slot) {
   claim if are_connected(links, a, b) and are_connected(links, b, c) { are_connected(links, a, c) }
 
-  unfold are_connected(links, a, b)
-  unfold are_connected(links, b, c)
   prove every first: Path {
     every second: Path {
       if first.leads(links, a, b) and second.leads(links, b, c) { are_connected(links, a, c) }
@@ -146,6 +144,5 @@ proof fn connected_onward(links: Links, a: Slot, b: Slot, c: Slot) {
     }
 
     prove whole.leads(links, a, c)
-    path_connects(links, whole, a, c)
   }
 }

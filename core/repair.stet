@@ -293,14 +293,9 @@ pub proof fn Cause.places_a_new_record(self, links: Links, partition: Partition)
     } by {
       (before, after) =
         (records_at(@before.carriers, identifier), records_at(links.carriers, identifier))
-      prove @disturbance.covers(
-        @record,
-        before,
-        after,
-        @before.limit_of(identifier),
-        links.limit_of(identifier),
-      )
       prove after.has(@record) and after.has(other) and not before.has(@record)
+
+      // Any other carrier was there before, and so would have given the record a new neighbor.
       prove other == @record or before.has(other)
     }
 
@@ -420,7 +415,6 @@ proof fn Cause.leaves_an_end(
   prove before.has(a) and before.has(b)
   if after.size <= links.limit_of(identifier) {
     end = after.key_at(0)
-    prove @disturbance.loose_ends.has(end) and links.carries(end, identifier)
     @keeps_inner(links, partition, end, identifier, b)
   }
 }

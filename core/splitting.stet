@@ -305,14 +305,10 @@ fn index_of(broken: [Broken]) -> Map<Slot, Fragment> {
 
   var detached = Map<Slot, Fragment>()
   for (_, found) in broken {
-    spec earlier = detached
     for j, fragment in found {
-      invariant every record, _ in earlier { detached.has(record) }
       invariant every done in found[..j] {
         every record in done { detached.has(record) }
       }
-
-      invariant every record, known in detached { is_known_as(broken, record, known) }
 
       spec before = detached
       for k, record in fragment {
