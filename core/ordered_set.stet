@@ -8,7 +8,8 @@ pub type OrderedSet { serials: Map<Slot, Int> = Map(), last_serial: Int = 0 }
 
 pub fn OrderedSet.new() -> OrderedSet { OrderedSet {} }
 
-pub fn OrderedSet.has(self, slot: Slot) -> Bool { @serials.has(slot) }
+// Searches ask this at every step, so an empty set skips the lookup.
+pub fn OrderedSet.has(self, slot: Slot) -> Bool { not @serials.is_empty() and @serials.has(slot) }
 
 // A slot that's already there keeps its place.
 pub fn OrderedSet.add(edit self, slot: Slot) {
