@@ -73,6 +73,17 @@ fn joined_by(links: Links) -> UnionFind {
       prove links.connects(roster.records.key_at(0), identifier, record)
       _ = joined.union(roster.records.key_at(0), record)
     }
+
+    // Each carrier has been joined to the first, and so to all the others.
+    prove every a: Slot {
+      every b: Slot {
+        if links.connects(a, identifier, b) {
+          joined.smallest_in_set(a) == joined.smallest_in_set(b)
+        }
+      }
+    } by {
+      prove roster.records.has(a) and roster.records.has(b)
+    }
   }
 
   prove every a: Slot {
