@@ -154,10 +154,12 @@ These hold for every call that returns. The claims are in clusters.stet, and the
 | Rule | Where |
 |-|-|
 | Two records are in the same cluster exactly when a chain of shared identifiers connects them, leaving out any identifier that's ignored or is on more records than the limit. | `Collection.is_regrouped`. core/repair.stet has the argument. |
-| When a cluster splits, its largest part keeps the number, and a tie goes to the part with the oldest record. The other parts get new numbers. A record that's being inserted doesn't count toward a size, and a merge in the same change can still retire the number that was kept. A merge's survivor is chosen as NOTES.md says. | `is_split` in core/splitting.stet, and `is_fair` in core/merging.stet |
+| When a cluster splits, its largest part keeps the number, and a tie goes to the part with the oldest record. The other parts get new numbers. A record that's being inserted counts toward no size, here or in a merge. | `is_split` in core/splitting.stet |
+| When clusters merge, the largest keeps its number, and a tie goes to the one with the oldest record. But a part that has only just split off never takes over an older cluster. Merges come after splits, so one can retire a number that was kept in a split. | `is_fair` in core/merging.stet |
 | The changes list every split and merge, once, and no others. Each part or absorbed cluster lists just its records, oldest first. Nothing is split only to be merged back. | core/reports.stet |
-| No record changes its number without being listed, and none is listed unless it does, so a table that follows the changes stays right. `cluster` is the changed record's number, or 0 if there's none. | `Collection.can_be_followed` |
-| `retired` has just the numbers that the change retired. A number that falls out of use is retired, stays retired, and is never a record's cluster again. | `Collection.reports`, and the claims on `Collection` |
+| No record changes its number without being listed, and none is listed unless it does, so a table that follows the changes stays right. | `Collection.can_be_followed` |
+| A change's `cluster` is the one that the record is in now, or for a removal, the one that it was in. For `ignore` and `stop_ignoring` it's 0. | Each of the five changes |
+| `retired` has just the numbers that the change retired. A number that falls out of use is retired, stays retired, and is never a record's cluster again in that collection. Restoring an earlier save can bring it back, as described above. | `Collection.reports`, and the claims on `Collection` |
 | After `insert` or `update`, the record is there with just the identifiers that were given, and after `remove` it's gone. Every other record stays, and keeps its identifiers. The limit is always the one that was given. | `Collection.stores`, `Collection.keeps_others` and `Collection.new` |
 | After `ignore` the identifier is ignored, and after `stop_ignoring` it isn't. If that was so already, nothing changes. Every record stays, and keeps its identifiers. No other change alters whether an identifier is ignored, and a new collection ignores none. | `ignore`, `stop_ignoring` and `Collection.keeps_ignored` |
 | An inserted record is the youngest, and no change alters which of two records is older. | `Collection.insert` and `Collection.keeps_ages` |
@@ -166,20 +168,23 @@ These hold for every call that returns. The claims are in clusters.stet, and the
 | `members` and `carriers` list just the right records, oldest first, and `size_of` counts the members. `identifiers_of`, `cluster_numbers`, `placeholders` and `ignored` leave nothing out and add nothing. `cluster_numbers` is in order, `cluster_count` counts it, and `is_placeholder` goes by the true count. | Each of those calls |
 | A snapshot has the limit, the highest number, just the ignored identifiers, and just the collection's records, oldest first, each with its identifiers and its number. | `Collection.save` |
 | A snapshot is refused exactly when it has one of the faults above. The refusal names a fault that it has, and if that's in a record, no earlier record has one. A saved snapshot has no fault, unless its highest has passed 10^18. | `Collection.restore`, `Collection.save` and core/snapshots.stet |
-| A restored collection has the snapshot's limit, ignored identifiers, records, identifiers and ages, and its clusters are those of the first rule. Its splits and merges obey the rules above, and list just the numbered records whose numbers changed. | `Collection.restore` and `Restored.can_be_followed` |
-| A number that was retired in a snapshot is retired in the restored collection, and so never comes back. `retired` has just the others that restoring retired. | `Collection.restore` |
+| A restored collection has the snapshot's limit, ignored identifiers, records, identifiers and ages, and the clusters that regrouping from scratch gives. Its splits and merges obey the rules above, and list just the numbered records whose numbers changed. | `Collection.restore` and `Restored.can_be_followed` |
+| A number that was retired in a snapshot is retired in the restored collection, and so never comes back. `retired` lists just the numbers that restoring itself retired. | `Collection.restore` |
 | Restoring an unaltered snapshot causes nothing, and gives a collection with the same limit, ignored identifiers, highest number, records, identifiers, ages and cluster numbers. | `Collection.is_restored_alike` |
 
-The clustering doesn't depend on your types, and is proved once. The layer that maps your keys and identifiers onto it is proved for Ints, and for other types only in the calls that the demo and test/scale.stet make. The proofs take the claims of Stet's own libraries as given, such as those of its sorts and `UnionFind`.
+The proofs stop in three places:
+- **Your types.** Every rule is proved for keys and identifiers that are Ints. The clustering itself is the same for any type, but the code that looks up your keys and identifiers is only partly proved for others, such as Text.
+- **Your files.** The rules for saving and restoring are about the `Snapshot` value. Writing it to a file, reading it back and keeping two runs from using that file at once are up to your program.
+- **Stet's libraries.** Their claims are taken as given, such as those of the sorts and `UnionFind`.
 
 ## What's only tested
 - A valid call returns: it doesn't panic or run forever. That includes restoring any snapshot. Indexes, arithmetic and a few assumptions, such as that a split leaves some records behind, are checked at run time.
-- A chain is a shortest one.
+- An explanation is a shortest chain.
 - Which new number each part gets, or each cluster of records that had none, and that numbers count up without gaps.
 - That a restored collection goes on to give the very same answers as the original. It's proved to start out alike, and to obey the same rules.
-- Which fault is reported when the highest and a record both have one, or one record has two.
+- Which failure a refused change gives, and which fault is reported when a snapshot's highest and a record both have one, or one record has two.
 - The order of `retired`, `identifiers_of` and a saved record's identifiers, that `retired` and `placeholders` have no repeats, and `record_count`.
 - That the ignored identifiers are listed, saved and restored in order, and without repeats.
 - The speed and the memory, including that an identifier is forgotten once it's neither carried nor ignored.
 
-All but the speed and the memory are compared with a plain model (tests/model.tests), as the proved rules are too. That's done after every change to every four records of three identifiers, at limits of 2 and 3, with one identifier ignored and with none, and in generated runs of up to 40 records, which also check the chains. Restoring is compared for every snapshot of four records, three identifiers and two numbers or none, for numbers at the edges of their range, and in generated runs that save, alter, restore and carry on. tests/memory.tests compares a collection that has had a long history with one that hasn't. test/scale.stet regroups 100,000 records from scratch, and saves and restores a million. test/importer.sh releases the three examples above from a project of its own, and runs them.
+All but the speed and the memory are compared with a plain model (tests/model.tests), as the proved rules are too. That's done after every change to every four records of three identifiers, at limits of 2 and 3, with one identifier ignored and with none, and in generated runs of up to 40 records, which also check the chains. Restoring is compared for every snapshot of four records, three identifiers and two numbers or none, at those limits and with nothing ignored. It's also compared for numbers at the edges of their range, and in generated runs that save, alter, restore and carry on. tests/memory.tests compares a collection that has had a long history with one that hasn't. test/scale.stet regroups 100,000 records from scratch, and saves and restores a million. test/importer.sh releases the three examples above from a project of its own, and runs them.
