@@ -39,9 +39,13 @@ bolt/rake split off as 2
 2 merged into 1
 END
 
+# demo/catalog.tests has most of the saving example's tests, so the two have to be one program.
+release_example 3
+grep -v '^import' src/main.stet > shown
+grep -v '^import' "$package/demo/catalog.stet" | diff - shown
+
 # Each run restores what the last one saved. Before the last, the file's limit is lowered and its
 # highest is raised.
-release_example 3
 {
   out/main acme/kettle "ean 4006381"
   out/main bolt/kettle "part KT-200"

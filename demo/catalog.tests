@@ -1,0 +1,31 @@
+// catalog.stet is the README's saving example, and test/importer.sh checks that the two match.
+// These tests run it on a simulated machine.
+
+import server/scenarios { CommandResult, read_file, run_command }
+
+const name = "catalog.json"
+const empty = `{"listings":{"limit":50,"highest":0,"records":[],"ignored":[]}}`
+
+fn with_catalog(contents: Str, scene: fn()) {
+  scenarios.run(main, autostart: false, files: [(name, contents)], scene)
+}
+
+fn saved() -> Snapshot<Text, Text> {
+  contents = read_file(name) else panic("there's no catalog")
+  catalog = json.try_decode<Catalog>(contents) else panic("the catalog is damaged")
+  catalog.listings
+}
+
+fn expect_added(key: Str, identifiers: Str, cluster: Int) {
+  expect run_command("{key} {identifiers}")
+    == CommandResult { stdout: "{key} is in cluster {cluster}\n" }
+  expect saved().records.any(record => record.key == key and record.cluster == cluster)
+}
+
+test "each run goes on from the last" with scenarios {
+  with_catalog(empty, () => {
+    expect_added("a", "x", 1)
+    expect_added("b", "y", 2)
+    expect_added("c", "x", 1)
+  })
+}
