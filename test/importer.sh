@@ -76,3 +76,33 @@ out/main city/sofa 2> complaint || status=$?
 test "$status" = 1
 grep -q 'listings.limit' complaint
 grep -q '"limit":-1' catalog.json
+
+new_catalog() {
+  echo '{"listings":{"limit":50,"highest":0,"records":[]}}' > catalog.json
+}
+
+# Twenty runs at once each get a number of their own, which is saved.
+new_catalog
+runs=
+for n in $(seq 20); do
+  out/main "k$n" "i$n" > "printed.$n" &
+  runs="$runs $!"
+done
+for run in $runs; do wait "$run"; done
+test "$(sed 's/.* //' printed.* | sort -n)" = "$(seq 20)"
+for n in $(seq 20); do
+  number=$(sed 's/.* //' "printed.$n")
+  grep -qF "{\"key\":\"k$n\",\"identifiers\":[\"i$n\"],\"cluster\":$number}" catalog.json
+done
+grep -qF '"highest":20,' catalog.json
+
+# Of twenty runs at once with one key, just one succeeds.
+new_catalog
+for n in $(seq 20); do
+  { out/main k "i$n" >> reports 2> /dev/null && echo "i$n" >> winners || echo $? >> refusals; } &
+done
+wait
+test "$(cat reports)" = "k is in cluster 1"
+test "$(grep -cx 1 refusals)" = 19
+record="{\"key\":\"k\",\"identifiers\":[\"$(cat winners)\"],\"cluster\":1}"
+grep -qF "\"records\":[$record]" catalog.json
