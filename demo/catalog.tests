@@ -1,7 +1,9 @@
 // catalog.stet is the README's saving example, and test/importer.sh checks that the two match.
 // These tests run it on a simulated machine.
 
-import server/scenarios { CommandResult, read_file, run_command }
+import server/scenarios {
+  CommandResult, check_all_or_nothing, check_concurrent, read_file, run_command,
+}
 
 const name = "catalog.json"
 const empty = `{"listings":{"limit":50,"highest":0,"records":[],"ignored":[]}}`
@@ -28,4 +30,21 @@ test "each run goes on from the last" with scenarios {
     expect_added("b", "y", 2)
     expect_added("c", "x", 1)
   })
+}
+
+table Run   | arguments: Str {
+  first     | "a x"
+  same_key  | "a y"
+  linked    | "b x"
+  unrelated | "c z"
+}
+
+test "however two runs overlap, they act as if one ran after the other" with scenarios {
+  one = each(Run.all)
+  other = each(Run.all)
+  with_catalog(empty, () => check_concurrent(one.arguments, other.arguments))
+}
+
+test "a run that's cut off adds all or nothing, and doesn't hold up the next" with scenarios {
+  with_catalog(empty, () => check_all_or_nothing("a x"))
 }
