@@ -16,6 +16,8 @@ None.
 10. Whatever a snapshot holds, it's either refused or restored to the clusters that regrouping from scratch gives, and I'm told of just the numbered records whose numbers changed.
 11. A number that was retired in a snapshot never comes back in the collection restored from it.
 12. Ignoring an identifier, or ceasing to, alters no record's identifiers or age, and I'm told of just the splits and merges that it caused.
+13. A listing whose cluster the README's saving example has reported is in the saved catalog, however runs overlap. Runs give what they'd have given one after another, and one that's killed holds up no other.
+14. A run of that example that's refused says why on standard error, exits with 1, reports no cluster, split or merge, and neither writes nor alters the catalog.
 
 ## Other rules
 - In a merge, the largest cluster keeps its number, and a tie goes to the one with the oldest record. But a part that has only just split off never takes over a cluster that already had a number, however large the part is.

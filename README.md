@@ -75,37 +75,52 @@ fn main() {
 Records keep an ignored identifier, and gain or drop it as usual. Its carriers are still listed, and their count alone decides whether it's a placeholder. You can ignore one that no record carries yet, and it stays ignored when its last carrier goes, and when you save and restore.
 
 ## Saving and restoring
-This program adds one listing each time it's run, as in `main acme/kettle "ean 4006381"`, and keeps the collection in a file between runs. `stet needs src/main.stet --fix` allows it to write that file.
+This program adds one listing each time it's run, as in `main acme/kettle "ean 4006381"`, and keeps the collection in a file between runs. `stet needs src/main.stet --fix` allows it to write that file. Runs that overlap wait their turn, and one that's killed holds up no other. Your editor doesn't wait, so alter or move the file only between runs.
 
 ```stet
 import io
 import json { Json }
 import shop/clusters { Collection, Snapshot }
 
+const file: Path = "catalog.json"
+
 // To write a snapshot in a format, put it in a type of your own.
 data Catalog is Json { listings: Snapshot<Text, Text> }
 
-fn load(file: Path) -> Collection<Text, Text> {
-  // Only a missing file is a first run. Starting afresh for any other failure would reuse numbers.
-  contents = io.read(file) catch io.Error { reason: :missing, .. } { return Collection.new(50) }
-  restored = Collection.restore(json.decode<Catalog>(contents).listings)
+// Adds a listing, and returns the lines to report.
+fn Catalog.add(edit self, key: Text, identifiers: [Text]) -> List<Text> {
+  var restored = Collection.restore(@listings)
+  added = restored.collection.insert(key, identifiers)
+  @listings = restored.collection.save()
 
   // There are none of these unless the file has been altered. Apply them to your own tables.
-  for split in restored.splits { Console.print("{split.cluster} split") }
-  for merge in restored.merges { Console.print("{merge.cluster} absorbed others") }
-  restored.collection
+  var report = List<Text>()
+  for split in restored.splits { report.push("{split.cluster} split") }
+  for merge in restored.merges { report.push("{merge.cluster} absorbed others") }
+  report + ["{key} is in cluster {added.cluster}"]
 }
 
 fn main() {
-  file: Path = "catalog.json"
   words = Env.args().map(word => "{word}")
   [key, ..] = words else return Log.line("usage: main KEY IDENTIFIER...")
-  var listings = load(file)
-  added = listings.insert(key, words[1..])
 
-  // Save before anyone sees a new number, so that a crash can't lose it.
-  io.save(file, json.encode(Catalog { listings: listings.save() }))
-  Console.print("{key} is in cluster {added.cluster}")
+  // Updates of one file take turns, so each run reads what the one before it saved.
+  var report = List<Text>()
+  io.update(file, found => {
+    // Only a missing file is a first run. Starting afresh for any other failure would reuse
+    // numbers.
+    var catalog = if found is some(contents) {
+      json.decode<Catalog>(contents)
+    } else {
+      Catalog { listings: Snapshot { limit: 50, highest: 0, records: [] } }
+    }
+
+    report = catalog.add(key, words[1..])
+    json.encode(catalog).into_bytes()
+  })
+
+  // Report only what has been saved, so that a crash or a refusal can't make it untrue.
+  for line in report { Console.print(line) }
 }
 ```
 

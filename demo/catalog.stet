@@ -2,28 +2,43 @@ import clusters { Collection, Snapshot }
 import io
 import json { Json }
 
+const file: Path = "catalog.json"
+
 // To write a snapshot in a format, put it in a type of your own.
 data Catalog is Json { listings: Snapshot<Text, Text> }
 
-fn load(file: Path) -> Collection<Text, Text> {
-  // Only a missing file is a first run. Starting afresh for any other failure would reuse numbers.
-  contents = io.read(file) catch io.Error { reason: :missing, .. } { return Collection.new(50) }
-  restored = Collection.restore(json.decode<Catalog>(contents).listings)
+// Adds a listing, and returns the lines to report.
+fn Catalog.add(edit self, key: Text, identifiers: [Text]) -> List<Text> {
+  var restored = Collection.restore(@listings)
+  added = restored.collection.insert(key, identifiers)
+  @listings = restored.collection.save()
 
   // There are none of these unless the file has been altered. Apply them to your own tables.
-  for split in restored.splits { Console.print("{split.cluster} split") }
-  for merge in restored.merges { Console.print("{merge.cluster} absorbed others") }
-  restored.collection
+  var report = List<Text>()
+  for split in restored.splits { report.push("{split.cluster} split") }
+  for merge in restored.merges { report.push("{merge.cluster} absorbed others") }
+  report + ["{key} is in cluster {added.cluster}"]
 }
 
 fn main() {
-  file: Path = "catalog.json"
   words = Env.args().map(word => "{word}")
   [key, ..] = words else return Log.line("usage: main KEY IDENTIFIER...")
-  var listings = load(file)
-  added = listings.insert(key, words[1..])
 
-  // Save before anyone sees a new number, so that a crash can't lose it.
-  io.save(file, json.encode(Catalog { listings: listings.save() }))
-  Console.print("{key} is in cluster {added.cluster}")
+  // Updates of one file take turns, so each run reads what the one before it saved.
+  var report = List<Text>()
+  io.update(file, found => {
+    // Only a missing file is a first run. Starting afresh for any other failure would reuse
+    // numbers.
+    var catalog = if found is some(contents) {
+      json.decode<Catalog>(contents)
+    } else {
+      Catalog { listings: Snapshot { limit: 50, highest: 0, records: [] } }
+    }
+
+    report = catalog.add(key, words[1..])
+    json.encode(catalog).into_bytes()
+  })
+
+  // Report only what has been saved, so that a crash or a refusal can't make it untrue.
+  for line in report { Console.print(line) }
 }

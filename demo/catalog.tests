@@ -24,11 +24,32 @@ fn expect_added(key: Str, identifiers: Str, cluster: Int) {
   expect saved().records.any(record => record.key == key and record.cluster == cluster)
 }
 
+fn expect_refused(arguments: Str, complaint: Str) {
+  before = read_file(name)
+  run = run_command(arguments)
+  expect run.exit_code == 1 and run.stdout == ""
+  expect run.stderr.contains(complaint)
+  expect read_file(name) == before
+}
+
 test "each run goes on from the last" with scenarios {
   with_catalog(empty, () => {
     expect_added("a", "x", 1)
     expect_added("b", "y", 2)
     expect_added("c", "x", 1)
+  })
+}
+
+test "a run that's refused doesn't report the splits and merges that it didn't save"
+    with scenarios {
+  altered = `{"listings":{"limit":50,"highest":2,"records":[`
+    + `{"key":"a","identifiers":["x"],"cluster":1},`
+    + `{"key":"b","identifiers":["y"],"cluster":1},`
+    + `{"key":"c","identifiers":["x"],"cluster":2}]}}`
+
+  with_catalog(altered, () => {
+    expect_refused("a z", "already has")
+    expect run_command("d z").stdout == "1 split\n1 absorbed others\nd is in cluster 4\n"
   })
 }
 
