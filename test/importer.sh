@@ -69,13 +69,22 @@ echo '{"listings":{"limit":50,"highest":0,"records":[],"ignored":["see photo"]}}
 test "$(out/main acme/kettle "see photo")" = "acme/kettle is in cluster 1"
 test "$(out/main bolt/rake "see photo")" = "bolt/rake is in cluster 2"
 
+# Takes some words of the complaint, and then the arguments of a run that has to be refused.
+refused() {
+  words=$1
+  shift
+  before=$(cat catalog.json 2>&1 || true)
+  status=0
+  out/main "$@" > printed 2> complaint || status=$?
+  test "$status" = 1
+  test ! -s printed
+  grep -qF -e "$words" complaint
+  test "$(cat catalog.json 2>&1)" = "$before"
+}
+
 # A damaged file stops the program, and isn't overwritten.
 echo '{"listings":{"limit":-1,"highest":0,"records":[]}}' > catalog.json
-status=0
-out/main city/sofa 2> complaint || status=$?
-test "$status" = 1
-grep -q 'listings.limit' complaint
-grep -q '"limit":-1' catalog.json
+refused listings.limit city/sofa
 
 new_catalog() {
   echo '{"listings":{"limit":50,"highest":0,"records":[]}}' > catalog.json
@@ -106,3 +115,19 @@ test "$(cat reports)" = "k is in cluster 1"
 test "$(grep -cx 1 refusals)" = 19
 record="{\"key\":\"k\",\"identifiers\":[\"$(cat winners)\"],\"cluster\":1}"
 grep -qF "\"records\":[$record]" catalog.json
+
+# A catalog that has been moved doesn't start again.
+new_catalog
+test "$(out/main kettle x)" = "kettle is in cluster 1"
+mv catalog.json moved.json
+refused --new rake y
+
+# Nor does a link to one that isn't there, whether or not its folder is.
+ln -s elsewhere/linked.json catalog.json
+refused --new rake y
+mkdir elsewhere
+refused --new rake y
+mv moved.json elsewhere/linked.json
+test "$(out/main rake y)" = "rake is in cluster 2"
+grep -q rake elsewhere/linked.json
+test -L catalog.json
