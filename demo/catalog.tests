@@ -1,8 +1,9 @@
 // catalog.stet is the README's saving example, and test/importer.sh checks that the two match.
 // These tests run it on a simulated machine.
 
+import file_details
 import server/scenarios {
-  CommandResult, check_all_or_nothing, check_concurrent, read_file, run_command,
+  CommandResult, check_all_or_nothing, check_concurrent, main_host, read_file, run_command,
 }
 
 const name = "catalog.json"
@@ -68,4 +69,54 @@ test "however two runs overlap, they act as if one ran after the other" with sce
 
 test "a run that's cut off adds all or nothing, and doesn't hold up the next" with scenarios {
   with_catalog(empty, () => check_all_or_nothing("a x"))
+}
+
+// What can be at the catalog's name while the catalog is somewhere else.
+type StandIn = nothing | link_to_nothing | link_into_no_folder | empty_file | empty_object | folder
+
+fn StandIn.put_in_place(self) {
+  match self {
+    :nothing => {}
+    :link_to_nothing => file_details.make_symlink("gone.json", file)
+    :link_into_no_folder => file_details.make_symlink("gone/catalog.json", file)
+    :empty_file => io.save(file, "")
+    :empty_object => io.save(file, `{}`)
+    :folder => io.make_folders(file)
+  }
+}
+
+fn while_moved(stand_in: StandIn, scene: fn()) {
+  main_host().run_function(() => {
+    {
+      io.rename(file, "moved.json")
+      stand_in.put_in_place()
+    } catch e {
+      panic("{e}")
+    }
+  })
+
+  scene()
+  main_host().run_function(() => {
+    {
+      io.remove(file)
+      io.rename("moved.json", file)
+    } catch e {
+      panic("{e}")
+    }
+  })
+}
+
+test "numbering never starts again, whatever takes the catalog's place" with scenarios {
+  stand_in = each(StandIn.all)
+  is_missing = stand_in is :nothing | :link_to_nothing | :link_into_no_folder
+  with_catalog(empty, () => {
+    expect_added("kettle", "x", 1)
+    while_moved(stand_in, () => {
+      for arguments in ["rake", "rake x", "rake --new", "new", "--neww"] {
+        expect_refused(arguments, if is_missing { "--new" } else { "error" })
+      }
+    })
+
+    expect_added("rake", "y", 2)
+  })
 }
