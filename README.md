@@ -75,9 +75,12 @@ fn main() {
 Records keep an ignored identifier, and gain or drop it as usual. Its carriers are still listed, and their count alone decides whether it's a placeholder. You can ignore one that no record carries yet, and it stays ignored when its last carrier goes, and when you save and restore.
 
 ## Saving and restoring
-This program adds one listing each time it's run, as in `main acme/kettle "ean 4006381"`, and keeps the collection in a file between runs. `stet needs src/main.stet --fix` allows it to write that file. Runs that overlap wait their turn, and one that's killed holds up no other. Your editor doesn't wait, so alter or move the file only between runs.
+This program adds one listing each time it's run, as in `main acme/kettle "ean 4006381"`, and keeps the collection in a file between runs. `stet needs src/main.stet --fix` allows it to write that file. Start the file with `main --new`, which is refused if anything already has its name.
+
+A run that's refused says why, exits with 1 and leaves the file alone. Runs that overlap wait their turn, and one that's killed holds up no other. Your editor doesn't wait, so alter or move the file only between runs.
 
 ```stet
+import error
 import io
 import json { Json }
 import shop/clusters { Collection, Snapshot }
@@ -100,21 +103,26 @@ fn Catalog.add(edit self, key: Text, identifiers: [Text]) -> List<Text> {
   report + ["{key} is in cluster {added.cluster}"]
 }
 
+// Starting afresh unasked would give out the numbers of a catalog that has only been moved.
+fn no_catalog() -> error.Error {
+  error.other("{file} is missing. Put it back, or start a new catalog with --new")
+}
+
 fn main() {
   words = Env.args().map(word => "{word}")
-  [key, ..] = words else return Log.line("usage: main KEY IDENTIFIER...")
+  [key, ..] = words else return Log.line("usage: main KEY IDENTIFIER..., or main --new")
+  if key == "--new" {
+    if words.size > 1 { fail error.other("--new takes no other arguments") }
+    listings = Collection<Text, Text>.new(50).save()
+    return io.save_new(file, json.encode(Catalog { listings }))
+  }
+
+  if io.stat(file) is none { fail no_catalog() }
 
   // Updates of one file take turns, so each run reads what the one before it saved.
   var report = List<Text>()
-  io.update(file, found => {
-    // Only a missing file is a first run. Starting afresh for any other failure would reuse
-    // numbers.
-    var catalog = if found is some(contents) {
-      json.decode<Catalog>(contents)
-    } else {
-      Catalog { listings: Snapshot { limit: 50, highest: 0, records: [] } }
-    }
-
+  io.update(file, contents => {
+    var catalog = json.decode<Catalog>(contents else fail no_catalog())
     report = catalog.add(key, words[1..])
     json.encode(catalog).into_bytes()
   })

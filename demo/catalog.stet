@@ -1,4 +1,5 @@
 import clusters { Collection, Snapshot }
+import error
 import io
 import json { Json }
 
@@ -20,21 +21,26 @@ fn Catalog.add(edit self, key: Text, identifiers: [Text]) -> List<Text> {
   report + ["{key} is in cluster {added.cluster}"]
 }
 
+// Starting afresh unasked would give out the numbers of a catalog that has only been moved.
+fn no_catalog() -> error.Error {
+  error.other("{file} is missing. Put it back, or start a new catalog with --new")
+}
+
 fn main() {
   words = Env.args().map(word => "{word}")
-  [key, ..] = words else return Log.line("usage: main KEY IDENTIFIER...")
+  [key, ..] = words else return Log.line("usage: main KEY IDENTIFIER..., or main --new")
+  if key == "--new" {
+    if words.size > 1 { fail error.other("--new takes no other arguments") }
+    listings = Collection<Text, Text>.new(50).save()
+    return io.save_new(file, json.encode(Catalog { listings }))
+  }
+
+  if io.stat(file) is none { fail no_catalog() }
 
   // Updates of one file take turns, so each run reads what the one before it saved.
   var report = List<Text>()
-  io.update(file, found => {
-    // Only a missing file is a first run. Starting afresh for any other failure would reuse
-    // numbers.
-    var catalog = if found is some(contents) {
-      json.decode<Catalog>(contents)
-    } else {
-      Catalog { listings: Snapshot { limit: 50, highest: 0, records: [] } }
-    }
-
+  io.update(file, contents => {
+    var catalog = json.decode<Catalog>(contents else fail no_catalog())
     report = catalog.add(key, words[1..])
     json.encode(catalog).into_bytes()
   })

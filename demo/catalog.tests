@@ -13,6 +13,8 @@ fn with_catalog(contents: Str, scene: fn()) {
   scenarios.run(main, autostart: false, files: [(name, contents)], scene)
 }
 
+fn with_no_catalog(scene: fn()) { scenarios.run(main, autostart: false, scene) }
+
 fn saved() -> Snapshot<Text, Text> {
   contents = read_file(name) else panic("there's no catalog")
   catalog = json.try_decode<Catalog>(contents) else panic("the catalog is damaged")
@@ -41,6 +43,17 @@ test "each run goes on from the last" with scenarios {
   })
 }
 
+test "a new catalog has to be asked for, by --new alone" with scenarios {
+  with_no_catalog(() => {
+    expect_refused("kettle x", "--new")
+    expect_refused("--new kettle", "no other arguments")
+    expect run_command("--new") == CommandResult {}
+    expect read_file(name) == empty
+    expect_added("kettle", "x", 1)
+    expect_refused("--new", "exists")
+  })
+}
+
 test "a run that's refused doesn't report the splits and merges that it didn't save"
     with scenarios {
   altered = `{"listings":{"limit":50,"highest":2,"records":[`
@@ -58,6 +71,7 @@ table Run   | arguments: Str {
   first     | "a x"
   same_key  | "a y"
   linked    | "b x"
+  new       | "--new"
   unrelated | "c z"
 }
 
@@ -65,6 +79,16 @@ test "however two runs overlap, they act as if one ran after the other" with sce
   one = each(Run.all)
   other = each(Run.all)
   with_catalog(empty, () => check_concurrent(one.arguments, other.arguments))
+}
+
+test "a run that overlaps with --new acts as if it came before or after" with scenarios {
+  other = each(Run.all)
+  (first, second) = each(("--new", other.arguments), (other.arguments, "--new"))
+  with_no_catalog(() => check_concurrent(first, second))
+}
+
+test "--new leaves a whole catalog or none, if it's cut off" with scenarios {
+  with_no_catalog(() => check_all_or_nothing("--new"))
 }
 
 test "a run that's cut off adds all or nothing, and doesn't hold up the next" with scenarios {
@@ -112,6 +136,7 @@ test "numbering never starts again, whatever takes the catalog's place" with sce
   with_catalog(empty, () => {
     expect_added("kettle", "x", 1)
     while_moved(stand_in, () => {
+      if stand_in is not :nothing { expect_refused("--new", "exists") }
       for arguments in ["rake", "rake x", "rake --new", "new", "--neww"] {
         expect_refused(arguments, if is_missing { "--new" } else { "error" })
       }

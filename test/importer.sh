@@ -47,6 +47,7 @@ grep -v '^import' "$package/demo/catalog.stet" | diff - shown
 # Each run restores what the last one saved. Before the last, the file's limit is lowered and its
 # highest is raised.
 {
+  out/main --new
   out/main acme/kettle "ean 4006381"
   out/main bolt/kettle "part KT-200"
   out/main city/kettle "ean 4006381" "part KT-200"
@@ -87,7 +88,8 @@ echo '{"listings":{"limit":-1,"highest":0,"records":[]}}' > catalog.json
 refused listings.limit city/sofa
 
 new_catalog() {
-  echo '{"listings":{"limit":50,"highest":0,"records":[]}}' > catalog.json
+  rm catalog.json
+  out/main --new
 }
 
 # Twenty runs at once each get a number of their own, which is saved.
@@ -127,6 +129,8 @@ ln -s elsewhere/linked.json catalog.json
 refused --new rake y
 mkdir elsewhere
 refused --new rake y
+refused exists --new
+test ! -e elsewhere/linked.json
 mv moved.json elsewhere/linked.json
 test "$(out/main rake y)" = "rake is in cluster 2"
 grep -q rake elsewhere/linked.json
