@@ -4,6 +4,7 @@
 import file_details
 import server/scenarios {
   CommandResult, check_all_or_nothing, check_concurrent, main_host, read_file, run_command,
+  write_file,
 }
 
 const name = "catalog.json"
@@ -64,6 +65,31 @@ test "a run that's refused doesn't report the splits and merges that it didn't s
   with_catalog(altered, () => {
     expect_refused("a z", "already has")
     expect run_command("d z").stdout == "1 split\n1 absorbed others\nd is in cluster 4\n"
+  })
+}
+
+test "a misspelled ignored list is refused by name" with scenarios {
+  misspelled = `{"listings":{"limit":50,"highest":2,"records":[`
+    + `{"key":"a","identifiers":["x"],"cluster":1},`
+    + `{"key":"b","identifiers":["x"],"cluster":2}],"ignore":["x"]}}`
+
+  with_catalog(misspelled, () => {
+    expect_refused("c y", "listings.ignore")
+    write_file(name, misspelled.replace("ignore", "ignored"))
+    expect_added("c", "y", 3)
+    expect saved().ignored == ["x"]
+  })
+}
+
+test "a misspelled cluster number is refused by name" with scenarios {
+  misspelled = `{"listings":{"limit":50,"highest":1,"records":[`
+    + `{"key":"a","identifiers":["x"],"clustre":1}]}}`
+
+  with_catalog(misspelled, () => {
+    expect_refused("c y", "clustre")
+    write_file(name, misspelled.replace(`,"clustre":1`, ""))
+    expect_added("c", "y", 3)
+    expect saved().records[0].cluster == 2
   })
 }
 
