@@ -171,3 +171,55 @@ test "numbering never starts again, whatever takes the catalog's place" with sce
     expect_added("rake", "y", 2)
   })
 }
+
+const with_every_field = `{"listings":{"limit":50,"highest":2,"ignored":["x"],"records":[`
+  + `{"key":"a","cluster":1,"identifiers":["x"]},{"key":"b","cluster":2,"identifiers":["x"]}]}}`
+
+// Other languages write 2.0 for 2, null for an empty list and half of a surrogate pair, and some
+// editors add a byte-order mark.
+const loosely_written = "\u{feff}"
+  + `{"listings":{"limit":50.0,"highest":1.0,"ignored":null,"records":[`
+  + `{"key":"a\ud83d","cluster":1.0,"identifiers":[]},{"key":"b","cluster":null,"identifiers":[]}]}}`
+
+test "a catalog with no unknown field opens, however it's written" with scenarios {
+  with_catalog(each(with_every_field, loosely_written), () => expect_added("c", "y", 3))
+}
+
+fn positions(text: Str, part: Str) -> List<Int> {
+  List.filled_by(text.size, at => at).filter(at => text.bytes[at..].starts_with(part))
+}
+
+test "a field that's added to any object is refused by name" with scenarios {
+  text = each(with_every_field, loosely_written)
+  (field, members) = each(
+    ("note", `"note":"mine"`),
+    ("note", `"note":null`),
+    ("note", `"note":{"key":[]}`),
+    ("note", `"note":1,"note":2`),
+    ("Ignoré list", `"Ignoré list":[]`),
+  )
+
+  with_no_catalog(
+    () => for at in positions(text, "}") {
+      write_file(name, "{text[..at]},{members}{text[at..]}")
+      expect_refused("c y", field)
+    }
+  )
+}
+
+test "any field that's misspelled is refused by name, even one that's needed" with scenarios {
+  text = each(with_every_field, loosely_written)
+  with_no_catalog(
+    () => for at in positions(text, `":`) {
+      (_, field) = text[..at].cut_last('"')
+      write_file(name, "{text[..at]}z{text[at..]}")
+      expect_refused("c y", "{field else never}z")
+    }
+  )
+}
+
+test "a field that belongs at another depth is refused by name" with scenarios {
+  (field, beside) = each(("ignored", "listings"), ("cluster", "limit"), ("ignored", "key"))
+  misplaced = with_every_field.replace("\"{beside}\"", "\"{field}\":null,\"{beside}\"")
+  with_catalog(misplaced, () => expect_refused("c y", field))
+}
