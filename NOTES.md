@@ -19,6 +19,7 @@ None.
 13. A listing whose cluster the README's saving example has reported is in the saved catalog, however runs overlap. Runs give what they'd have given one after another, and one that's killed holds up no other.
 14. A run of that example that's refused says why on standard error, exits with 1, reports no cluster, split or merge, and neither writes nor alters the catalog.
 15. That example never starts numbering again unless I ask, by `--new`.
+16. It never drops a field that I wrote without telling me. An unknown one, at any depth, is refused by name.
 
 ## Other rules
 - In a merge, the largest cluster keeps its number, and a tie goes to the one with the oldest record. But a part that has only just split off never takes over a cluster that already had a number, however large the part is.
@@ -34,3 +35,4 @@ None.
 - A snapshot lists the ignored identifiers in order, even those that no record carries, as rule 9 needs. One that's listed twice counts once, at its first position. A snapshot with no such list ignores nothing.
 - Ignoring an identifier that's already ignored keeps its place in the list. One that I stop ignoring and then ignore again goes last.
 - The saving example takes `--new` as a request only if it's the first argument, so it can be an identifier but not a new listing's key. With no arguments, it prints its usage and exits with 0.
+- The saving example reads 2.0 as 2, a null ignored list as an empty one, and half a surrogate pair as U+FFFD. It never writes those. In a file of 1 GiB or more, which is too large for `json.parse_with`, it refuses them, or an unknown field, by saying that the file is too large.

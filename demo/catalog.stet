@@ -8,6 +8,26 @@ const file: Path = "catalog.json"
 // To write a snapshot in a format, put it in a type of your own.
 data Catalog is Json { listings: Snapshot<Text, Text> }
 
+// Refuses an unknown field, which may be a misspelled one, and which the next save would drop.
+fn Catalog.parse(contents: [u8]) -> Catalog {
+  json.decode_strict<Catalog>(contents) catch _ {
+    // That also refuses harmless spellings, such as 2.0 for 2, so look again at just the names.
+    doc = json.parse_with(contents, json.Options { allow_duplicates: true })
+    allow_only(doc.root(), ["listings"])
+    allow_only(doc.at("listings"), ["limit", "highest", "records", "ignored"])
+    for record in doc.at("listings").at("records").items() {
+      allow_only(record, ["key", "identifiers", "cluster"])
+    }
+
+    json.decode<Catalog>(contents)
+  }
+}
+
+fn allow_only(object: json.Node, fields: [Str]) {
+  // The error's own text hides the field's name, but its path has it.
+  object.deny_unknown_names(fields) catch e { fail error.other("{e.path} {e.reason}") }
+}
+
 // Adds a listing, and returns the lines to report.
 fn Catalog.add(edit self, key: Text, identifiers: [Text]) -> List<Text> {
   var restored = Collection.restore(@listings)
@@ -40,7 +60,7 @@ fn main() {
   // Updates of one file take turns, so each run reads what the one before it saved.
   var report = List<Text>()
   io.update(file, contents => {
-    var catalog = json.decode<Catalog>(contents else fail no_catalog())
+    var catalog = Catalog.parse(contents else fail no_catalog())
     report = catalog.add(key, words[1..])
     json.encode(catalog).into_bytes()
   })
