@@ -93,6 +93,15 @@ test "a misspelled cluster number is refused by name" with scenarios {
   })
 }
 
+test "a run that would take the highest above 10^18 is refused" with scenarios {
+  with_catalog(`{"listings":{"limit":50,"highest":999999999999999999,"records":[]}}`, () => {
+    expect_added("a", "x", 1_000_000_000_000_000_000)
+    expect_refused("b y", "highest")
+    expect_added("c", "x", 1_000_000_000_000_000_000)
+    expect saved().records.map(record => record.key) == ["a", "c"]
+  })
+}
+
 table Run   | arguments: Str {
   first     | "a x"
   same_key  | "a y"
