@@ -232,3 +232,40 @@ test "a field that belongs at another depth is refused by name" with scenarios {
   misplaced = with_every_field.replace("\"{beside}\"", "\"{field}\":null,\"{beside}\"")
   with_catalog(misplaced, () => expect_refused("c y", field))
 }
+
+type Few = Int where 0 <= it <= 3
+
+fn write_catalog(listings: Snapshot<Text, Text>) {
+  write_file(name, json.encode(Catalog { listings }))
+}
+
+// Splits and unnumbered records use up numbers too, as the catalog is restored or added to.
+test "a run succeeds just if its numbers fit, and the next can open what it saved" (
+  limit: Few,
+  listed: List<(Few, Few)>,
+  added: Few,
+  numbers_left: Few,
+) with scenarios {
+  var listings = Snapshot<Text, Text> { limit, highest: 3, records: [] }
+  for at, (identifier, number) in listed {
+    listings.records.push(clusters.Record {
+      key: "k{at}",
+      identifiers: ["i{identifier}"],
+      cluster: if number == 0 { none } else { number },
+    })
+  }
+
+  with_no_catalog(() => {
+    // A run with plenty of numbers left shows how many it needs.
+    write_catalog(listings)
+    expect run_command("a i{added}").exit_code == 0
+    needed = saved().highest - listings.highest
+
+    write_catalog(Snapshot { ..listings, highest: 1_000_000_000_000_000_000 - numbers_left })
+    if needed > numbers_left { return expect_refused("a i{added}", "highest") }
+    expect run_command("a i{added}").exit_code == 0
+
+    // To find the duplicate, this run has to open the catalog.
+    expect_refused("a", "already has")
+  })
+}
