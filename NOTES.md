@@ -20,6 +20,7 @@ None.
 14. A run of that example that's refused says why on standard error, exits with 1, reports no cluster, split or merge, and neither writes nor alters the catalog.
 15. That example never starts numbering again unless I ask, by `--new`.
 16. It never drops a field that I wrote without telling me. An unknown one, at any depth, is refused by name.
+17. Any catalog that it saves, its next run can open. So a run that would take the highest above 10^18 is refused.
 
 ## Other rules
 - In a merge, the largest cluster keeps its number, and a tie goes to the one with the oldest record. But a part that has only just split off never takes over a cluster that already had a number, however large the part is.

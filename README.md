@@ -83,7 +83,7 @@ A run that's refused says why, exits with 1 and leaves the file alone. Runs that
 import error
 import io
 import json { Json }
-import shop/clusters { Collection, Snapshot }
+import shop/clusters { Collection, Snapshot, max_highest }
 
 const file: Path = "catalog.json"
 
@@ -115,6 +115,9 @@ fn Catalog.add(edit self, key: Text, identifiers: [Text]) -> List<Text> {
   var restored = Collection.restore(@listings)
   added = restored.collection.insert(key, identifiers)
   @listings = restored.collection.save()
+  if @listings.highest > max_highest {
+    fail error.other("that would take the highest number above {max_highest}")
+  }
 
   // There are none of these unless the file has been altered. Apply them to your own tables.
   var report = List<Text>()
@@ -152,7 +155,7 @@ fn main() {
 }
 ```
 
-**If numbers were given out after the last save, raise the snapshot's `highest` past them before you restore it.** Otherwise they'll be given out again, to other clusters. If you don't know how far they got, add more than could have been used, since a gap costs nothing. The changes since the save are still lost, so a cluster that they retired is back until you make them again.
+**If numbers were given out after the last save, raise the snapshot's `highest` past them before you restore it.** Otherwise they'll be given out again, to other clusters. If you don't know how far they got, add more than could have been used, since a gap takes no time or memory. **But stay well below 10^18,** which is `max_highest`. A snapshot whose highest is above that can't be restored, so the example refuses a run that would pass it. The changes since the save are still lost, so a cluster that they retired is back until you make them again.
 
 A `Snapshot` is plain data, which you can read, alter or build yourself.
 

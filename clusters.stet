@@ -18,6 +18,9 @@ import ./core/snapshots
 // The most records that an identifier can be on and still link them.
 pub type Limit = links.Limit
 
+// The most that a snapshot's highest can be, if it's to be restored.
+pub const max_highest = snapshots.max_highest
+
 pub type Changes<K> = changes.Changes<K>
 pub type Split<K> = changes.Split<K>
 pub type Merge<K> = changes.Merge<K>

@@ -1,4 +1,4 @@
-import clusters { Collection, Snapshot }
+import clusters { Collection, Snapshot, max_highest }
 import error
 import io
 import json { Json }
@@ -33,6 +33,9 @@ fn Catalog.add(edit self, key: Text, identifiers: [Text]) -> List<Text> {
   var restored = Collection.restore(@listings)
   added = restored.collection.insert(key, identifiers)
   @listings = restored.collection.save()
+  if @listings.highest > max_highest {
+    fail error.other("that would take the highest number above {max_highest}")
+  }
 
   // There are none of these unless the file has been altered. Apply them to your own tables.
   var report = List<Text>()
