@@ -24,7 +24,7 @@ fn main() {
 }
 ```
 
-demo/main.stet is a longer program, which `stet run demo/main.stet` runs.
+demo/main.stet is a longer program, which `stet run demo/main.stet` runs. If you have many records to start with, see [A first load](#a-first-load).
 
 ## Calls
 `Collection<K, I>` knows a record by a key of type K, and holds only its identifiers, of type I. Identifiers are compared with `==`, so tidy their spelling first, and use a variant, as the demo does, to keep barcodes apart from part numbers. One that a record lists twice counts once. The collection is kept in memory, and a new one numbers its clusters from 1, so save it if the numbers have to last.
@@ -177,12 +177,40 @@ A `Snapshot` is plain data, which you can read, alter or build yourself.
 | `:duplicate_key(at)` | An earlier record has the same key. |
 | `:number_below_one(at)`, `:number_above_highest(at)` | The record's number is out of range. |
 
+## A first load
+To load many records for the first time, restore a snapshot in which they have no numbers. That takes seconds for a million records, where inserting them one at a time can take over a minute.
+
+```stet
+import shop/clusters { Collection, Limit, Record, Snapshot }
+
+// Each row is a key and its identifiers, oldest first.
+fn first_load(limit: Limit, rows: [(Text, List<Text>)]) -> Collection<Text, Text> {
+  records = rows.map(((key, identifiers)) => Record { key, identifiers })
+  Collection.restore(Snapshot { limit, highest: 0, records }).collection
+}
+
+fn main() {
+  listings = first_load(50, [
+    ("acme/kettle", ["ean 4006381"]),
+    ("bolt/kettle", ["part KT-200"]),
+    ("city/kettle", ["ean 4006381", "part KT-200"]),
+    ("bolt/rake", ["part RK-9"]),
+  ])
+
+  if listings.cluster_of("bolt/rake") is some(number) {
+    Console.print("bolt/rake is in cluster {number}")  // bolt/rake is in cluster 2
+  }
+}
+```
+
+**The clusters are the same as inserting gives, but their numbers can differ.** Here they count up from 1 in order of their oldest records, and none is retired. Inserting uses up numbers on clusters that later merge, so it would put the rake in cluster 3. Once anyone has seen your numbers, don't load afresh. Add the new records, with no numbers, to the end of your saved snapshot, and restore that.
+
 ## Speed
 A change doesn't regroup everything. It searches outward from the links that it broke, and stops once it knows what has come off. These times are for a million records, from test/scale.stet, which peaks at 950 MB.
 
 | Shape | Time |
 |-|-|
-| Small clusters, with Text keys | 1 to 2 µs a change |
+| Clusters that stay small throughout, with Text keys | 1 to 2 µs a change |
 | Cutting a few records off a huge cluster | 1 to 2 µs a change |
 | One giant cluster, tangled at random | 3 ms an edit, and 1.3 ms an explanation |
 | The worst case, in which a change reads its whole cluster, as when it cuts a ring | 0.4 s |
@@ -191,6 +219,9 @@ A change doesn't regroup everything. It searches outward from the links that it 
 | Ignoring an identifier, or ceasing to | As for an edit that takes it over the limit or back: 1 µs in small clusters, however many are ignored |
 | Saving | 0.1 to 0.3 s |
 | Restoring, however large or sparse the numbers | 0.6 to 1.4 s, or 3 to 4 s if nearly every record both splits off and merges |
+| A first load, with Text identifiers in random order (timed by test/importer.sh's program) | 3 to 4 s |
+
+**Changes made one at a time are slow when they break links inside a large cluster,** since each may have to search much of it. At milliseconds each, a batch can take minutes. Edits, removals and ignoring can all break links, and so does an insertion that takes an identifier over the limit. What counts is how large the clusters are at the time, and not how they end up. If many identifiers will pass the limit, they chain records into a giant cluster until they do. For example, at limit 10, inserting a million records that each have one of 250,000 barcodes and one of 40,000 part numbers takes over a minute, though no cluster ends up with more than 57. Restoring them, as in "A first load", takes 3 to 4 s.
 
 Memory depends on the most records and identifiers that the collection has held at once, and doesn't grow with the number of changes.
 

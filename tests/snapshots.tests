@@ -182,3 +182,21 @@ test "a snapshot that was stored with no list of ignored identifiers ignores not
   stored = json.decode<Stored>(`{"listings":{"limit":3,"highest":1,"records":` + records + "}}")
   expect quietly_restored(stored.listings).save() == snapshot_of(3, 1, ["a x 1", "b x 1"])
 }
+
+type Few = Int where 0 <= it <= 7
+
+test "a first load gives the clusters that inserting does, numbered by their oldest records" (
+  limit: Few,
+  rows: List<(Few, Few)>,
+) {
+  var inserted = Collection<Int, Int>.new(limit), records = List<Record<Int, Int>>()
+  for key, (first, second) in rows {
+    _ = inserted.insert(key, [first, second])
+    records.push(Record { key, identifiers: [first, second] })
+  }
+
+  groups = inserted.cluster_numbers().filter_map(number => inserted.members(number)).sorted()
+  loaded = Collection.restore(Snapshot { limit, highest: 0, records }).collection
+  expect loaded.save().highest == groups.size
+  for at, members in groups { expect loaded.members(at + 1) == members }
+}
