@@ -37,3 +37,4 @@ None.
 - Ignoring an identifier that's already ignored keeps its place in the list. One that I stop ignoring and then ignore again goes last.
 - The saving example takes `--new` as a request only if it's the first argument, so it can be an identifier but not a new listing's key. With no arguments, it prints its usage and exits with 0.
 - The saving example reads 2.0 as 2, a null ignored list as an empty one, and half a surrogate pair as U+FFFD. It never writes those. In a file of 1 GiB or more, which is too large for `json.parse_with`, it refuses them, or an unknown field, by saying that the file is too large.
+- A run of the saving example waits for its turn as long as it takes, and says so on standard error after 10 s. The turn is a lock on a hidden file beside the catalog, which a killed run may leave for the next to remove.

@@ -264,4 +264,6 @@ The proofs stop in three places:
 - That the ignored identifiers are listed, saved and restored in order, and without repeats.
 - The speed and the memory, including that an identifier is forgotten once it's neither carried nor ignored.
 
-All but the speed and the memory are compared with a plain model (tests/model.tests), as the proved rules are too. That's done after every change to every four records of three identifiers, at limits of 2 and 3, with one identifier ignored and with none, and in generated runs of up to 40 records, which also check the chains. Restoring is compared for every snapshot of four records, three identifiers and two numbers or none, at those limits and with nothing ignored. It's also compared for numbers at the edges of their range, and in generated runs that save, alter, restore and carry on. tests/memory.tests compares a collection that has had a long history with one that hasn't. test/scale.stet regroups 100,000 records from scratch, and saves and restores a million. test/importer.sh releases the three examples above from a project of its own, and runs them.
+All but the speed and the memory are compared with a plain model (tests/model.tests), as the proved rules are too. That's done after every change to every four records of three identifiers, at limits of 2 and 3, with one identifier ignored and with none, and in generated runs of up to 40 records, which also check the chains. Restoring is compared for every snapshot of four records, three identifiers and two numbers or none, at those limits and with nothing ignored. It's also compared for numbers at the edges of their range, and in generated runs that save, alter, restore and carry on. tests/memory.tests compares a collection that has had a long history with one that hasn't. test/scale.stet regroups 100,000 records from scratch, and saves and restores a million. test/importer.sh releases the four examples above from a project of its own, and runs them, with a million records for the first load.
+
+The saving example is only tested. demo/catalog.tests runs a copy of it on a simulated machine, where one run is paused or killed at each of its file operations, and the catalog is moved, misspelled or nearly out of numbers. test/importer.sh starts twenty real runs at once.
