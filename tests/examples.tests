@@ -1,27 +1,7 @@
 // Each case is worked out by hand, and uses the package as a program would.
 
-import clusters { Changes, Collection, Group, Limit, Link, Merge, Split }
-
-pub type Records = Collection<Text, Text>
-
-// Each record is its key and then its identifiers, with spaces between them.
-pub fn collection_of(limit: Limit, lines: [Str]) -> Records {
-  var records = Records.new(limit)
-  for line in lines {
-    words = line.words().map(word => copy word)
-    _ = records.insert(words[0], words[1..])
-  }
-
-  records
-}
-
-pub fn split(from: Int, to: Int, take records: List<Text>) -> Split<Text> {
-  Split { cluster: from, parts: [Group { cluster: to, records }] }
-}
-
-pub fn merge(from: Int, to: Int, take records: List<Text>) -> Merge<Text> {
-  Merge { cluster: to, absorbed: [Group { cluster: from, records }] }
-}
+import clusters { Changes, Collection, Link }
+import ./helpers { Records, collection_of, merge, split }
 
 test "a record that joins one cluster merges nothing" {
   var records = Records.new(9)
@@ -33,33 +13,32 @@ test "a record that joins one cluster merges nothing" {
 test "a record that bridges two clusters merges them, and removing it splits them" {
   var records = collection_of(9, ["a x", "b y", "c y"])
   expect records.insert("d", ["x", "y"])
-    == Changes { cluster: 2, merges: [merge(1, 2, ["a"])], retired: [1] }
-  expect records.remove("d") == Changes { cluster: 2, splits: [split(2, 3, ["a"])] }
+    == Changes { cluster: 2, merges: [merge(2, ["1 a"])], retired: [1] }
+  expect records.remove("d") == Changes { cluster: 2, splits: [split(2, ["3 a"])] }
   expect records.cluster_of("a") == 3 and records.cluster_of("d") is none
 }
 
 test "an insertion over the limit splits, and a removal back to it merges" {
   var records = collection_of(2, ["a x", "b x"])
-  expect records.insert("c", ["x"]) == Changes { cluster: 3, splits: [split(1, 2, ["b"])] }
-  expect records.remove("a")
-    == Changes { cluster: 1, merges: [merge(3, 2, ["c"])], retired: [1, 3] }
+  expect records.insert("c", ["x"]) == Changes { cluster: 3, splits: [split(1, ["2 b"])] }
+  expect records.remove("a") == Changes { cluster: 1, merges: [merge(2, ["3 c"])], retired: [1, 3] }
 }
 
 test "an edited record keeps its age, and one that's inserted again doesn't" {
   var records = collection_of(9, ["a x", "b x"])
-  expect records.update("a", []).splits == [split(1, 2, ["b"])]
+  expect records.update("a", []).splits == [split(1, ["2 b"])]
   _ = records.update("a", ["x"])
   _ = records.remove("a")
   _ = records.insert("a", ["x"])
-  expect records.update("b", []).splits == [split(1, 3, ["a"])]
+  expect records.update("b", []).splits == [split(1, ["3 a"])]
 }
 
 test "a record that moves to another cluster takes that cluster's number" {
   var records = collection_of(9, ["a x", "b x", "c x", "d y"])
   expect records.update("a", ["y"]) == Changes {
     cluster: 2,
-    splits: [split(1, 3, ["a"])],
-    merges: [merge(3, 2, ["a"])],
+    splits: [split(1, ["3 a"])],
+    merges: [merge(2, ["3 a"])],
     retired: [3],
   }
 }
@@ -68,8 +47,8 @@ test "the largest part loses the number if the same change merges it into a larg
   var records = collection_of(9, ["a x p", "b p", "c x", "d y", "e y", "f y"])
   expect records.update("a", ["p", "y"]) == Changes {
     cluster: 2,
-    splits: [split(1, 3, ["c"])],
-    merges: [merge(1, 2, ["a", "b"])],
+    splits: [split(1, ["3 c"])],
+    merges: [merge(2, ["1 a b"])],
     retired: [1],
   }
 }
@@ -78,15 +57,15 @@ test "a part that has just split off joins a smaller cluster under that cluster'
   var records = collection_of(9, ["a x", "b x", "c x", "d x p", "e p", "f y"])
   expect records.update("d", ["p", "y"]) == Changes {
     cluster: 2,
-    splits: [split(1, 3, ["d", "e"])],
-    merges: [merge(3, 2, ["d", "e"])],
+    splits: [split(1, ["3 d e"])],
+    merges: [merge(2, ["3 d e"])],
     retired: [3],
   }
 }
 
 test "an inserted record doesn't count toward the size of the part that it joins" {
   var records = collection_of(2, ["a x", "b x q"])
-  expect records.insert("c", ["x", "q"]) == Changes { cluster: 2, splits: [split(1, 2, ["b"])] }
+  expect records.insert("c", ["x", "q"]) == Changes { cluster: 2, splits: [split(1, ["2 b"])] }
   expect records.members(1) == ["a"] and records.members(2) == ["b", "c"]
 }
 

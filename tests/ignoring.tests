@@ -1,16 +1,13 @@
 // Ignoring identifiers, in cases that are worked out by hand.
 
-import clusters { Changes, Collection, Group, Link, Merge, Split }
-import ./examples { Records, collection_of, merge, split }
+import clusters { Changes, Collection, Link }
+import ./helpers { Records, collection_of, merge, split }
 
 const nothing = Changes<Text> { cluster: 0 }
 
-fn alone(cluster: Int, key: Str) -> Group<Text> { Group { cluster, records: [key] } }
-
 test "an ignored identifier links nothing, and its records keep it" {
   var records = collection_of(5, ["a x", "b x y", "c y", "d x"])
-  expect records.ignore("x")
-    == Changes { cluster: 0, splits: [Split { cluster: 1, parts: [alone(2, "a"), alone(3, "d")] }] }
+  expect records.ignore("x") == Changes { cluster: 0, splits: [split(1, ["2 a", "3 d"])] }
   expect records.members(1) == ["b", "c"]
   expect records.identifiers_of("a") == ["x"] and records.carriers("x") == ["a", "b", "d"]
   expect records.is_ignored("x") and not records.is_placeholder("x")
@@ -20,21 +17,16 @@ test "an ignored identifier links nothing, and its records keep it" {
 test "ceasing to ignore merges the parts, and ignoring again gives them new numbers" {
   var records = collection_of(5, ["a x", "b x y", "c y", "d x"])
   _ = records.ignore("x")
-  expect records.stop_ignoring("x") == Changes {
-    cluster: 0,
-    merges: [Merge { cluster: 1, absorbed: [alone(2, "a"), alone(3, "d")] }],
-    retired: [2, 3],
-  }
-
-  expect records.ignore("x")
-    == Changes { cluster: 0, splits: [Split { cluster: 1, parts: [alone(4, "a"), alone(5, "d")] }] }
+  expect records.stop_ignoring("x")
+    == Changes { cluster: 0, merges: [merge(1, ["2 a", "3 d"])], retired: [2, 3] }
+  expect records.ignore("x") == Changes { cluster: 0, splits: [split(1, ["4 a", "5 d"])] }
 }
 
 test "another identifier holds a cluster together, and explains it" {
   var records = collection_of(5, ["a x y", "b x y"])
   expect records.ignore("x") == nothing
   expect records.explain("a", "b") == [Link { from: "a", identifier: "y", to: "b" }]
-  expect records.update("b", ["x"]) == Changes { cluster: 2, splits: [split(1, 2, ["b"])] }
+  expect records.update("b", ["x"]) == Changes { cluster: 2, splits: [split(1, ["2 b"])] }
   expect records.ignore("x") == nothing
   expect records.stop_ignoring("z") == nothing
 }
@@ -59,7 +51,7 @@ test "an ignored placeholder doesn't link when it comes back within the limit" {
   expect records.remove("c") == Changes<Text> { cluster: 3, retired: [3] }
   expect not records.is_placeholder("x")
   expect records.stop_ignoring("x")
-    == Changes { cluster: 0, merges: [merge(2, 1, ["b"])], retired: [2] }
+    == Changes { cluster: 0, merges: [merge(1, ["2 b"])], retired: [2] }
 }
 
 test "an identifier that's no longer ignored only links once it's within the limit" {
@@ -67,8 +59,7 @@ test "an identifier that's no longer ignored only links once it's within the lim
   _ = records.ignore("x")
   for at, key in ["a", "b", "c"] { expect records.insert(key, ["x"]).cluster == at + 1 }
   expect records.stop_ignoring("x") == nothing
-  expect records.remove("c")
-    == Changes { cluster: 3, merges: [merge(2, 1, ["b"])], retired: [2, 3] }
+  expect records.remove("c") == Changes { cluster: 3, merges: [merge(1, ["2 b"])], retired: [2, 3] }
 }
 
 test "ignored identifiers are listed in the order that they were ignored" {

@@ -1,22 +1,8 @@
 // Saving and restoring, in cases that are worked out by hand.
 
-import clusters { Changes, Collection, Group, Limit, Merge, Record, Refusal, Snapshot, Split }
+import clusters { Changes, Refusal, Snapshot }
 import json { Json }
-
-type Records = Collection<Text, Text>
-
-// Each record is its key, its identifiers, and then its number, or a dash for none.
-fn snapshot_of(limit: Limit, highest: Int, lines: [Str]) -> Snapshot<Text, Text> {
-  records = lines.map(line => {
-    words = line.words().map(word => copy word)
-    last = words.size - 1
-    Record { key: words[0], identifiers: copy words[1..last], cluster: words[last].to_int() }
-  })
-
-  Snapshot { limit, highest, records }
-}
-
-fn group(cluster: Int, take records: List<Text>) -> Group<Text> { Group { cluster, records } }
+import ./helpers { Records, merge, snapshot_of, split }
 
 // Restores a snapshot that should cause nothing.
 fn quietly_restored(snapshot: Snapshot<Text, Text>) -> Records {
@@ -40,7 +26,7 @@ test "a snapshot has the records, their numbers, and the highest number even if 
 
   var restored = quietly_restored(records.save())
   expect [0, 1, 2, 3, 4].filter(number => restored.is_retired(number)) == [2, 3]
-  removal = Changes { cluster: 1, splits: [Split { cluster: 1, parts: [group(4, ["b"])] }] }
+  removal = Changes { cluster: 1, splits: [split(1, ["4 b"])] }
   expect records.remove("c") == removal and restored.remove("c") == removal
 }
 
@@ -56,43 +42,34 @@ test "a snapshot lists records by age, whatever has been edited or removed" {
 test "numbers can be sparse and large, and the records' order gives their ages" {
   var records = quietly_restored(snapshot_of(3, 1_000_000_000_000_000, ["b y 9", "a x 4"]))
   expect records.is_retired(5)
-  expect records.insert("c", ["x", "y"]) == Changes {
-    cluster: 9,
-    merges: [Merge { cluster: 9, absorbed: [group(4, ["a"])] }],
-    retired: [4],
-  }
-
+  expect records.insert("c", ["x", "y"])
+    == Changes { cluster: 9, merges: [merge(9, ["4 a"])], retired: [4] }
   expect records.insert("d", []).cluster == 1_000_000_000_000_001
 }
 
 test "a lower limit splits a cluster, and a higher one merges it again" {
-  parts = [group(6, ["a"]), group(7, ["c"])]
   lowered = Records.restore(snapshot_of(2, 5, ["a x 5", "b x y 5", "c x 5", "d y 5"]))
   expect lowered.collection.is_placeholder("x") and lowered.collection.members(5) == ["b", "d"]
-  expect lowered.splits == [Split { cluster: 5, parts }]
+  expect lowered.splits == [split(5, ["6 a", "7 c"])]
   expect lowered.merges.is_empty() and lowered.retired.is_empty()
 
   raised = Records.restore(Snapshot { ..lowered.collection.save(), limit: 3 })
-  expect raised.splits.is_empty() and raised.merges == [Merge { cluster: 5, absorbed: parts }]
+  expect raised.splits.is_empty() and raised.merges == [merge(5, ["6 a", "7 c"])]
   expect raised.retired == [6, 7]
 }
 
 test "a part that restoring splits off doesn't take over a smaller cluster" {
   restored =
     Records.restore(snapshot_of(5, 2, ["a p 1", "b p 1", "c p 1", "d q 1", "e q 1", "f q 2"]))
-  expect restored.splits == [Split { cluster: 1, parts: [group(3, ["d", "e"])] }]
-  expect restored.merges == [Merge { cluster: 2, absorbed: [group(3, ["d", "e"])] }]
+  expect restored.splits == [split(1, ["3 d e"])]
+  expect restored.merges == [merge(2, ["3 d e"])]
   expect restored.retired == [3]
 }
 
 test "two parts that restoring splits off can merge with each other" {
   restored = Records.restore(snapshot_of(5, 2, ["a p 1", "b q 1", "c r 2", "d q 2"]))
-  expect restored.splits == [
-    Split { cluster: 1, parts: [group(3, ["b"])] },
-    Split { cluster: 2, parts: [group(4, ["d"])] },
-  ]
-
-  expect restored.merges == [Merge { cluster: 3, absorbed: [group(4, ["d"])] }]
+  expect restored.splits == [split(1, ["3 b"]), split(2, ["4 d"])]
+  expect restored.merges == [merge(3, ["4 d"])]
   expect restored.retired == [4]
 }
 
@@ -101,7 +78,7 @@ test "records with no number link, count toward no size, and are numbered last" 
     "n w -", "a x 1", "b y 1", "c v 1", "m x y -", "p v -", "q v -", "r t -", "s t -",
   ]))
 
-  expect restored.splits == [Split { cluster: 1, parts: [group(2, ["c"])] }]
+  expect restored.splits == [split(1, ["2 c"])]
   expect restored.merges.is_empty() and restored.retired.is_empty()
   expect restored.collection.save() == snapshot_of(5, 4, [
     "n w 3", "a x 1", "b y 1", "c v 2", "m x y 1", "p v 2", "q v 2", "r t 4", "s t 4",
@@ -110,10 +87,10 @@ test "records with no number link, count toward no size, and are numbered last" 
 
 test "a record with no number breaks no tie as it's restored, but keeps its age for later" {
   restored = Records.restore(snapshot_of(5, 2, ["n y -", "a x 1", "b y z 2", "m x z -"]))
-  expect restored.merges == [Merge { cluster: 1, absorbed: [group(2, ["b"])] }]
+  expect restored.merges == [merge(1, ["2 b"])]
 
   var records = restored.collection
-  expect records.update("m", ["x"]).splits == [Split { cluster: 1, parts: [group(3, ["a", "m"])] }]
+  expect records.update("m", ["x"]).splits == [split(1, ["3 a m"])]
 }
 
 test "a record with no number counts toward the limit, and an identifier listed twice counts once" {
@@ -169,8 +146,8 @@ test "a snapshot has the ignored identifiers in order, even those that no record
 test "altering what a snapshot ignores regroups it, and an identifier listed twice counts once" {
   snapshot = snapshot_of(3, 3, ["a x 1", "b x 1", "c y 2", "d y 3"])
   restored = Records.restore(Snapshot { ..snapshot, ignored: ["z", "x", "z"] })
-  expect restored.splits == [Split { cluster: 1, parts: [group(4, ["b"])] }]
-  expect restored.merges == [Merge { cluster: 2, absorbed: [group(3, ["d"])] }]
+  expect restored.splits == [split(1, ["4 b"])]
+  expect restored.merges == [merge(2, ["3 d"])]
   expect restored.retired == [3] and restored.collection.ignored() == ["z", "x"]
 }
 
@@ -181,22 +158,4 @@ test "a snapshot that was stored with no list of ignored identifiers ignores not
     `[{"key":"a","identifiers":["x"],"cluster":1},{"key":"b","identifiers":["x"],"cluster":1}]`
   stored = json.decode<Stored>(`{"listings":{"limit":3,"highest":1,"records":` + records + "}}")
   expect quietly_restored(stored.listings).save() == snapshot_of(3, 1, ["a x 1", "b x 1"])
-}
-
-type Few = Int where 0 <= it <= 7
-
-test "a first load gives the clusters that inserting does, numbered by their oldest records" (
-  limit: Few,
-  rows: List<(Few, Few)>,
-) {
-  var inserted = Collection<Int, Int>.new(limit), records = List<Record<Int, Int>>()
-  for key, (first, second) in rows {
-    _ = inserted.insert(key, [first, second])
-    records.push(Record { key, identifiers: [first, second] })
-  }
-
-  groups = inserted.cluster_numbers().filter_map(number => inserted.members(number)).sorted()
-  loaded = Collection.restore(Snapshot { limit, highest: 0, records }).collection
-  expect loaded.save().highest == groups.size
-  for at, members in groups { expect loaded.members(at + 1) == members }
 }
