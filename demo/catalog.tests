@@ -55,6 +55,20 @@ test "a new catalog has to be asked for, by --new alone" with scenarios {
   })
 }
 
+test "--new can be an identifier, and a run with no arguments only prints its usage"
+    with scenarios {
+  with_no_catalog(() => {
+    expect run_command("--new") == CommandResult {}
+    expect_added("a", "--new", 1)
+    expect_added("b", "--new", 1)
+
+    before = read_file(name)
+    expect run_command("")
+      == CommandResult { stderr: "usage: main KEY IDENTIFIER..., or main --new\n" }
+    expect read_file(name) == before
+  })
+}
+
 test "a run that's refused doesn't report the splits and merges that it didn't save"
     with scenarios {
   altered = `{"listings":{"limit":50,"highest":2,"records":[`
@@ -91,6 +105,11 @@ test "a misspelled cluster number is refused by name" with scenarios {
     expect_added("c", "y", 3)
     expect saved().records[0].cluster == 2
   })
+}
+
+test "a field that's there twice is refused by name" with scenarios {
+  repeated = `{"listings":{"limit":50,"highest":0,"records":[],"ignored":["x"],"ignored":[]}}`
+  with_catalog(repeated, () => expect_refused("a x", "ignored"))
 }
 
 test "a run that would take the highest above 10^18 is refused" with scenarios {

@@ -24,6 +24,20 @@ test "an insertion over the limit splits, and a removal back to it merges" {
   expect records.remove("a") == Changes { cluster: 1, merges: [merge(2, ["3 c"])], retired: [1, 3] }
 }
 
+test "one change can split two clusters, or merge into two, and lists them in order" {
+  var records = collection_of(2, ["a x", "b x", "c y", "d y"])
+  expect records.insert("e", ["y", "x"])
+    == Changes { cluster: 5, splits: [split(1, ["3 b"]), split(2, ["4 d"])] }
+  expect records.remove("e")
+    == Changes { cluster: 5, merges: [merge(1, ["3 b"]), merge(2, ["4 d"])], retired: [3, 4, 5] }
+}
+
+test "an edit over the limit splits a cluster that the record was never in" {
+  var records = collection_of(3, ["a x", "b x p", "c p", "d x q", "e q r", "f r", "g"])
+  expect records.update("g", ["x"]) == Changes { cluster: 2, splits: [split(1, ["3 b c", "4 a"])] }
+  expect records.members(1) == ["d", "e", "f"]
+}
+
 test "an edited record keeps its age, and one that's inserted again doesn't" {
   var records = collection_of(9, ["a x", "b x"])
   expect records.update("a", []).splits == [split(1, ["2 b"])]

@@ -31,6 +31,28 @@ test "another identifier holds a cluster together, and explains it" {
   expect records.stop_ignoring("z") == nothing
 }
 
+test "an explanation goes the long way round while its short cut is ignored" {
+  var records = collection_of(5, ["a p z", "b p q", "c q r", "d r z"])
+  short_cut = [Link<Text, Text> { from: "a", identifier: "z", to: "d" }]
+  expect records.explain("a", "d") == short_cut
+
+  expect records.ignore("z") == nothing
+  expect records.explain("a", "d") == [
+    Link { from: "a", identifier: "p", to: "b" },
+    Link { from: "b", identifier: "q", to: "c" },
+    Link { from: "c", identifier: "r", to: "d" },
+  ]
+
+  expect records.explain("d", "a") == [
+    Link { from: "d", identifier: "r", to: "c" },
+    Link { from: "c", identifier: "q", to: "b" },
+    Link { from: "b", identifier: "p", to: "a" },
+  ]
+
+  expect records.stop_ignoring("z") == nothing
+  expect records.explain("a", "d") == short_cut
+}
+
 test "an identifier can be ignored before its first carrier, and stays so after its last" {
   var records = Records.new(5)
   expect records.ignore("x") == nothing

@@ -1,8 +1,8 @@
 // Saving and restoring, in cases that are worked out by hand.
 
-import clusters { Changes, Refusal, Snapshot }
+import clusters { Changes, Record, Refusal, Snapshot }
 import json { Json }
-import ./helpers { Records, merge, snapshot_of, split }
+import ./helpers { Records, collection_of, merge, snapshot_of, split }
 
 // Restores a snapshot that should cause nothing.
 fn quietly_restored(snapshot: Snapshot<Text, Text>) -> Records {
@@ -98,6 +98,30 @@ test "a record with no number counts toward the limit, and an identifier listed 
   expect restored.collection.save() == snapshot_of(2, 3, ["a x 1", "b x 2", "n x 3"])
   expect quietly_restored(snapshot_of(2, 1, ["a x y x 1", "b x x 1"])).save()
     == snapshot_of(2, 1, ["a x y 1", "b x 1"])
+}
+
+test "records that are added to a snapshot merge its clusters, and get no retired number" {
+  var records = collection_of(5, ["a x", "b y", "c z"])
+  _ = records.remove("c")
+  var snapshot = records.save()
+  snapshot.records.push(Record { key: "d", identifiers: ["x", "y"] })
+  snapshot.records.push(Record { key: "e", identifiers: ["z"] })
+
+  restored = Records.restore(snapshot)
+  expect restored.splits.is_empty() and restored.merges == [merge(1, ["2 b"])]
+  expect restored.retired == [2] and restored.collection.is_retired(3)
+  expect restored.collection.members(1) == ["a", "b", "d"]
+  expect restored.collection.cluster_of("e") == 4
+}
+
+test "dropping records from a snapshot splits a cluster, and retires another without listing it" {
+  var snapshot = collection_of(5, ["a x", "b x y", "c y", "d w", "e z"]).save()
+  snapshot.records.retain(record => record.key != "b" and record.key != "d")
+
+  restored = Records.restore(snapshot)
+  expect restored.splits == [split(1, ["4 c"])] and restored.collection.cluster_of("e") == 3
+  expect restored.merges.is_empty() and restored.retired.is_empty()
+  expect restored.collection.is_retired(2)
 }
 
 test "a snapshot is refused for a key that's there twice, or a number that's out of range" {
