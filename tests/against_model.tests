@@ -203,6 +203,17 @@ test "saving and restoring makes no difference" (
 
 fn subset(bits: Int) -> List<Int> { [0, 1, 2].filter(bit => (bits >> bit) & 1 == 1) }
 
+// A world is four records of three identifiers. Its number has three bits for each record.
+const world_count = 1 << 12
+
+fn identifiers_in(world: Int, key: Int) -> List<Int> { subset(world >> (3 * key)) }
+
+fn Pair.of_world(limit: Limit, world: Int) -> Pair {
+  var pair = Pair.new(limit)
+  for key in 0..4 { _ = pair.put(key, identifiers_in(world, key)) }
+  pair
+}
+
 // Record 4 is a new one, and the choice after the last subset is a removal.
 fn Pair.try_every_change(self) {
   for key in 0..=4 {
@@ -217,20 +228,15 @@ fn Pair.try_every_change(self) {
 test "every change to every four records of three identifiers agrees with the model" {
   set_time_limit(300s)
   limit = each(2, 3)
-  for world in 0..1 << 12 {
-    var start = Pair.new(limit)
-    for key in 0..4 { _ = start.put(key, subset(world >> (3 * key))) }
-    start.try_every_change()
-  }
+  for world in 0..world_count { Pair.of_world(limit, world).try_every_change() }
 }
 
 // The worlds have the identifiers in every arrangement, so it's enough to ignore the first.
 test "ignoring an identifier of every four records, and every next change, agree with the model" {
   set_time_limit(300s)
   limit = each(2, 3)
-  for world in 0..1 << 12 {
-    var start = Pair.new(limit)
-    for key in 0..4 { _ = start.put(key, subset(world >> (3 * key))) }
+  for world in 0..world_count {
+    var start = Pair.of_world(limit, world)
     start.run([:ignore(0)])
     start.try_every_change()
     for step in [Step.ignore(0), :ignore(1), :stop_ignoring(0), :stop_ignoring(1)] {
@@ -240,91 +246,15 @@ test "ignoring an identifier of every four records, and every next change, agree
   }
 }
 
-// These have long chains, rings, and many searches at once, which the small cases can't.
-fn random_run(seed: u64, limit: Limit, identifier_count: Size) -> List<Changes<Int>> {
-  var rng = random.new(seed), pair = Pair.new(limit)
-  pair.run_at_random(edit rng, 300, identifier_count)
-}
-
-fn Pair.run_at_random(
-  edit self,
-  edit rng: random.Rng,
-  steps: Size,
-  identifier_count: Size,
-) -> List<Changes<Int>> {
-  var history = List<Changes<Int>>()
-  for _ in 0..steps {
-    key = rng.below(40)
-    if rng.below(5) == 0 {
-      @remove(key)
-    } else {
-      history.push(@put(key, random_identifiers(edit rng, identifier_count)))
-    }
-
-    @compare(identifier_count)
-    @compare_chains(key)
-  }
-
-  history
-}
-
-fn random_identifiers(edit rng: random.Rng, identifier_count: Size) -> List<Int> {
-  List.filled_by(rng.below(5), _ => Int(rng.below(identifier_count)))
-}
-
-test "long runs on 40 records agree with the model" (seed: u64, limit: Small, spread: Small) {
-  set_time_limit(120s)
-  expect not random_run(seed, limit + 2, 10 + 10 * spread).is_empty()
-}
-
-test "a long run has changes that split several clusters, merge several, and do both" {
-  history = random_run(1, 3, 20)
-  expect history.any(changes => changes.splits.size > 1)
-  expect history.any(changes => changes.merges.size > 1)
-  expect history.any(changes => changes.splits.any(split => split.parts.size > 2))
-  expect history.any(changes => not changes.splits.is_empty() and not changes.merges.is_empty())
-}
-
-// Between other changes, it ignores identifiers and stops, and now and then saves and restores.
-fn random_run_with_ignoring(seed: u64, limit: Limit, identifier_count: Size) -> List<Changes<Int>> {
-  var rng = random.new(seed), pair = Pair.new(limit), history = List<Changes<Int>>()
-  for _ in 0..100 {
-    _ = pair.run_at_random(edit rng, 1, identifier_count)
-    identifier = rng.below(identifier_count)
-    history.push(
-      if rng.below(3) == 0 { pair.ignore(identifier) } else { pair.stop_ignoring(identifier) }
-    )
-    if rng.below(20) == 0 { pair.restart() }
-    pair.compare(identifier_count)
-  }
-
-  history
-}
-
-test "long runs that ignore identifiers agree with the model" (
-  seed: u64,
-  limit: Small,
-  spread: Small,
-) {
-  set_time_limit(120s)
-  _ = random_run_with_ignoring(seed, limit + 2, 10 + 10 * spread)
-}
-
-test "in a long run, ignoring splits off several parts, and ceasing to merges several" {
-  history = random_run_with_ignoring(1, 5, 20)
-  expect history.any(changes => changes.splits.any(split => split.parts.size > 1))
-  expect history.any(changes => changes.retired.size > 1)
-}
-
 test "every snapshot of four records, three identifiers and two numbers agrees with the model" {
   set_time_limit(300s)
   limit = each(2, 3)
   numbers: [Int?; 3] = [none, 1, 3]
-  for world in 0..1 << 12 {
+  for world in 0..world_count {
     for numbering in 0..3.pow(4) {
       records = List.filled_by(4, key => Record {
         key: Int(key),
-        identifiers: subset(world >> (3 * key)),
+        identifiers: identifiers_in(world, key),
         cluster: numbers[numbering / 3.pow(key) % 3],
       })
 
@@ -333,37 +263,117 @@ test "every snapshot of four records, three identifiers and two numbers agrees w
   }
 }
 
+// A run of random changes to 40 records. It has long chains, rings, and many searches at once,
+// which the small cases can't.
+type Run { pair: Pair, rng: random.Rng, identifier_count: Size }
+
+// With a larger spread there are more identifiers, and so fewer links.
+fn Run.new(seed: u64, limit: Limit, spread: Small) -> Run {
+  Run { pair: Pair.new(limit), rng: random.new(seed), identifier_count: 10 + 10 * spread }
+}
+
+fn Run.draw_identifiers(edit self) -> List<Int> {
+  List.filled_by(@rng.below(5), _ => Int(@rng.below(@identifier_count)))
+}
+
+// Inserts, edits and removes records, and returns what the insertions and edits caused.
+fn Run.change_records(edit self, steps: Size) -> List<Changes<Int>> {
+  var history = List<Changes<Int>>()
+  for _ in 0..steps {
+    key = @rng.below(40)
+    if @rng.below(5) == 0 {
+      @pair.remove(key)
+    } else {
+      identifiers = @draw_identifiers()
+      history.push(@pair.put(key, identifiers))
+    }
+
+    @pair.compare(@identifier_count)
+    @pair.compare_chains(key)
+  }
+
+  history
+}
+
+// After each change to a record, it ignores an identifier or stops, and now and then saves and
+// restores. Returns what ignoring and stopping caused.
+fn Run.change_records_and_ignore(edit self, steps: Size) -> List<Changes<Int>> {
+  var history = List<Changes<Int>>()
+  for _ in 0..steps {
+    _ = @change_records(1)
+    identifier = @rng.below(@identifier_count)
+    history.push(
+      if @rng.below(3) == 0 { @pair.ignore(identifier) } else { @pair.stop_ignoring(identifier) }
+    )
+    if @rng.below(20) == 0 { @pair.restart() }
+    @pair.compare(@identifier_count)
+  }
+
+  history
+}
+
+test "long runs on 40 records agree with the model" (seed: u64, limit: Small, spread: Small) {
+  set_time_limit(120s)
+  var run = Run.new(seed, limit + 2, spread)
+  expect not run.change_records(300).is_empty()
+}
+
+test "a long run has changes that split several clusters, merge several, and do both" {
+  var run = Run.new(seed: 1, limit: 3, spread: 1)
+  history = run.change_records(300)
+  expect history.any(changes => changes.splits.size > 1)
+  expect history.any(changes => changes.merges.size > 1)
+  expect history.any(changes => changes.splits.any(split => split.parts.size > 2))
+  expect history.any(changes => not changes.splits.is_empty() and not changes.merges.is_empty())
+}
+
+test "long runs that ignore identifiers agree with the model" (
+  seed: u64,
+  limit: Small,
+  spread: Small,
+) {
+  set_time_limit(120s)
+  var run = Run.new(seed, limit + 2, spread)
+  _ = run.change_records_and_ignore(100)
+}
+
+test "in a long run, ignoring splits off several parts, and ceasing to merges several" {
+  var run = Run.new(seed: 1, limit: 5, spread: 1)
+  history = run.change_records_and_ignore(100)
+  expect history.any(changes => changes.splits.any(split => split.parts.size > 1))
+  expect history.any(changes => changes.retired.size > 1)
+}
+
 // Changes the limit, the highest, the ages and what's ignored, and drops, corrects or renumbers
 // some records.
-fn alter(edit snapshot: Snapshot<Int, Int>, edit rng: random.Rng, identifier_count: Size) {
-  snapshot.limit = rng.below(7)
-  snapshot.highest += 1 + rng.below(3)
-  snapshot.ignored = random_identifiers(edit rng, identifier_count)
-  rng.shuffle(edit snapshot.records)
-  snapshot.records.retain(_ => rng.below(10) > 0)
+fn Run.altered(edit self, take snapshot: Snapshot<Int, Int>) -> Snapshot<Int, Int> {
+  snapshot.limit = @rng.below(7)
+  snapshot.highest += 1 + @rng.below(3)
+  snapshot.ignored = @draw_identifiers()
+  @rng.shuffle(edit snapshot.records)
+  snapshot.records.retain(_ => @rng.below(10) > 0)
   for edit record in snapshot.records {
-    match rng.below(8) {
-      0 => record.identifiers = random_identifiers(edit rng, identifier_count)
-      1 => record.cluster = snapshot.highest - rng.below(min(snapshot.highest, 4))
+    match @rng.below(8) {
+      0 => record.identifiers = @draw_identifiers()
+      1 => record.cluster = snapshot.highest - @rng.below(min(snapshot.highest, 4))
       2 | 3 => record.cluster = none
       else => {}
     }
   }
+
+  snapshot
 }
 
 test "altered snapshots of 40 records agree with the model" (seed: u64, spread: Small) {
   set_time_limit(120s)
-  identifier_count = 10 + 10 * spread
-  var rng = random.new(seed), pair = Pair.new(3)
+  var run = Run.new(seed, 3, spread)
   for _ in 0..6 {
-    _ = pair.run_at_random(edit rng, 20, identifier_count)
-    pair.restart()
-    _ = pair.run_at_random(edit rng, 10, identifier_count)
+    _ = run.change_records(20)
+    run.pair.restart()
+    _ = run.change_records(10)
 
-    var snapshot = pair.real.save()
-    alter(edit snapshot, edit rng, identifier_count)
-    pair = Pair.restore(snapshot)
-    pair.compare(identifier_count)
+    run.pair = Pair.restore(run.altered(run.pair.real.save()))
+    run.pair.compare(run.identifier_count)
   }
 }
 
