@@ -1,12 +1,9 @@
+import ./helpers { clusters_of, links_of }
+
 // Puts records that carry these identifiers in one cluster, and lists what has come off it.
 fn fragments_of(records: [List<Slot>], loose_ends: [Slot]) -> List<List<Slot>> {
-  var links = Links.new(3), partition = Partition.new()
-  for record, identifiers in records {
-    _ = links.set(record, Set.of(identifiers))
-    _ = partition.add(record, if record == 0 { none } else { 1 })
-  }
-
-  detached(links, partition, 1, loose_ends).map(fragment => fragment.sorted()).sorted()
+  found = detached(links_of(3, records), clusters_of([records.size]), 1, loose_ends)
+  found.map(fragment => fragment.sorted()).sorted()
 }
 
 test "nothing comes off while the loose ends are still connected" {

@@ -1,9 +1,10 @@
+import ./helpers { links_of }
+
 // Returns the leaders of records that carry these identifiers, of which only some are in clusters.
 fn leaders_of(records: [List<Slot>], clustered: [Slot] = []) -> List<Slot> {
-  var links = Links.new(2), partition = Partition.new()
-  for record, identifiers in records { _ = links.set(record, Set.of(identifiers)) }
+  var partition = Partition.new()
   for record in clustered { _ = partition.add(record, none) }
-  find(links, partition, records.size)
+  find(links_of(2, records), partition, records.size)
 }
 
 test "records that a chain connects have one leader, and a placeholder connects none" {

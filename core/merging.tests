@@ -1,13 +1,4 @@
-// Makes clusters 1, 2 and so on, of these sizes. The records are numbered from 0, oldest first.
-fn clusters_of(sizes: [Size]) -> Partition {
-  var partition = Partition.new()
-  for size in sizes {
-    cluster = partition.add(partition.places.size, none)
-    for _ in 1..size { _ = partition.add(partition.places.size, cluster) }
-  }
-
-  partition
-}
+import ./helpers { clusters_of }
 
 test "the largest cluster absorbs the others, and a tie goes to the oldest record" {
   var partition = clusters_of([1, 2, 2])

@@ -1,12 +1,9 @@
+import ./helpers { clusters_of, links_of }
+
 // Puts records that carry these identifiers in cluster 1, and splits it.
 fn splits_of(records: [List<Slot>], new_links: [(Slot, Slot)] = []) -> List<Split<Slot>> {
-  var links = Links.new(9), partition = Partition.new()
-  for record, identifiers in records {
-    _ = links.set(record, Set.of(identifiers))
-    _ = partition.add(record, if record == 0 { none } else { 1 })
-  }
-
-  split_all(edit partition, links, partition.members[1].records.keys(), new_links)
+  var partition = clusters_of([records.size])
+  split_all(edit partition, links_of(9, records), partition.members[1].records.keys(), new_links)
 }
 
 test "the largest part keeps the number, and the others are numbered by size" {
