@@ -1,6 +1,7 @@
 # clusters
 A Stet package that clusters the records that share any identifier, directly or through a chain, and splits the clusters again when records change. An identifier on more records than your limit is a placeholder, like "n/a", and links nothing. Nor does one that you ignore by hand. Each change returns the merges and splits that it caused, and any link can be explained.
 
+## Getting started
 Add it to your project with `stet add PATH/TO/THIS/FOLDER shop/clusters`, where `shop` is any scope that you like.
 
 ```stet
@@ -219,7 +220,7 @@ A change doesn't regroup everything. It searches outward from the links that it 
 | Ignoring an identifier, or ceasing to | As for an edit that takes it over the limit or back: 1 µs in small clusters, however many are ignored |
 | Saving | 0.1 to 0.3 s |
 | Restoring, however large or sparse the numbers | 0.6 to 1.4 s, or 3 to 4 s if nearly every record both splits off and merges |
-| A first load, with Text identifiers in random order (timed by test/importer.sh's program) | 3 to 4 s |
+| A first load, with Text identifiers in random order (timed by test/first_load.sh's program) | 3 to 4 s |
 
 **Changes made one at a time are slow when they break links inside a large cluster,** since each may have to search much of it. At milliseconds each, a batch can take minutes. Edits, removals and ignoring can all break links, and so does an insertion that takes an identifier over the limit. What counts is how large the clusters are at the time, and not how they end up. If many identifiers will pass the limit, they chain records into a giant cluster until they do. For example, at limit 10, inserting a million records that each have one of 250,000 barcodes and one of 40,000 part numbers takes over a minute, though no cluster ends up with more than 57. Restoring them, as in "A first load", takes 3 to 4 s.
 
@@ -264,6 +265,6 @@ The proofs stop in three places:
 - That the ignored identifiers are listed, saved and restored in order, and without repeats.
 - The speed and the memory, including that an identifier is forgotten once it's neither carried nor ignored.
 
-All but the speed and the memory are compared with a plain model (tests/model.tests), as the proved rules are too. That's done after every change to every four records of three identifiers, at limits of 2 and 3, with one identifier ignored and with none, and in generated runs of up to 40 records, which also check the chains. Restoring is compared for every snapshot of four records, three identifiers and two numbers or none, at those limits and with nothing ignored. It's also compared for numbers at the edges of their range, and in generated runs that save, alter, restore and carry on. tests/memory.tests compares a collection that has had a long history with one that hasn't. test/scale.stet regroups 100,000 records from scratch, and saves and restores a million. test/importer.sh releases the four examples above from a project of its own, and runs them, with a million records for the first load.
+All but the speed and the memory are compared with a plain model (tests/model.tests), as the proved rules are too. That's done after every change to every four records of three identifiers, at limits of 2 and 3, with one identifier ignored and with none, and in generated runs of up to 40 records, which also check the chains. Restoring is compared for every snapshot of four records, three identifiers and two numbers or none, at those limits and with nothing ignored. It's also compared for numbers at the edges of their range, and in generated runs that save, alter, restore and carry on. tests/memory.tests compares a collection that has had a long history with one that hasn't. test/scale.stet regroups 100,000 records from scratch, and saves and restores a million. The shell scripts in test/ release the four examples above from projects of their own, and run them, with a million records for the first load.
 
-The saving example is only tested. demo/catalog.tests runs a copy of it on a simulated machine, where one run is paused or killed at each of its file operations, and the catalog is moved, misspelled or nearly out of numbers. test/importer.sh starts twenty real runs at once.
+The saving example is only tested. demo/catalog.tests runs a copy of it on a simulated machine, where one run is paused or killed at each of its file operations, and the catalog is moved, misspelled or nearly out of numbers. test/saving.sh starts twenty real runs at once.

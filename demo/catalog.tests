@@ -1,4 +1,4 @@
-// catalog.stet is the README's saving example, and test/importer.sh checks that the two match.
+// catalog.stet is the README's saving example, and test/saving.sh checks that the two match.
 // These tests run it on a simulated machine.
 
 import file_details
