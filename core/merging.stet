@@ -3,7 +3,7 @@
 part proofs/merging
 
 import ./changes { Group, Merge, are_in_order }
-import ./components { Components }
+import ./disjoint_sets { DisjointSets }
 import ./grouping { are_real, is_connected }
 import ./links { Links }
 import ./partition { Partition, retires_for_good }
@@ -184,7 +184,7 @@ fn merge_set(edit partition: Partition, clusters: [Int], last_known: Int) -> Mer
 fn connected_clusters(partition: Partition, new_links: [(Slot, Slot)]) -> List<List<Int>> {
   claim are_sets_of(result, partition, new_links)
 
-  var joined = Components<Int>.new(), touched = Set<Int>()
+  var joined = DisjointSets<Int>.new(), touched = Set<Int>()
   for at, (a, b) in new_links {
     invariant joins_pairs(joined, touched, partition, new_links[..at])
     invariant every links: Links {
@@ -201,26 +201,26 @@ fn connected_clusters(partition: Partition, new_links: [(Slot, Slot)]) -> List<L
 
   clusters = touched.keys().sorted()
   spec known = joined
-  sets = by_leader(edit joined, clusters)
-  proof leaders_make_sets(sets, clusters, touched, known, partition, new_links)
+  sets = by_root(edit joined, clusters)
+  proof roots_make_sets(sets, clusters, touched, known, partition, new_links)
   sets
 }
 
-fn by_leader(edit joined: Components<Int>, clusters: [Int]) -> List<List<Int>> {
+fn by_root(edit joined: DisjointSets<Int>, clusters: [Int]) -> List<List<Int>> {
   proved require is_rising(clusters)
-  claim are_by_leader(result, clusters, old joined)
+  claim are_by_root(result, clusters, old joined)
 
   spec known = joined
   var sets = Map<Int, List<Int>>()
   for at, cluster in clusters {
-    invariant every other: Int { joined.leader(other) == known.leader(other) }
+    invariant every other: Int { joined.root(other) == known.root(other) }
     invariant every _, set in sets { set.size > 0 and is_rising(set) }
-    invariant every leader, set in sets {
-      every other in set { known.leader(other) == leader and clusters[..at].has(other) }
+    invariant every root, set in sets {
+      every other in set { known.root(other) == root and clusters[..at].has(other) }
     }
 
     invariant every other in clusters[..at] {
-      sets.get(known.leader(other)) is some(set) and set.has(other)
+      sets.get(known.root(other)) is some(set) and set.has(other)
     }
 
     prove every other in clusters[..at] { other < cluster }
@@ -228,9 +228,9 @@ fn by_leader(edit joined: Components<Int>, clusters: [Int]) -> List<List<Int>> {
   }
 
   listed = sets.values()
-  prove every at, set in listed { sets.key_at(at) == known.leader(set[0]) }
+  prove every at, set in listed { sets.key_at(at) == known.root(set[0]) }
   prove every cluster in clusters {
-    sets.position(known.leader(cluster)) is some(at) and listed[at].has(cluster)
+    sets.position(known.root(cluster)) is some(at) and listed[at].has(cluster)
   }
 
   listed

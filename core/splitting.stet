@@ -3,7 +3,7 @@
 part proofs/splitting
 
 import ./changes { Group, Split, are_in_order }
-import ./components { Components }
+import ./disjoint_sets { DisjointSets }
 import ./fragments { are_disjoint, are_fragments, are_whole, is_listed }
 import ./grouping { are_real, group }
 import ./leaders { names_groups }
@@ -97,12 +97,12 @@ internal fn split_all(
 
   broken = broken_clusters(partition, links, loose_ends)
   var joined = join_fragments(partition, broken, new_links)
-  proof leaders_are_groups(joined, broken, links, partition, loose_ends, new_links)
+  proof roots_are_groups(joined, broken, links, partition, loose_ends, new_links)
 
   spec known = joined
   var splits = List<Split<Slot>>()
   for at, (cluster, found) in broken {
-    invariant every fragment: Fragment { joined.leader(fragment) == known.leader(fragment) }
+    invariant every fragment: Fragment { joined.root(fragment) == known.root(fragment) }
     invariant is_split_but_for(broken[at..], splits, links, old partition, partition)
 
     spec before = partition
@@ -256,11 +256,11 @@ fn join_fragments(
   partition: Partition,
   broken: [Broken],
   new_links: [(Slot, Slot)],
-) -> Components<Fragment> {
+) -> DisjointSets<Fragment> {
   proved require is_rising(broken)
     and every entry in broken { are_parts(entry.1, partition, entry.0) }
   claim every pair in new_links {
-    leader(result, broken, partition, pair.0) == leader(result, broken, partition, pair.1)
+    root(result, broken, partition, pair.0) == root(result, broken, partition, pair.1)
   }
 
   claim every links: Links {
@@ -269,12 +269,12 @@ fn join_fragments(
     }
   }
 
-  var joined = Components<Fragment>.new()
+  var joined = DisjointSets<Fragment>.new()
   detached = index_of(broken)
   proof index_has_pieces(detached, broken, partition)
   for at, (a, b) in new_links {
     invariant every pair in new_links[..at] {
-      leader(joined, broken, partition, pair.0) == leader(joined, broken, partition, pair.1)
+      root(joined, broken, partition, pair.0) == root(joined, broken, partition, pair.1)
     }
 
     invariant every links: Links {
@@ -325,32 +325,32 @@ fn index_of(broken: [Broken]) -> Map<Slot, Fragment> {
 
 // Puts together the fragments that have been joined, and leaves out those joined to the rest.
 fn parts_of(
-  edit joined: Components<Fragment>,
+  edit joined: DisjointSets<Fragment>,
   rest: Fragment,
   found: [List<Slot>],
 ) -> List<List<Slot>> {
   proved require are_disjoint(found)
-  claim every fragment: Fragment { joined.leader(fragment) == (old joined).leader(fragment) }
-  claim are_by_leader(result, old joined, rest, found)
+  claim every fragment: Fragment { joined.root(fragment) == (old joined).root(fragment) }
+  claim are_by_root(result, old joined, rest, found)
 
   spec known = joined
   staying = joined.find(rest)
   var parts = Map<Fragment, List<Slot>>()
   for at, fragment in found {
-    invariant every other: Fragment { joined.leader(other) == known.leader(other) }
+    invariant every other: Fragment { joined.root(other) == known.root(other) }
     invariant every key, part in parts {
       key != staying and part.size > 0 and part.all_distinct(record => record)
     }
 
     invariant every key, part in parts {
       every record in part {
-        is_listed(found[..at], record) and known.leader(piece_in(found, rest, record)) == key
+        is_listed(found[..at], record) and known.root(piece_in(found, rest, record)) == key
       }
     }
 
     invariant every done in found[..at] {
       every record in done {
-        key = known.leader(piece_in(found, rest, record))
+        key = known.root(piece_in(found, rest, record))
         key == staying or (parts.get(key) is some(part) and part.has(record))
       }
     }
@@ -364,7 +364,7 @@ fn parts_of(
   }
 
   listed = parts.values()
-  proof values_are_by_leader(listed, parts, known, rest, found)
+  proof values_are_by_root(listed, parts, known, rest, found)
   listed
 }
 

@@ -14,12 +14,12 @@ spec fn is_mergeable(partition: Partition, clusters: [Int]) -> Bool {
     and every cluster in clusters { partition.members.has(cluster) }
 }
 
-spec fn joins_connected(joined: Components<Int>, links: Links, partition: Partition) -> Bool {
+spec fn joins_connected(joined: DisjointSets<Int>, links: Links, partition: Partition) -> Bool {
   every a: Slot {
     every b: Slot {
       if partition.number(a) is some(first)
           and partition.number(b) is some(second)
-          and joined.leader(first) == joined.leader(second) {
+          and joined.root(first) == joined.root(second) {
         grouping.group(links, a) == grouping.group(links, b)
       }
     }
@@ -60,14 +60,14 @@ spec fn are_sets_of(sets: [List<Int>], partition: Partition, new_links: [(Slot, 
 
 // Each cluster that's touched has been joined to another, and so have the two of each pair.
 spec fn joins_pairs(
-  joined: Components<Int>,
+  joined: DisjointSets<Int>,
   touched: Set<Int>,
   partition: Partition,
   pairs: [(Slot, Slot)],
 ) -> Bool {
   (every cluster in touched {
     partition.members.has(cluster) and any other in touched {
-      other != cluster and joined.leader(other) == joined.leader(cluster)
+      other != cluster and joined.root(other) == joined.root(cluster)
     }
   })
     and every pair in pairs {
@@ -76,34 +76,33 @@ spec fn joins_pairs(
         and (first == second
           or (touched.has(first)
             and touched.has(second)
-            and joined.leader(first) == joined.leader(second)))
+            and joined.root(first) == joined.root(second)))
     }
 }
 
-spec fn are_by_leader(sets: [List<Int>], clusters: [Int], joined: Components<Int>) -> Bool {
+spec fn are_by_root(sets: [List<Int>], clusters: [Int], joined: DisjointSets<Int>) -> Bool {
   (every set in sets {
     set.size > 0 and is_rising(set) and every cluster: Int {
-      set.has(cluster)
-        == (clusters.has(cluster) and joined.leader(cluster) == joined.leader(set[0]))
+      set.has(cluster) == (clusters.has(cluster) and joined.root(cluster) == joined.root(set[0]))
     }
   })
     and (every j in 0..sets.size {
-      every i in 0..j { joined.leader(sets[i][0]) != joined.leader(sets[j][0]) }
+      every i in 0..j { joined.root(sets[i][0]) != joined.root(sets[j][0]) }
     })
     and every cluster in clusters {
       any set in sets { set.has(cluster) }
     }
 }
 
-proof fn leaders_make_sets(
+proof fn roots_make_sets(
   sets: [List<Int>],
   clusters: [Int],
   touched: Set<Int>,
-  joined: Components<Int>,
+  joined: DisjointSets<Int>,
   partition: Partition,
   new_links: [(Slot, Slot)],
 ) {
-  require are_by_leader(sets, clusters, joined), joins_pairs(joined, touched, partition, new_links)
+  require are_by_root(sets, clusters, joined), joins_pairs(joined, touched, partition, new_links)
   require every cluster: Int { clusters.has(cluster) == touched.has(cluster) }
   require every links: Links {
     if is_connected(links, partition) and are_real(links, new_links) {

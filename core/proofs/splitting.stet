@@ -280,13 +280,13 @@ spec fn piece(broken: [Broken], partition: Partition, record: Slot) -> Fragment 
   piece_in(fragments_of(broken, cluster), :rest_of(cluster), record)
 }
 
-spec fn leader(
-  joined: Components<Fragment>,
+spec fn root(
+  joined: DisjointSets<Fragment>,
   broken: [Broken],
   partition: Partition,
   record: Slot,
 ) -> Fragment {
-  joined.leader(piece(broken, partition, record))
+  joined.root(piece(broken, partition, record))
 }
 
 spec fn is_known_as(broken: [Broken], record: Slot, known: Fragment) -> Bool {
@@ -308,7 +308,7 @@ spec fn are_pieces_connected(broken: [Broken], links: Links, partition: Partitio
 }
 
 spec fn joins_connected(
-  joined: Components<Fragment>,
+  joined: DisjointSets<Fragment>,
   broken: [Broken],
   links: Links,
   partition: Partition,
@@ -317,7 +317,7 @@ spec fn joins_connected(
     every b: Slot {
       if partition.has(a)
           and partition.has(b)
-          and leader(joined, broken, partition, a) == leader(joined, broken, partition, b) {
+          and root(joined, broken, partition, a) == root(joined, broken, partition, b) {
         group(links, a) == group(links, b)
       }
     }
@@ -325,7 +325,7 @@ spec fn joins_connected(
 }
 
 spec fn joins_groups(
-  joined: Components<Fragment>,
+  joined: DisjointSets<Fragment>,
   broken: [Broken],
   links: Links,
   partition: Partition,
@@ -333,16 +333,16 @@ spec fn joins_groups(
   every a: Slot {
     every b: Slot {
       if partition.has(a) and partition.has(b) {
-        (leader(joined, broken, partition, a) == leader(joined, broken, partition, b))
+        (root(joined, broken, partition, a) == root(joined, broken, partition, b))
           == (group(links, a) == group(links, b))
       }
     }
   }
 }
 
-spec fn are_by_leader(
+spec fn are_by_root(
   parts: [List<Slot>],
-  joined: Components<Fragment>,
+  joined: DisjointSets<Fragment>,
   rest: Fragment,
   found: [List<Slot>],
 ) -> Bool {
@@ -353,7 +353,7 @@ spec fn are_by_leader(
     and every a: Slot {
       every b: Slot {
         are_together(parts, a, b)
-          == (joined.leader(piece_in(found, rest, a)) == joined.leader(piece_in(found, rest, b)))
+          == (joined.root(piece_in(found, rest, a)) == joined.root(piece_in(found, rest, b)))
       }
     }
 }
@@ -483,8 +483,8 @@ proof fn pieces_are_whole(
   }
 }
 
-proof fn leaders_are_groups(
-  joined: Components<Fragment>,
+proof fn roots_are_groups(
+  joined: DisjointSets<Fragment>,
   broken: [Broken],
   links: Links,
   partition: Partition,
@@ -494,7 +494,7 @@ proof fn leaders_are_groups(
   require is_repairable(links, partition, loose_ends, new_links),
     are_broken(broken, links, partition, loose_ends)
   require every pair in new_links {
-    leader(joined, broken, partition, pair.0) == leader(joined, broken, partition, pair.1)
+    root(joined, broken, partition, pair.0) == root(joined, broken, partition, pair.1)
   }
 
   require if are_real(links, new_links) and are_pieces_connected(broken, links, partition) {
@@ -511,40 +511,40 @@ proof fn leaders_are_groups(
     partition,
     loose_ends,
     new_links,
-    record => leader(joined, broken, partition, record),
+    record => root(joined, broken, partition, record),
   )
 }
 
-proof fn values_are_by_leader(
+proof fn values_are_by_root(
   listed: [List<Slot>],
   parts: Map<Fragment, List<Slot>>,
-  joined: Components<Fragment>,
+  joined: DisjointSets<Fragment>,
   rest: Fragment,
   found: [List<Slot>],
 ) {
   require listed.size == parts.size, every at, part in listed { part == parts.value_at(at) }
   require every key, part in parts {
-    key != joined.leader(rest) and part.size > 0 and part.all_distinct(record => record)
+    key != joined.root(rest) and part.size > 0 and part.all_distinct(record => record)
   }
 
   require every key, part in parts {
     every record in part {
-      is_listed(found, record) and joined.leader(piece_in(found, rest, record)) == key
+      is_listed(found, record) and joined.root(piece_in(found, rest, record)) == key
     }
   }
 
   require every fragment in found {
     every record in fragment {
-      key = joined.leader(piece_in(found, rest, record))
-      key == joined.leader(rest) or (parts.get(key) is some(part) and part.has(record))
+      key = joined.root(piece_in(found, rest, record))
+      key == joined.root(rest) or (parts.get(key) is some(part) and part.has(record))
     }
   }
 
-  claim are_by_leader(listed, joined, rest, found)
+  claim are_by_root(listed, joined, rest, found)
 
   prove every record: Slot {
-    key = joined.leader(piece_in(found, rest, record))
-    key == joined.leader(rest) or (parts.position(key) is some(at) and listed[at].has(record))
+    key = joined.root(piece_in(found, rest, record))
+    key == joined.root(rest) or (parts.position(key) is some(at) and listed[at].has(record))
   }
 }
 
@@ -562,7 +562,7 @@ proof fn parts_are_groups(
   parts: [List<Slot>],
   broken: [Broken],
   at: Int,
-  joined: Components<Fragment>,
+  joined: DisjointSets<Fragment>,
   splits: [Split<Slot>],
   links: Links,
   before: Partition,
@@ -570,7 +570,7 @@ proof fn parts_are_groups(
 ) {
   require 0 <= at < broken.size, is_rising(broken), are_parts(broken[at].1, before, broken[at].0)
   require joins_groups(joined, broken, links, before),
-    are_by_leader(parts, joined, :rest_of(broken[at].0), broken[at].1)
+    are_by_root(parts, joined, :rest_of(broken[at].0), broken[at].1)
   require is_split_but_for(broken[at..], splits, links, before, now)
   claim parts.size == 0 or before.members.has(broken[at].0)
   claim are_parts(parts, now, broken[at].0) and are_groups(parts, links, before, broken[at].0)
