@@ -133,7 +133,7 @@ pub proof fn Collection.is_restored_alike(
   require @is_saved_as(snapshot), restored.collection.holds(snapshot), restored.reports(snapshot)
   claim restored.changes().is_empty() and restored.collection.is_saved_as(snapshot)
 
-  @groups_alike(restored.collection, snapshot)
+  @regroups_alike(restored.collection, snapshot)
   restored.keeps_fitting_numbers(snapshot)
 }
 

@@ -1,7 +1,7 @@
 // Finds a shortest chain of links between two records. It searches from both ends, since in a
 // tangled cluster the two searches meet long before one would have crossed it.
 
-import ./grouping { group }
+import ./grouping { component }
 import ./links { Links }
 import ./slots { Slot }
 
@@ -61,7 +61,7 @@ spec fn Side.has_crossed_all(self, links: Links) -> Bool {
 // Returns none if no chain connects the two.
 pub fn shortest(links: Links, from: Slot, to: Slot) -> List<Hop>? {
   claim if result is some(chain) { is_chain(links, chain, from, to) }
-  claim if group(links, from) == group(links, to) { result is not none }
+  claim if component(links, from) == component(links, to) { result is not none }
 
   var near = Side { start: from, frontier: [from] }, far = Side { start: to, frontier: [to] }
   var meeting: Slot? = if from == to { from } else { none }
@@ -82,7 +82,7 @@ pub fn shortest(links: Links, from: Slot, to: Slot) -> List<Hop>? {
     }
   }
 
-  // A side that has run out has reached the whole of its group.
+  // A side that has run out has reached the whole of its component.
   proof if meeting is none {
     if near.frontier.is_empty() {
       grouping.spreads(links, from, to, record => near.has_reached(record))

@@ -1,7 +1,7 @@
 // Keeps the clusters in step with the links, for records and identifiers that are known by slot.
 
 import ./changes { Changes, Merge, Split }
-import ./grouping { group, is_grouped }
+import ./grouping { component, is_grouped }
 import ./leaders { are_leaders }
 import ./links { Limit, Links }
 import ./merging { is_absorbed }
@@ -231,8 +231,8 @@ fn regroup(
     }
 
     repair.new_links_are_real(links, old partition, loose_ends, new_links)
-    grouping.linked_records_share_a_group(links)
-    repair.ties_span_groups(
+    grouping.linked_records_share_a_component(links)
+    repair.ties_span_components(
       links,
       old partition,
       loose_ends,
@@ -299,7 +299,9 @@ fn add_unnumbered(edit partition: Partition, links: Links, led_by: [Slot]) {
     if partition.has(record) { continue }
     cluster = if leader == record { none } else { partition.cluster_of(leader) }
     prove every other: Slot {
-      if leader == record and partition.has(other) { group(links, other) != group(links, record) }
+      if leader == record and partition.has(other) {
+        component(links, other) != component(links, record)
+      }
     }
 
     _ = partition.put(record, cluster, serial: record)

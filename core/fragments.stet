@@ -8,7 +8,7 @@
 part proofs/fragments
 
 import graph { UnionFind }
-import ./grouping { group }
+import ./grouping { component }
 import ./links { Links, records_at }
 import ./partition { Partition }
 import ./slots { Slot }
@@ -65,7 +65,8 @@ pub spec fn are_fragments(
 ) -> Bool {
   are_disjoint(found) and every fragment in found {
     every record in fragment {
-      partition.number(record) == cluster and group(links, record) == group(links, fragment[0])
+      partition.number(record) == cluster
+        and component(links, record) == component(links, fragment[0])
     }
   }
 }
@@ -105,7 +106,7 @@ internal fn detached(
   claim are_whole(links, partition, cluster, result)
   claim every a in loose_ends {
     every b in loose_ends {
-      is_listed(result, a) or is_listed(result, b) or group(links, a) == group(links, b)
+      is_listed(result, a) or is_listed(result, b) or component(links, a) == component(links, b)
     }
   }
 
@@ -216,15 +217,15 @@ fn Searches.advance(
   if leads_into(cluster, node, links, partition) {
     prove every from: Node {
       if @owner(from) == search and edge_between(links, from, node) is not none {
-        group_of(links, from) == group_of(links, node) and not before.is_finished(node)
+        component_of(links, from) == component_of(links, node) and not before.is_finished(node)
       }
     } by {
-      neighbors_share_a_group(links, partition, cluster, from, node)
+      neighbors_share_a_component(links, partition, cluster, from, node)
     }
 
     prove not @is_finished(node)
     prove every from: Node {
-      if @owner(from) == search { group_of(links, from) == group_of(links, node) }
+      if @owner(from) == search { component_of(links, from) == component_of(links, node) }
     }
 
     @reach(search, node)

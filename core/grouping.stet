@@ -22,8 +22,9 @@ pub spec fn are_connected(links: Links, a: Slot, b: Slot) -> Bool {
   any path: Path { path.leads(links, a, b) }
 }
 
-// Names a record's group by the lowest slot in it, so that being connected is just an equality.
-pub spec fn group(links: Links, record: Slot) -> Int {
+// A component is a record and all those that are connected to it. Each is known by its lowest slot,
+// so that being connected is just an equality.
+pub spec fn component(links: Links, record: Slot) -> Int {
   opaque
   lowest_connected(links, record, record)
 }
@@ -33,7 +34,7 @@ pub spec fn is_grouped(links: Links, partition: Partition) -> Bool {
   every a: Slot {
     every b: Slot {
       if partition.has(a) and partition.has(b) {
-        (partition.number(a) == partition.number(b)) == (group(links, a) == group(links, b))
+        (partition.number(a) == partition.number(b)) == (component(links, a) == component(links, b))
       }
     }
   }
@@ -44,7 +45,7 @@ pub spec fn is_connected(links: Links, partition: Partition) -> Bool {
   every a: Slot {
     every b: Slot {
       if partition.has(a) and partition.number(a) == partition.number(b) {
-        group(links, a) == group(links, b)
+        component(links, a) == component(links, b)
       }
     }
   }
@@ -52,7 +53,7 @@ pub spec fn is_connected(links: Links, partition: Partition) -> Bool {
 
 // The two records of each pair are connected.
 pub spec fn are_real(links: Links, pairs: [(Slot, Slot)]) -> Bool {
-  every pair in pairs { group(links, pair.0) == group(links, pair.1) }
+  every pair in pairs { component(links, pair.0) == component(links, pair.1) }
 }
 
 // The lowest slot up to `top` that's connected to the record, or else -1.
@@ -68,8 +69,8 @@ spec fn lowest_connected(links: Links, record: Slot, top: Slot) -> Int {
   if lower == -1 and are_connected(links, record, top) { top } else { lower }
 }
 
-pub proof fn same_group_is_connected(links: Links, a: Slot, b: Slot) {
-  claim (group(links, a) == group(links, b)) == are_connected(links, a, b)
+pub proof fn same_component_is_connected(links: Links, a: Slot, b: Slot) {
+  claim (component(links, a) == component(links, b)) == are_connected(links, a, b)
 
   // Being connected is reflexive, symmetric and transitive, so connected records have the same
   // lowest slot, and records with the same lowest slot are connected through it.
@@ -80,27 +81,27 @@ pub proof fn same_group_is_connected(links: Links, a: Slot, b: Slot) {
   connected_onward(links, b, a, first)
 }
 
-pub proof fn linked_records_share_a_group(links: Links) {
-  claim links.all((a, b) => group(links, a) == group(links, b))
+pub proof fn linked_records_share_a_component(links: Links) {
+  claim links.all((a, b) => component(links, a) == component(links, b))
 
   prove every a: Slot {
     every identifier: Slot {
       every b: Slot {
-        if links.connects(a, identifier, b) { group(links, a) == group(links, b) }
+        if links.connects(a, identifier, b) { component(links, a) == component(links, b) }
       }
     }
   } by {
     path_connects(links, Path { records: [a, b], identifiers: [identifier] }, a, b)
-    same_group_is_connected(links, a, b)
+    same_component_is_connected(links, a, b)
   }
 }
 
-// Whatever passes along every link is true of a whole group, if it's true of one of its records.
+// Whatever passes along every link is true of a whole component, if it's true of one record.
 pub proof fn spreads(links: Links, from: Slot, to: Slot, holds: fn(Slot) -> Bool) {
   require links.all((a, b) => holds(b) or not holds(a))
-  claim if group(links, from) == group(links, to) and holds(from) { holds(to) }
+  claim if component(links, from) == component(links, to) and holds(from) { holds(to) }
 
-  same_group_is_connected(links, from, to)
+  same_component_is_connected(links, from, to)
   unfold are_connected(links, from, to)
   prove every path: Path {
     if path.leads(links, from, to) and holds(from) { holds(to) }

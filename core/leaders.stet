@@ -1,7 +1,7 @@
 // Regroups all of the records from scratch, in one pass over the identifiers.
 
 import graph { UnionFind }
-import ./grouping { group }
+import ./grouping { component }
 import ./links { Links }
 import ./partition { Partition }
 import ./slots { Slot }
@@ -9,17 +9,17 @@ import ./slots { Slot }
 // Connected records have the same leader, which is one of them that's in a cluster, or if none is,
 // the one with the lowest slot.
 pub spec fn are_leaders(leaders: [Slot], links: Links, partition: Partition) -> Bool {
-  names_groups(leaders, links) and every record, leader in leaders {
+  names_components(leaders, links) and every record, leader in leaders {
     leader < leaders.size
-      and group(links, leader) == group(links, record)
+      and component(links, leader) == component(links, record)
       and (partition.has(leader) or (leader <= record and not partition.has(record)))
   }
 }
 
-pub spec fn names_groups(labels: [Slot], links: Links) -> Bool {
+pub spec fn names_components(labels: [Slot], links: Links) -> Bool {
   every a in 0..labels.size {
     every b in 0..labels.size {
-      (labels[a] == labels[b]) == (group(links, a) == group(links, b))
+      (labels[a] == labels[b]) == (component(links, a) == component(links, b))
     }
   }
 }
@@ -33,7 +33,7 @@ internal fn find(links: Links, partition: Partition, count: Size) -> List<Slot> 
   for record, first in lowest {
     invariant chosen.size == count and every at, leader in chosen {
       leader < count
-        and group(links, leader) == group(links, at)
+        and component(links, leader) == component(links, at)
         and (partition.has(leader) or leader <= at)
     }
 
@@ -51,13 +51,13 @@ fn joined_by(links: Links) -> UnionFind {
   claim joins_connected(result, links)
   claim every a: Slot {
     every b: Slot {
-      if group(links, a) == group(links, b) {
+      if component(links, a) == component(links, b) {
         result.smallest_in_set(a) == result.smallest_in_set(b)
       }
     }
   }
 
-  proof grouping.linked_records_share_a_group(links)
+  proof grouping.linked_records_share_a_component(links)
   var joined = UnionFind.new()
   for identifier, roster in links.carriers {
     invariant joins_connected(joined, links) and joins_below(joined, links, identifier)
@@ -88,7 +88,7 @@ fn joined_by(links: Links) -> UnionFind {
 
   prove every a: Slot {
     every b: Slot {
-      if group(links, a) == group(links, b) {
+      if component(links, a) == component(links, b) {
         joined.smallest_in_set(a) == joined.smallest_in_set(b)
       }
     }
@@ -107,7 +107,7 @@ fn joined_by(links: Links) -> UnionFind {
 spec fn joins_connected(joined: UnionFind, links: Links) -> Bool {
   every record: Slot {
     first = joined.smallest_in_set(record)
-    0 <= first <= record and group(links, Slot(first)) == group(links, record)
+    0 <= first <= record and component(links, Slot(first)) == component(links, record)
   }
 }
 

@@ -2,7 +2,7 @@
 // this runs.
 
 import ./fragments { are_fragments, are_whole, is_followed, is_listed }
-import ./grouping { are_real, group, is_grouped }
+import ./grouping { are_real, component, is_grouped }
 import ./links { Disturbance, Links, records_at, share }
 import ./partition { Partition }
 import ./slots { Slot }
@@ -121,8 +121,8 @@ pub proof fn new_links_are_real(
   }
 }
 
-// No other link can connect two records, so such labels are the same throughout each group.
-pub proof fn ties_span_groups<T: Exact>(
+// No other link can connect two records, so such labels are the same throughout each component.
+pub proof fn ties_span_components<T: Exact>(
   links: Links,
   partition: Partition,
   loose_ends: [Slot],
@@ -134,7 +134,7 @@ pub proof fn ties_span_groups<T: Exact>(
 
   spec goal = every a: Slot {
     every b: Slot {
-      if partition.has(a) and partition.has(b) and group(links, a) == group(links, b) {
+      if partition.has(a) and partition.has(b) and component(links, a) == component(links, b) {
         label(a) == label(b)
       }
     }
@@ -159,7 +159,7 @@ pub proof fn ties_span_groups<T: Exact>(
 
     prove every a: Slot {
       every b: Slot {
-        if partition.has(a) and partition.has(b) and group(links, a) == group(links, b) {
+        if partition.has(a) and partition.has(b) and component(links, a) == component(links, b) {
           label(a) == label(b)
         }
       }
@@ -179,7 +179,7 @@ pub spec fn has_one_rest(
   every a: Slot {
     every b: Slot {
       if is_in_rest(partition, cluster, found, a) and is_in_rest(partition, cluster, found, b) {
-        group(links, a) == group(links, b)
+        component(links, a) == component(links, b)
       }
     }
   }
@@ -204,7 +204,7 @@ pub spec fn rest_ends_meet(
   every a in loose_ends {
     every b in loose_ends {
       if is_in_rest(partition, cluster, found, a) and is_in_rest(partition, cluster, found, b) {
-        group(links, a) == group(links, b)
+        component(links, a) == component(links, b)
       }
     }
   }
@@ -233,7 +233,7 @@ pub proof fn rest_is_connected(
     prove every a: Slot {
       every b: Slot {
         if is_in_rest(partition, cluster, found, a) and is_in_rest(partition, cluster, found, b) {
-          group(links, a) == group(links, b)
+          component(links, a) == component(links, b)
         }
       }
     } by {
@@ -254,33 +254,35 @@ pub proof fn Cause.links_its_neighbors(self, links: Links, partition: Partition)
   claim every other in @disturbance.new_neighbors {
     partition.has(other)
       and partition.has(@hub)
-      and group(links, other) == group(links, @record)
-      and group(links, @hub) == group(links, @record)
+      and component(links, other) == component(links, @record)
+      and component(links, @hub) == component(links, @record)
   }
 
   claim every pair in @disturbance.revived {
-    partition.has(pair.0) and partition.has(pair.1) and group(links, pair.0) == group(links, pair.1)
+    partition.has(pair.0)
+      and partition.has(pair.1)
+      and component(links, pair.0) == component(links, pair.1)
   }
 
   prove every other in @disturbance.new_neighbors {
     partition.has(other)
-      and group(links, other) == group(links, @record)
+      and component(links, other) == component(links, @record)
       and any identifier: Slot { links.carries(@record, identifier) }
   } by {
     sharing_links(links, @record, other)
   }
 }
 
-// A new record is in its hub's group, or else it's alone.
+// A new record is in its hub's component, or else it's alone.
 pub proof fn Cause.places_a_new_record(self, links: Links, partition: Partition) {
   require @upsets(links, partition),
     not partition.has(@record),
     every identifier: Slot { not @before.carries(@record, identifier) }
   claim if @disturbance.new_neighbors.size > 0 {
-    group(links, @hub) == group(links, @record)
+    component(links, @hub) == component(links, @record)
   } else {
     every other: Slot {
-      other == @record or group(links, other) != group(links, @record)
+      other == @record or component(links, other) != component(links, @record)
     }
   }
 
@@ -300,7 +302,7 @@ pub proof fn Cause.places_a_new_record(self, links: Links, partition: Partition)
     }
 
     prove every other: Slot {
-      other == @record or group(links, other) != group(links, @record)
+      other == @record or component(links, other) != component(links, @record)
     } by {
       grouping.spreads(links, @record, other, record => record == @record)
     }
@@ -309,11 +311,11 @@ pub proof fn Cause.places_a_new_record(self, links: Links, partition: Partition)
 
 proof fn sharing_links(links: Links, a: Slot, b: Slot) {
   require share(links, a, b)
-  claim group(links, a) == group(links, b) and any identifier: Slot {
+  claim component(links, a) == component(links, b) and any identifier: Slot {
     links.carries(a, identifier) and links.carries(b, identifier)
   }
 
-  grouping.linked_records_share_a_group(links)
+  grouping.linked_records_share_a_component(links)
 }
 
 // A link that the change left alone is inside a cluster, and a search follows it.
@@ -330,7 +332,7 @@ proof fn Cause.keeps_inner(
     is_inner(links, partition, a, identifier, b)
   }
 
-  grouping.linked_records_share_a_group(@before)
+  grouping.linked_records_share_a_component(@before)
   if a != b and @before.connects(a, identifier, b) and links.connects(a, identifier, b) {
     carriers = links.carriers[identifier].records
     prove carriers.has(a) and carriers.has(b) and carriers.size >= 2
@@ -436,18 +438,20 @@ proof fn Cause.rest_reaches(
   require is_in_rest(partition, cluster, found, start),
     is_in_rest(partition, cluster, found, record)
   require every end in loose_ends {
-    if is_in_rest(partition, cluster, found, end) { group(links, end) == group(links, start) }
+    if is_in_rest(partition, cluster, found, end) {
+      component(links, end) == component(links, start)
+    }
   }
 
-  claim group(links, record) == group(links, start)
+  claim component(links, record) == component(links, start)
 
-  grouping.linked_records_share_a_group(links)
+  grouping.linked_records_share_a_component(links)
   prove every a: Slot {
     every identifier: Slot {
       every b: Slot {
         if is_inner(links, partition, a, identifier, b)
             and is_in_rest(partition, cluster, found, b) {
-          is_in_rest(partition, cluster, found, a) and group(links, a) == group(links, b)
+          is_in_rest(partition, cluster, found, a) and component(links, a) == component(links, b)
         }
       }
     }
@@ -459,8 +463,9 @@ proof fn Cause.rest_reaches(
         if a != b
             and @before.connects(a, identifier, b)
             and is_in_rest(partition, cluster, found, b) {
-          group(links, b) == group(links, start)
-            or (is_in_rest(partition, cluster, found, a) and group(links, a) == group(links, b))
+          component(links, b) == component(links, start)
+            or (is_in_rest(partition, cluster, found, a)
+              and component(links, a) == component(links, b))
         }
       }
     }
@@ -477,6 +482,6 @@ proof fn Cause.rest_reaches(
     start,
     record,
     other => not is_in_rest(partition, cluster, found, other)
-      or group(links, other) == group(links, start),
+      or component(links, other) == component(links, start),
   )
 }

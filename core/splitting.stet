@@ -5,8 +5,8 @@ part proofs/splitting
 import ./changes { Group, Split, are_in_order }
 import ./disjoint_sets { DisjointSets }
 import ./fragments { are_disjoint, are_fragments, are_whole, is_listed }
-import ./grouping { are_real, group }
-import ./leaders { names_groups }
+import ./grouping { are_real, component }
+import ./leaders { names_components }
 import ./links { Links }
 import ./partition { Partition, retires_for_good }
 import ./repair { has_one_rest, is_repairable, is_tied, rest_ends_meet }
@@ -32,7 +32,7 @@ pub spec fn are_splits(splits: [Split<Slot>], before: Partition, after: Partitio
 }
 
 // The splits retired nothing, and left two records together exactly if they're connected.
-pub spec fn is_split_into_groups(
+pub spec fn is_split_into_components(
   splits: [Split<Slot>],
   links: Links,
   before: Partition,
@@ -44,7 +44,7 @@ pub spec fn is_split_into_groups(
       every b: Slot {
         if after.has(a) and after.has(b) {
           (after.number(a) == after.number(b))
-            == (before.number(a) == before.number(b) and group(links, a) == group(links, b))
+            == (before.number(a) == before.number(b) and component(links, a) == component(links, b))
         }
       }
     }
@@ -90,14 +90,14 @@ internal fn split_all(
       if partition.has(a) and partition.has(b) {
         (partition.number(a) == partition.number(b))
           == ((old partition).number(a) == (old partition).number(b)
-            and group(links, a) == group(links, b))
+            and component(links, a) == component(links, b))
       }
     }
   }
 
   broken = broken_clusters(partition, links, loose_ends)
   var joined = join_fragments(partition, broken, new_links)
-  proof roots_are_groups(joined, broken, links, partition, loose_ends, new_links)
+  proof roots_are_components(joined, broken, links, partition, loose_ends, new_links)
 
   spec known = joined
   var splits = List<Split<Slot>>()
@@ -108,7 +108,7 @@ internal fn split_all(
     spec before = partition
     spec earlier = splits
     parts = parts_of(edit joined, :rest_of(cluster), found)
-    proof parts_are_groups(parts, broken, at, known, earlier, links, old partition, partition)
+    proof parts_are_components(parts, broken, at, known, earlier, links, old partition, partition)
     if parts.is_empty() {
       proof one_is_whole(broken[at..], splits, links, old partition, partition)
       continue
@@ -128,13 +128,13 @@ internal fn split_by_leader(
   links: Links,
   led_by: [Slot],
 ) -> List<Split<Slot>> {
-  proved require names_groups(led_by, links) and every record: Slot {
+  proved require names_components(led_by, links) and every record: Slot {
     if partition.has(record) { record < led_by.size }
   }
 
   claim retires_for_good(old partition, partition) and partition.keeps_records(old partition)
   claim partition.last_serial == old partition.last_serial
-  claim is_split_into_groups(result, links, old partition, partition)
+  claim is_split_into_components(result, links, old partition, partition)
 
   broken = partition.members.keys()
     .sorted()
@@ -144,7 +144,7 @@ internal fn split_by_leader(
   prove every entry in broken {
     partition.members.has(entry.0)
       and are_parts(entry.1, partition, entry.0)
-      and are_groups(entry.1, links, partition, entry.0)
+      and are_components(entry.1, links, partition, entry.0)
   }
 
   prove every cluster, _ in partition.members { is_pending(broken, cluster) }
@@ -169,7 +169,7 @@ internal fn split_by_leader(
   splits
 }
 
-// Groups a cluster's records by their leaders, and returns every group but one, which is the rest.
+// Divides a cluster's records by their leaders, and returns every part but one, which is the rest.
 fn strays(partition: Partition, cluster: Int, led_by: [Slot]) -> List<List<Slot>> {
   claim are_parts(result, partition, cluster)
   claim every a in 0..led_by.size {

@@ -115,24 +115,25 @@ fn tangle(size: Size, limit: Size) {
     for key in 0..size by 100 { _ = records.explain(key, rng.below(size)) }
   })
 
-  check_groups(records, size, size, limit)
+  check_components(records, size, size, limit)
 }
 
-// Each cluster has to be exactly one of the groups that are found from scratch.
-fn check_groups(records: Records, size: Size, identifier_count: Size, limit: Size) {
-  var groups = UnionFind.new(), numbers = Map<Size, Int?>()
+// Each cluster has to be exactly one of the components that are found from scratch.
+fn check_components(records: Records, size: Size, identifier_count: Size, limit: Size) {
+  var joined = UnionFind.new(), numbers = Map<Size, Int?>()
   for identifier in 0..identifier_count {
     carriers = records.carriers(identifier)
     if carriers.size > limit { continue }
-    for key in carriers { _ = groups.union(carriers[0], key) }
+    for key in carriers { _ = joined.union(carriers[0], key) }
   }
 
   for key in 0..size {
     number = records.cluster_of(key)
-    check(numbers.get_or_insert(groups.find(key), number) == number, "a group is in one cluster")
+    first = numbers.get_or_insert(joined.find(key), number)
+    check(first == number, "a component is in one cluster")
   }
 
-  check(numbers.size == records.cluster_count(), "a cluster has one group")
+  check(numbers.size == records.cluster_count(), "a cluster has one component")
 }
 
 // Ignoring doesn't get slower with more records, or with more identifiers that are ignored.
@@ -231,7 +232,7 @@ fn saved_tangle(size: Size) {
     cluster: if key % 10 == 0 { none } else { 1 + rng.below(size.ceil_div(4)) },
   })
 
-  check_groups(
+  check_components(
     restore("misnumbered tangle", Snapshot { limit: 6, highest: size, records }).collection,
     size,
     2 * size,

@@ -11,7 +11,7 @@ proof fn Collection.links_stay_in_clusters(self) {
     }
   }
 
-  grouping.linked_records_share_a_group(@clustering.links)
+  grouping.linked_records_share_a_component(@clustering.links)
 }
 
 proof fn Collection.clusters_have_chains(self, a: K, b: K) {
@@ -21,7 +21,7 @@ proof fn Collection.clusters_have_chains(self, a: K, b: K) {
   claim if @number(a) == @number(b) { goal }
 
   if @keys.find(a) is some(from) and @keys.find(b) is some(to) and @number(a) == @number(b) {
-    grouping.same_group_is_connected(@clustering.links, from, to)
+    grouping.same_component_is_connected(@clustering.links, from, to)
     unfold grouping.are_connected(@clustering.links, from, to)
     prove every path: Path {
       if path.leads(@clustering.links, from, to) { goal }
@@ -179,7 +179,7 @@ proof fn Restored.keeps_fitting_numbers(self, snapshot: Snapshot<K, I>) {
 
 // Two collections with the same records, limit and ignored identifiers have the same links, and so
 // the same clusters.
-proof fn Collection.groups_alike(self, other: Collection<K, I>, snapshot: Snapshot<K, I>) {
+proof fn Collection.regroups_alike(self, other: Collection<K, I>, snapshot: Snapshot<K, I>) {
   require @holds(snapshot), other.holds(snapshot)
   claim every a in snapshot.records {
     every b in snapshot.records {

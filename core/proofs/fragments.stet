@@ -19,19 +19,19 @@ spec fn is_inside(links: Links, partition: Partition, cluster: Int, node: Node) 
   }
 }
 
-// An identifier that links is in the group of its carriers.
-spec fn group_of(links: Links, node: Node) -> Int {
+// An identifier that links is in the component of its carriers.
+spec fn component_of(links: Links, node: Node) -> Int {
   match node {
-    :record(record) => group(links, record)
+    :record(record) => component(links, record)
     :identifier(identifier) => if links.carrier_count(identifier) > 0 {
-      group(links, links.carriers[identifier].records.key_at(0))
+      component(links, links.carriers[identifier].records.key_at(0))
     } else {
       -1
     }
   }
 }
 
-proof fn neighbors_share_a_group(
+proof fn neighbors_share_a_component(
   links: Links,
   partition: Partition,
   cluster: Int,
@@ -41,10 +41,11 @@ proof fn neighbors_share_a_group(
   claim if edge_between(links, from, to) is not none
       and is_inside(links, partition, cluster, from)
       and is_inside(links, partition, cluster, to) {
-    group_of(links, from) == group_of(links, to) and edge_between(links, to, from) is not none
+    component_of(links, from) == component_of(links, to)
+      and edge_between(links, to, from) is not none
   }
 
-  grouping.linked_records_share_a_group(links)
+  grouping.linked_records_share_a_component(links)
 }
 
 spec fn Searches.root(self, search: Size) -> Int { @met.smallest_in_set(search) }
@@ -108,7 +109,7 @@ spec fn Searches.is_sound(self, links: Links, partition: Partition, cluster: Int
     and every a: Node {
       every b: Node {
         if @owner(a) is not none and @owner(a) == @owner(b) {
-          group_of(links, a) == group_of(links, b)
+          component_of(links, a) == component_of(links, b)
         }
       }
     }

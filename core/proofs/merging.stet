@@ -20,7 +20,7 @@ spec fn joins_connected(joined: DisjointSets<Int>, links: Links, partition: Part
       if partition.number(a) is some(first)
           and partition.number(b) is some(second)
           and joined.root(first) == joined.root(second) {
-        grouping.group(links, a) == grouping.group(links, b)
+        grouping.component(links, a) == grouping.component(links, b)
       }
     }
   }
@@ -49,7 +49,7 @@ spec fn are_sets_of(sets: [List<Int>], partition: Partition, new_links: [(Slot, 
           every a: Slot {
             every b: Slot {
               if has_record(set, partition, a) and has_record(set, partition, b) {
-                grouping.group(links, a) == grouping.group(links, b)
+                grouping.component(links, a) == grouping.component(links, b)
               }
             }
           }

@@ -301,7 +301,7 @@ spec fn are_pieces_connected(broken: [Broken], links: Links, partition: Partitio
       if partition.has(a)
           and partition.has(b)
           and piece(broken, partition, a) == piece(broken, partition, b) {
-        group(links, a) == group(links, b)
+        component(links, a) == component(links, b)
       }
     }
   }
@@ -318,13 +318,13 @@ spec fn joins_connected(
       if partition.has(a)
           and partition.has(b)
           and root(joined, broken, partition, a) == root(joined, broken, partition, b) {
-        group(links, a) == group(links, b)
+        component(links, a) == component(links, b)
       }
     }
   }
 }
 
-spec fn joins_groups(
+spec fn joins_components(
   joined: DisjointSets<Fragment>,
   broken: [Broken],
   links: Links,
@@ -334,7 +334,7 @@ spec fn joins_groups(
     every b: Slot {
       if partition.has(a) and partition.has(b) {
         (root(joined, broken, partition, a) == root(joined, broken, partition, b))
-          == (group(links, a) == group(links, b))
+          == (component(links, a) == component(links, b))
       }
     }
   }
@@ -358,7 +358,7 @@ spec fn are_by_root(
     }
 }
 
-// Each cluster but those that are pending has been split into its groups.
+// Each cluster but those that are pending has been split into its components.
 spec fn is_split_but_for(
   pending: [Broken],
   splits: [Split<Slot>],
@@ -381,7 +381,7 @@ spec fn is_split_but_for(
         if before.number(a) is some(cluster) and before.has(b) {
           (now.number(a) == now.number(b))
             == (before.number(b) == cluster
-              and (is_pending(pending, cluster) or group(links, a) == group(links, b)))
+              and (is_pending(pending, cluster) or component(links, a) == component(links, b)))
         }
       }
     }
@@ -448,7 +448,7 @@ proof fn pieces_are_whole(
   prove every record: Slot {
     if partition.number(record) is some(cluster) {
       match piece(broken, partition, record) {
-        :detached(first) => group(links, first) == group(links, record)
+        :detached(first) => component(links, first) == component(links, record)
         :rest_of(whole) => whole == cluster and not is_listed(fragments_of(broken, cluster), record)
       }
     }
@@ -483,7 +483,7 @@ proof fn pieces_are_whole(
   }
 }
 
-proof fn roots_are_groups(
+proof fn roots_are_components(
   joined: DisjointSets<Fragment>,
   broken: [Broken],
   links: Links,
@@ -501,12 +501,12 @@ proof fn roots_are_groups(
     joins_connected(joined, broken, links, partition)
   }
 
-  claim joins_groups(joined, broken, links, partition)
+  claim joins_components(joined, broken, links, partition)
   claim is_split_but_for(broken, [], links, partition, partition)
 
   pieces_are_whole(broken, links, partition, loose_ends, new_links)
   repair.new_links_are_real(links, partition, loose_ends, new_links)
-  repair.ties_span_groups(
+  repair.ties_span_components(
     links,
     partition,
     loose_ends,
@@ -548,17 +548,22 @@ proof fn values_are_by_root(
   }
 }
 
-spec fn are_groups(parts: [List<Slot>], links: Links, partition: Partition, cluster: Int) -> Bool {
+spec fn are_components(
+  parts: [List<Slot>],
+  links: Links,
+  partition: Partition,
+  cluster: Int,
+) -> Bool {
   every a: Slot {
     every b: Slot {
       if partition.number(a) == cluster and partition.number(b) == cluster {
-        are_together(parts, a, b) == (group(links, a) == group(links, b))
+        are_together(parts, a, b) == (component(links, a) == component(links, b))
       }
     }
   }
 }
 
-proof fn parts_are_groups(
+proof fn parts_are_components(
   parts: [List<Slot>],
   broken: [Broken],
   at: Int,
@@ -569,11 +574,11 @@ proof fn parts_are_groups(
   now: Partition,
 ) {
   require 0 <= at < broken.size, is_rising(broken), are_parts(broken[at].1, before, broken[at].0)
-  require joins_groups(joined, broken, links, before),
+  require joins_components(joined, broken, links, before),
     are_by_root(parts, joined, :rest_of(broken[at].0), broken[at].1)
   require is_split_but_for(broken[at..], splits, links, before, now)
   claim parts.size == 0 or before.members.has(broken[at].0)
-  claim are_parts(parts, now, broken[at].0) and are_groups(parts, links, before, broken[at].0)
+  claim are_parts(parts, now, broken[at].0) and are_components(parts, links, before, broken[at].0)
 
   prove broken[at..][0] == broken[at] and is_pending(broken[at..], broken[at].0)
   prove every record: Slot {
@@ -602,7 +607,7 @@ proof fn one_is_whole(
   require pending.size > 0,
     is_rising(pending),
     is_split_but_for(pending, splits, links, before, now)
-  require are_groups([], links, before, pending[0].0)
+  require are_components([], links, before, pending[0].0)
   claim is_split_but_for(pending[1..], splits, links, before, now)
 }
 
@@ -627,7 +632,7 @@ proof fn one_more_split(
   require every a: Slot {
     every b: Slot {
       if before.number(a) == split.cluster and before.number(b) == split.cluster {
-        (after.number(a) == after.number(b)) == (group(links, a) == group(links, b))
+        (after.number(a) == after.number(b)) == (component(links, a) == component(links, b))
       }
     }
   }
