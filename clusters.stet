@@ -190,7 +190,7 @@ pub fn Collection.restore(snapshot: Snapshot<K, I>) -> Restored<K, I> fails Refu
 
   ignore_all(edit carried, slots_for(edit identifiers, snapshot.ignored))
   numbers = snapshot.records.map(record => record.cluster)
-  (clustering, changed) = Clustering.restore(carried, numbers, snapshot.highest)
+  (clustering, by_slot) = Clustering.restore(carried, numbers, snapshot.highest)
   collection = Collection { keys, identifiers, clustering }
   prove every key: K {
     if collection.keys.find(key) is some(at) {
@@ -198,15 +198,15 @@ pub fn Collection.restore(snapshot: Snapshot<K, I>) -> Restored<K, I> fails Refu
     }
   }
 
-  made = collection.with_keys(changed)
+  by_key = collection.with_keys(by_slot)
   restored = Restored {
     collection,
-    splits: made.splits,
-    merges: made.merges,
-    retired: made.retired,
+    splits: by_key.splits,
+    merges: by_key.merges,
+    retired: by_key.retired,
   }
 
-  proof restored.is_reported(changed, snapshot)
+  proof restored.is_reported(by_slot, snapshot)
   restored
 }
 
@@ -228,8 +228,8 @@ pub fn Collection.insert(edit self, key: K, identifiers: [I]) -> Changes<K> fail
 
   record = @keys.find_or_add(key)
   carried = slots_for(edit @identifiers, identifiers)
-  changed = @clustering.insert(record, carried)
-  @with_keys(changed)
+  by_slot = @clustering.insert(record, carried)
+  @with_keys(by_slot)
 }
 
 // Replaces all of a record's identifiers, as one change. The record keeps its age.
@@ -244,11 +244,11 @@ pub fn Collection.update(edit self, key: K, identifiers: [I]) -> Changes<K> fail
 
   before = @clustering.links.carried[record].keys()
   carried = slots_for(edit @identifiers, identifiers)
-  changed = @clustering.update(record, carried)
+  by_slot = @clustering.update(record, carried)
   forget_unused(edit @identifiers, @clustering.links, before)
-  made = @with_keys(changed)
-  proof @is_reported(made, changed, old self)
-  made
+  by_key = @with_keys(by_slot)
+  proof @is_reported(by_key, by_slot, old self)
+  by_key
 }
 
 // Removes a record. That can merge clusters too, if it brings an identifier back to the limit.
@@ -262,12 +262,12 @@ pub fn Collection.remove(edit self, key: K) -> Changes<K> fails Problem {
   record = @keys.find(key) else fail :unknown_record
 
   before = @clustering.links.carried[record].keys()
-  changed = @clustering.remove(record)
+  by_slot = @clustering.remove(record)
   forget_unused(edit @identifiers, @clustering.links, before)
   @keys.release(record)
-  made = @with_keys(changed)
-  proof @is_reported(made, changed, old self)
-  made
+  by_key = @with_keys(by_slot)
+  proof @is_reported(by_key, by_slot, old self)
+  by_key
 }
 
 // Makes an identifier link nothing, however few records carry it. They keep it, and none has to
@@ -280,8 +280,8 @@ pub fn Collection.ignore(edit self, identifier: I) -> Changes<K> {
   if @is_ignored(identifier) { return @no_changes() }
 
   slot = @identifiers.find_or_add(identifier)
-  changed = @clustering.set_ignored(slot, true)
-  @with_keys(changed)
+  by_slot = @clustering.set_ignored(slot, true)
+  @with_keys(by_slot)
 }
 
 // Lets an identifier link again, if it's within the limit. If it isn't ignored, nothing changes.
@@ -293,11 +293,11 @@ pub fn Collection.stop_ignoring(edit self, identifier: I) -> Changes<K> {
   if not @is_ignored(identifier) { return @no_changes() }
 
   slot = @identifiers.find(identifier) else never
-  changed = @clustering.set_ignored(slot, false)
+  by_slot = @clustering.set_ignored(slot, false)
   forget_unused(edit @identifiers, @clustering.links, [slot])
-  made = @with_keys(changed)
-  proof @is_reported(made, changed, old self)
-  made
+  by_key = @with_keys(by_slot)
+  proof @is_reported(by_key, by_slot, old self)
+  by_key
 }
 
 // Returns a shortest chain of links from one record to another, or none if they're in different
@@ -345,7 +345,7 @@ pub fn Collection.save(self) -> Snapshot<K, I> {
 
   Snapshot {
     limit: @clustering.links.limit,
-    highest: @clustering.partition.last_number,
+    highest: @clustering.partition.highest,
     records,
     ignored: @ignored(),
   }
@@ -539,7 +539,7 @@ pub spec fn Collection.holds(self, snapshot: Snapshot<K, I>) -> Bool {
 // It has the snapshot's numbers too.
 pub spec fn Collection.is_saved_as(self, snapshot: Snapshot<K, I>) -> Bool {
   @holds(snapshot)
-    and @clustering.partition.last_number == snapshot.highest
+    and @clustering.partition.highest == snapshot.highest
     and every record in snapshot.records { @number(record.key) == record.cluster }
 }
 
@@ -577,23 +577,23 @@ pub spec fn Collection.reports(self, made: Changes<K>, before: Collection<K, I>)
     made.retired.has(number) == (@is_retired(number) and not before.is_retired(number))
   })
     and @keeps_slots(before)
-    and any changed: Changes<Slot> {
-      @has_keys(made, changed)
-        and is_true_report(changed, before.clustering.partition, @clustering.partition)
-        and retires_real_clusters(changed, before.clustering.partition)
+    and any by_slot: Changes<Slot> {
+      @has_keys(made, by_slot)
+        and is_true_report(by_slot, before.clustering.partition, @clustering.partition)
+        and retires_real_clusters(by_slot, before.clustering.partition)
     }
 }
 
 // The lists say just what has happened to the snapshot's numbers, as those of any change do.
 pub spec fn Restored.reports(self, snapshot: Snapshot<K, I>) -> Bool {
-  any changed: Changes<Slot> { @reports_by_slot(changed, snapshot) }
+  any by_slot: Changes<Slot> { @reports_by_slot(by_slot, snapshot) }
 }
 
-spec fn Restored.reports_by_slot(self, changed: Changes<Slot>, snapshot: Snapshot<K, I>) -> Bool {
+spec fn Restored.reports_by_slot(self, by_slot: Changes<Slot>, snapshot: Snapshot<K, I>) -> Bool {
   (every at, record in snapshot.records { @collection.keys.find(record.key) == at })
-    and @collection.has_keys(@changes(), changed)
+    and @collection.has_keys(@changes(), by_slot)
     and is_restored(
-      changed,
+      by_slot,
       snapshot.records.map(record => record.cluster),
       snapshot.highest,
       @collection.clustering.partition,
@@ -609,8 +609,8 @@ spec fn Collection.keeps_slots(self, before: Collection<K, I>) -> Bool {
   @keys.extends(before.keys) or before.keys.extends(@keys)
 }
 
-spec fn Collection.has_keys(self, made: Changes<K>, changed: Changes<Slot>) -> Bool {
-  changes.are_alike(changed, made, (record, key) => @keys.find(key) == record)
+spec fn Collection.has_keys(self, by_key: Changes<K>, by_slot: Changes<Slot>) -> Bool {
+  changes.are_alike(by_slot, by_key, (record, key) => @keys.find(key) == record)
 }
 
 // Both records carry the identifier, and it's neither a placeholder nor ignored.
@@ -703,17 +703,17 @@ fn forget_unused<I: Key + Copy + Owned>(edit known: Slots<I>, links: Links, iden
 fn Collection.no_changes(self) -> Changes<K> {
   claim result.cluster == 0 and result.is_empty() and @reports(result, self)
 
-  made = Changes<K> { cluster: 0 }
-  spec changed = Changes<Slot> { cluster: 0 }
+  by_key = Changes<K> { cluster: 0 }
+  spec by_slot = Changes<Slot> { cluster: 0 }
   proof reports.is_reported(
-    changed, @clustering.partition, @clustering.partition, @clustering.partition,
+    by_slot, @clustering.partition, @clustering.partition, @clustering.partition,
   )
-  proof @is_reported(made, changed, self)
-  made
+  proof @is_reported(by_key, by_slot, self)
+  by_key
 }
 
-fn Collection.with_keys(self, changed: Changes<Slot>) -> Changes<K> {
-  claim @has_keys(result, changed)
+fn Collection.with_keys(self, by_slot: Changes<Slot>) -> Changes<K> {
+  claim @has_keys(result, by_slot)
 
-  changes.with_keys(changed, record => copy @keys.value(record))
+  changes.with_keys(by_slot, record => copy @keys.value(record))
 }

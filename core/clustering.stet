@@ -24,7 +24,7 @@ pub type Clustering { pub readonly links: Links, pub readonly partition: Partiti
   claim every method { retires_for_good(old @partition, @partition) }
 
 pub fn Clustering.new(limit: Limit) -> Clustering {
-  claim result.links.limit == limit and result.partition.last_number == 0
+  claim result.links.limit == limit and result.partition.highest == 0
   claim every record: Slot { not result.partition.has(record) }
   claim every identifier: Slot { not result.links.ignored.has(identifier) }
 
@@ -36,11 +36,11 @@ pub fn Clustering.new(limit: Limit) -> Clustering {
 pub fn Clustering.restore(
   take links: Links,
   numbers: [Int?],
-  last_number: Int,
+  highest: Int,
 ) -> (Clustering, Changes<Slot>) {
-  require last_number >= 0, links.carried.size <= numbers.size
+  require highest >= 0, links.carried.size <= numbers.size
   require every number in numbers {
-    if number is some(cluster) { 1 <= cluster <= last_number }
+    if number is some(cluster) { 1 <= cluster <= highest }
   }
 
   claim identical(result.0.links, old links)
@@ -48,15 +48,15 @@ pub fn Clustering.restore(
     result.0.partition.serial(record) == if record < numbers.size { record } else { none }
   }
 
-  claim result.1.cluster == 0 and is_restored(result.1, numbers, last_number, result.0.partition)
+  claim result.1.cluster == 0 and is_restored(result.1, numbers, highest, result.0.partition)
 
-  var partition = Partition.restore(numbers, last_number)
+  var partition = Partition.restore(numbers, highest)
   spec saved = partition
   led_by = leaders.find(links, partition, numbers.size)
   splits = splitting.split_by_leader(edit partition, links, led_by)
   spec between = partition
   pairs = to_leaders(partition, led_by)
-  merges = merging.merge_all(edit partition, pairs, last_number)
+  merges = merging.merge_all(edit partition, pairs, highest)
   spec regrouped = partition
   proof {
     prove every record: Slot {
@@ -84,11 +84,11 @@ pub fn Clustering.restore(
   }
 
   add_unnumbered(edit partition, links, led_by)
-  made = Changes { cluster: 0, splits, merges, retired: absorbed(merges).sorted() }
-  proof reports.ignores_new_records(made, saved, between, regrouped, partition)
-  prove lists_retired(made.retired, saved, partition)
-  prove retires_real_clusters(made, saved)
-  (Clustering { links, partition }, made)
+  changes = Changes { cluster: 0, splits, merges, retired: absorbed(merges).sorted() }
+  proof reports.ignores_new_records(changes, saved, between, regrouped, partition)
+  prove lists_retired(changes.retired, saved, partition)
+  prove retires_real_clusters(changes, saved)
+  (Clustering { links, partition }, changes)
 }
 
 pub fn Clustering.insert(edit self, record: Slot, take identifiers: Set<Slot>) -> Changes<Slot> {
@@ -114,16 +114,16 @@ pub fn Clustering.insert(edit self, record: Slot, take identifiers: Set<Slot>) -
   (splits, merges) = regroup(edit @partition, @links, disturbance.loose_ends, new_links)
   spec regrouped = @partition
   cluster = @partition.add(record, neighbor.map(other => @partition.cluster_of(other)))
-  made = Changes { cluster, splits, merges, retired: absorbed(merges).sorted() }
+  changes = Changes { cluster, splits, merges, retired: absorbed(merges).sorted() }
   proof reports.ignores_a_record(
-    made,
+    changes,
     record,
     old @partition,
     old @partition,
     regrouped,
     @partition,
   )
-  made
+  changes
 }
 
 pub fn Clustering.update(edit self, record: Slot, take identifiers: Set<Slot>) -> Changes<Slot> {
@@ -142,16 +142,16 @@ pub fn Clustering.update(edit self, record: Slot, take identifiers: Set<Slot>) -
 
   (splits, merges) = regroup(edit @partition, @links, disturbance.loose_ends, new_links)
   cluster = @partition.cluster_of(record)
-  made = Changes { cluster, splits, merges, retired: absorbed(merges).sorted() }
+  changes = Changes { cluster, splits, merges, retired: absorbed(merges).sorted() }
   proof reports.ignores_a_record(
-    made,
+    changes,
     record,
     old @partition,
     old @partition,
     @partition,
     @partition,
   )
-  made
+  changes
 }
 
 pub fn Clustering.remove(edit self, record: Slot) -> Changes<Slot> {
@@ -175,9 +175,9 @@ pub fn Clustering.remove(edit self, record: Slot) -> Changes<Slot> {
   proof cause.leaves_it_repairable(@links, @partition, disturbance.loose_ends, new_links)
 
   (splits, merges) = regroup(edit @partition, @links, disturbance.loose_ends, new_links)
-  made = Changes { cluster, splits, merges, retired: (emptied + absorbed(merges)).sorted() }
-  proof reports.ignores_a_record(made, record, old @partition, without, @partition, @partition)
-  made
+  changes = Changes { cluster, splits, merges, retired: (emptied + absorbed(merges)).sorted() }
+  proof reports.ignores_a_record(changes, record, old @partition, without, @partition, @partition)
+  changes
 }
 
 // No one record has changed, so the changes' `cluster` is 0.
@@ -196,9 +196,9 @@ pub fn Clustering.set_ignored(edit self, identifier: Slot, is_ignored: Bool) -> 
   proof cause.leaves_it_repairable(@links, @partition, disturbance.loose_ends, disturbance.revived)
 
   (splits, merges) = regroup(edit @partition, @links, disturbance.loose_ends, disturbance.revived)
-  made = Changes { cluster: 0, splits, merges, retired: absorbed(merges).sorted() }
-  proof reports.ignores_a_record(made, 0, old @partition, old @partition, @partition, @partition)
-  made
+  changes = Changes { cluster: 0, splits, merges, retired: absorbed(merges).sorted() }
+  proof reports.ignores_a_record(changes, 0, old @partition, old @partition, @partition, @partition)
+  changes
 }
 
 // Makes the splits and merges that a change calls for.
@@ -220,10 +220,10 @@ fn regroup(
       == (partition.is_retired(number) and not (old partition).is_retired(number))
   }
 
-  last_known = partition.last_number
+  highest_known = partition.highest
   splits = splitting.split_all(edit partition, links, loose_ends, new_links)
   spec between = partition
-  merges = merging.merge_all(edit partition, new_links, last_known)
+  merges = merging.merge_all(edit partition, new_links, highest_known)
   proof {
     prove every record: Slot {
       (old partition).has(record) == between.has(record)

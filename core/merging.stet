@@ -14,10 +14,10 @@ pub spec fn are_merges(
   merges: [Merge<Slot>],
   before: Partition,
   after: Partition,
-  last_known: Int,
+  highest_known: Int,
 ) -> Bool {
   (every merge in merges {
-    is_fair(merge, before, last_known) and is_made(merge, before, after)
+    is_fair(merge, before, highest_known) and is_made(merge, before, after)
   })
     and (every j in 0..merges.size {
       every i in 0..j { merges[i].cluster < merges[j].cluster }
@@ -36,18 +36,22 @@ pub spec fn is_absorbed(merges: [Merge<Slot>], cluster: Int) -> Bool {
 }
 
 // The merge lists whole clusters, and the one with the best right to its number survives.
-pub spec fn is_fair(merge: Merge<Slot>, before: Partition, last_known: Int) -> Bool {
+pub spec fn is_fair(merge: Merge<Slot>, before: Partition, highest_known: Int) -> Bool {
   before.members.has(merge.cluster)
     and merge.absorbed.size > 0
     and are_in_order(merge.absorbed)
     and every group in merge.absorbed {
       before.lists(group.cluster, group.records)
-        and prevails(before, merge.cluster, group.cluster, last_known)
+        and prevails(before, merge.cluster, group.cluster, highest_known)
     }
 }
 
-pub spec fn prevails(partition: Partition, a: Int, b: Int, last_known: Int) -> Bool {
-  if (a <= last_known) == (b <= last_known) { partition.outranks(a, b) } else { a <= last_known }
+pub spec fn prevails(partition: Partition, a: Int, b: Int, highest_known: Int) -> Bool {
+  if (a <= highest_known) == (b <= highest_known) {
+    partition.outranks(a, b)
+  } else {
+    a <= highest_known
+  }
 }
 
 // The survivor's records have stayed, and the others have joined them.
@@ -63,16 +67,16 @@ pub spec fn takes_part(merge: Merge<Slot>, cluster: Int) -> Bool {
   cluster == merge.cluster or any group in merge.absorbed { group.cluster == cluster }
 }
 
-// Merges the clusters of each pair of records. Numbers above `last_known` belong to parts that the
-// same change has split off, so the user hasn't seen them yet.
+// Merges the clusters of each pair of records. Numbers above `highest_known` belong to parts that
+// the same change has split off, so the user hasn't seen them yet.
 pub fn merge_all(
   edit partition: Partition,
   new_links: [(Slot, Slot)],
-  last_known: Int,
+  highest_known: Int,
 ) -> List<Merge<Slot>> {
   claim retires_for_good(old partition, partition) and partition.keeps_records(old partition)
-  claim are_merges(result, old partition, partition, last_known)
-  claim partition.last_number == old partition.last_number
+  claim are_merges(result, old partition, partition, highest_known)
+  claim partition.highest == old partition.highest
   claim every cluster: Int {
     partition.members.has(cluster)
       == ((old partition.members).has(cluster) and not is_absorbed(result, cluster))
@@ -117,22 +121,22 @@ pub fn merge_all(
 
     spec before = partition
     prove every cluster in clusters { partition.keeps_cluster(old partition, cluster) }
-    merged = merge_set(edit partition, clusters, last_known)
-    proof stays_fair(merged, before, old partition, last_known)
+    merged = merge_set(edit partition, clusters, highest_known)
+    proof stays_fair(merged, before, old partition, highest_known)
     merges.push(merged)
   }
 
-  proof sets_are_merged(sets, merges, old partition, partition, new_links, last_known)
+  proof sets_are_merged(sets, merges, old partition, partition, new_links, highest_known)
   merges.sort_by(merge => merge.cluster)
   merges
 }
 
 // Merges these clusters into one.
-fn merge_set(edit partition: Partition, clusters: [Int], last_known: Int) -> Merge<Slot> {
+fn merge_set(edit partition: Partition, clusters: [Int], highest_known: Int) -> Merge<Slot> {
   proved require is_mergeable(partition, clusters)
   claim retires_for_good(old partition, partition) and partition.keeps_records(old partition)
-  claim partition.last_number == old partition.last_number
-  claim is_fair(result, old partition, last_known)
+  claim partition.highest == old partition.highest
+  claim is_fair(result, old partition, highest_known)
   claim every cluster: Int { takes_part(result, cluster) == clusters.has(cluster) }
   claim every record: Slot {
     partition.number(record)
@@ -144,16 +148,16 @@ fn merge_set(edit partition: Partition, clusters: [Int], last_known: Int) -> Mer
   }
 
   // A record that moves to another cluster should take that cluster's number, and not retire it.
-  known = clusters.filter(cluster => cluster <= last_known)
+  known = clusters.filter(cluster => cluster <= highest_known)
   survivor = largest(partition, if known.is_empty() { clusters } else { known })
   prove every cluster in clusters {
-    cluster == survivor or prevails(partition, survivor, cluster, last_known)
+    cluster == survivor or prevails(partition, survivor, cluster, highest_known)
   }
 
   var absorbed = List<Group<Slot>>()
   for at, cluster in clusters {
     invariant retires_for_good(old partition, partition) and partition.keeps_records(old partition)
-    invariant partition.last_number == old partition.last_number and are_in_order(absorbed)
+    invariant partition.highest == old partition.highest and are_in_order(absorbed)
     invariant every group in absorbed { (old partition).lists(group.cluster, group.records) }
     invariant every group in absorbed {
       group.cluster != survivor and clusters[..at].has(group.cluster)

@@ -10,12 +10,13 @@ pub data Place { cluster: Int, serial: Int }
 pub type Partition {
   pub readonly places: List<Place?> = [],
   pub readonly members: Map<Int, Roster> = Map(),
-  pub readonly last_number: Int = 0,
+  // The highest cluster number that has ever been given out.
+  pub readonly highest: Int = 0,
   pub readonly last_serial: Int = 0,
 }
   // A number that's in use has been given out, so it's retired as soon as it falls out of use.
-  claim @last_number >= 0
-  claim every cluster, _ in @members { 1 <= cluster <= @last_number }
+  claim @highest >= 0
+  claim every cluster, _ in @members { 1 <= cluster <= @highest }
   // A record is always in a cluster that's in use, and that lists it.
   claim every record, place in @places {
     if place is some(at) {
@@ -157,9 +158,9 @@ pub spec fn Partition.has_put(
   @number(record) == number
     and @keeps_others(before, record)
     and if asked is some(cluster) {
-      number == cluster and before.members.has(number) and @last_number == before.last_number
+      number == cluster and before.members.has(number) and @highest == before.highest
     } else {
-      number == before.last_number + 1 and @last_number == number
+      number == before.highest + 1 and @highest == number
     }
 }
 
@@ -177,8 +178,8 @@ pub spec fn Partition.is_oldest_first(self, records: [Slot]) -> Bool {
 }
 
 // It has just the records that have numbers, and a record's position is its slot and its serial.
-pub spec fn Partition.is_numbered(self, numbers: [Int?], last_number: Int) -> Bool {
-  @last_number == last_number and every record: Slot {
+pub spec fn Partition.is_numbered(self, numbers: [Int?], highest: Int) -> Bool {
+  @highest == highest and every record: Slot {
     @number(record) == (if record < numbers.size { numbers[record] } else { none })
       and (not @has(record) or @serial(record) == record)
   }
@@ -186,13 +187,13 @@ pub spec fn Partition.is_numbered(self, numbers: [Int?], last_number: Int) -> Bo
 
 // Each number that had been retired still is.
 pub spec fn retires_for_good(before: Partition, after: Partition) -> Bool {
-  before.last_number <= after.last_number and every cluster, _ in after.members {
-    before.members.has(cluster) or cluster > before.last_number
+  before.highest <= after.highest and every cluster, _ in after.members {
+    before.members.has(cluster) or cluster > before.highest
   }
 }
 
 pub fn Partition.new() -> Partition {
-  claim result.last_number == 0
+  claim result.highest == 0
   claim every record: Slot { not result.has(record) }
 
   Partition {}
@@ -200,12 +201,12 @@ pub fn Partition.new() -> Partition {
 
 // Puts each record in the cluster with its number, and leaves out those that have none. A record's
 // position is both its slot and its serial.
-internal fn Partition.restore(numbers: [Int?], last_number: Int) -> Partition {
-  proved require last_number >= 0 and every number in numbers {
-    if number is some(cluster) { 1 <= cluster <= last_number }
+internal fn Partition.restore(numbers: [Int?], highest: Int) -> Partition {
+  proved require highest >= 0 and every number in numbers {
+    if number is some(cluster) { 1 <= cluster <= highest }
   }
 
-  claim result.is_numbered(numbers, last_number) and result.last_serial == numbers.size
+  claim result.is_numbered(numbers, highest) and result.last_serial == numbers.size
 
   var places = List<Place?>(), members = Map<Int, Roster>()
   for record, number in numbers {
@@ -220,7 +221,7 @@ internal fn Partition.restore(numbers: [Int?], last_number: Int) -> Partition {
     }
 
     invariant every cluster, roster in members {
-      1 <= cluster <= last_number
+      1 <= cluster <= highest
         and roster.records.size > 0
         and every done in roster.records { done < record and numbers[done] == cluster }
     }
@@ -229,7 +230,7 @@ internal fn Partition.restore(numbers: [Int?], last_number: Int) -> Partition {
     if number is some(cluster) { members.get_or_insert(cluster, Roster.new()).add(record) }
   }
 
-  Partition { places, members, last_number, last_serial: numbers.size }
+  Partition { places, members, highest, last_serial: numbers.size }
 }
 
 pub fn Partition.has(self, record: Slot) -> Bool { @places.get(record) is some(some(_)) }
@@ -255,7 +256,7 @@ pub fn Partition.serial_of(self, record: Slot) -> Int {
 }
 
 pub fn Partition.is_retired(self, cluster: Int) -> Bool {
-  1 <= cluster <= @last_number and not @members.has(cluster)
+  1 <= cluster <= @highest and not @members.has(cluster)
 }
 
 pub fn Partition.oldest_first(self, take records: List<Slot>) -> List<Slot> {
@@ -285,7 +286,7 @@ pub fn Partition.add(edit self, record: Slot, cluster: Int?) -> Int {
 
 // Removes a record, and retires its cluster if that leaves it empty.
 pub fn Partition.remove(edit self, record: Slot) {
-  claim not @has(record) and @keeps_others(old self, record) and @last_number == old @last_number
+  claim not @has(record) and @keeps_others(old self, record) and @highest == old @highest
   claim every cluster: Int {
     @size(cluster)
       == (old self).size(cluster) - if (old self).number(record) == cluster { 1 } else { 0 }
@@ -299,7 +300,7 @@ pub fn Partition.remove(edit self, record: Slot) {
 
 // Moves some of a cluster's records to a new cluster, and returns its number.
 pub fn Partition.split_off(edit self, records: [Slot]) -> Int {
-  claim result == old @last_number + 1 and @last_number == result
+  claim result == old @highest + 1 and @highest == result
   claim @keeps_records(old self)
   claim every record: Slot {
     @number(record) == if records.has(record) { result } else { (old self).number(record) }
@@ -328,7 +329,7 @@ pub fn Partition.split_off(edit self, records: [Slot]) -> Int {
 pub fn Partition.absorb(edit self, cluster: Int, into: Int) -> List<Slot> {
   require cluster != into
   claim (old self).lists(cluster, result)
-  claim @keeps_records(old self) and @last_number == old @last_number
+  claim @keeps_records(old self) and @highest == old @highest
   claim every record: Slot {
     @number(record)
       == if (old self).number(record) == cluster { into } else { (old self).number(record) }
@@ -336,7 +337,7 @@ pub fn Partition.absorb(edit self, cluster: Int, into: Int) -> List<Slot> {
 
   records = @oldest_first(@members[cluster].records.keys())
   for at, record in records {
-    invariant @keeps_records(old self) and @last_number == old @last_number
+    invariant @keeps_records(old self) and @highest == old @highest
     invariant every other: Slot {
       @number(other) == if records[..at].has(other) { into } else { (old self).number(other) }
     }
@@ -371,9 +372,9 @@ internal fn Partition.put(edit self, record: Slot, cluster: Int?, serial: Int) -
     if other != result { @size(other) == (old self).size(other) }
   }
 
-  number = cluster else @last_number + 1
+  number = cluster else @highest + 1
   if cluster is none {
-    @last_number = number
+    @highest = number
     @members[number] = Roster.new()
   }
 

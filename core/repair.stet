@@ -1,7 +1,7 @@
 // Why it's enough to look at the loose ends and the new links, and not regroup everything. None of
 // this runs.
 
-import ./fragments { are_fragments, are_whole, is_followed, is_listed }
+import ./fragments { are_whole, is_followed, is_listed }
 import ./grouping { are_real, component, is_grouped }
 import ./links { Disturbance, Links, records_at, share }
 import ./partition { Partition }

@@ -24,7 +24,7 @@ pub spec fn leads_through(
 ) -> Bool {
   is_overlap(between, before, after)
     and are_splits(splits, before, between)
-    and are_merges(merges, between, after, before.last_number)
+    and are_merges(merges, between, after, before.highest)
 }
 
 // It has the records that were there both before and after, at the same age. Two are in one of its
@@ -61,11 +61,11 @@ pub spec fn retires_real_clusters(changes: Changes<Slot>, before: Partition) -> 
 pub spec fn is_restored(
   changes: Changes<Slot>,
   numbers: [Int?],
-  last_number: Int,
+  highest: Int,
   after: Partition,
 ) -> Bool {
   any before: Partition {
-    before.is_numbered(numbers, last_number) and is_one_change(changes, before, after)
+    before.is_numbered(numbers, highest) and is_one_change(changes, before, after)
   }
 }
 
@@ -110,7 +110,7 @@ pub proof fn ignores_a_record(
   require is_all_but(start, before, record),
     is_all_but(end, after, record),
     end.keeps_records(start)
-  require start.last_number == before.last_number,
+  require start.highest == before.highest,
     start.has(record) == (before.has(record) and after.has(record))
   claim is_true_report(changes, before, after)
 
@@ -127,7 +127,7 @@ pub proof fn ignores_a_record(
 
     prove is_overlap(between, before, after)
     prove are_splits(changes.splits, before, between)
-    prove are_merges(changes.merges, between, after, before.last_number)
+    prove are_merges(changes.merges, between, after, before.highest)
   }
 }
 
@@ -210,17 +210,17 @@ proof fn returns_nowhere(
 pub proof fn restoring_can_be_followed(
   changes: Changes<Slot>,
   numbers: [Int?],
-  last_number: Int,
+  highest: Int,
   after: Partition,
   record: Slot,
 ) {
-  require is_restored(changes, numbers, last_number, after), record < numbers.size
+  require is_restored(changes, numbers, highest, after), record < numbers.size
 
   spec goal = changes.can_be_followed(record, numbers[record], after.number(record))
   claim goal
 
   prove every before: Partition {
-    if before.is_numbered(numbers, last_number) and is_one_change(changes, before, after) { goal }
+    if before.is_numbered(numbers, highest) and is_one_change(changes, before, after) { goal }
   } by {
     true_reports_can_be_followed(changes, before, after, record)
   }
@@ -229,13 +229,13 @@ pub proof fn restoring_can_be_followed(
 pub proof fn keeps_numbers_retired(
   changes: Changes<Slot>,
   numbers: [Int?],
-  last_number: Int,
+  highest: Int,
   after: Partition,
 ) {
-  require is_restored(changes, numbers, last_number, after)
+  require is_restored(changes, numbers, highest, after)
 
   spec goal = every number: Int {
-    if 1 <= number <= last_number and not numbers.has(some(number)) {
+    if 1 <= number <= highest and not numbers.has(some(number)) {
       after.is_retired(number) and not changes.retired.has(number)
     } else {
       after.is_retired(number) == changes.retired.has(number)
@@ -245,7 +245,7 @@ pub proof fn keeps_numbers_retired(
   claim goal
 
   prove every before: Partition {
-    if before.is_numbered(numbers, last_number) and is_one_change(changes, before, after) { goal }
+    if before.is_numbered(numbers, highest) and is_one_change(changes, before, after) { goal }
   } by {
     prove every number, roster in before.members { numbers.has(some(number)) } by {
       prove before.number(roster.records.key_at(0)) == number
@@ -257,10 +257,10 @@ pub proof fn keeps_numbers_retired(
 pub proof fn fitting_numbers_stay(
   changes: Changes<Slot>,
   numbers: [Int?],
-  last_number: Int,
+  highest: Int,
   after: Partition,
 ) {
-  require is_restored(changes, numbers, last_number, after)
+  require is_restored(changes, numbers, highest, after)
   require every record: Slot { after.has(record) == (record < numbers.size) }
   require every a in 0..numbers.size {
     numbers[a] is not none and every b in 0..numbers.size {
@@ -269,12 +269,12 @@ pub proof fn fitting_numbers_stay(
   }
 
   spec goal = changes.is_empty()
-    and after.last_number == last_number
+    and after.highest == highest
     and every record, number in numbers { after.number(record) == number }
   claim goal
 
   prove every before: Partition {
-    if before.is_numbered(numbers, last_number) and is_one_change(changes, before, after) { goal }
+    if before.is_numbered(numbers, highest) and is_one_change(changes, before, after) { goal }
   } by {
     prove every between: Partition {
       if leads_through(changes.splits, changes.merges, before, between, after) { goal }
@@ -300,7 +300,7 @@ proof fn same_clusters_stay(
     }
   }
 
-  claim changes.is_empty() and after.last_number == before.last_number
+  claim changes.is_empty() and after.highest == before.highest
   claim every record: Slot { after.number(record) == before.number(record) }
 
   prove every record: Slot { between.has(record) == before.has(record) }
@@ -335,5 +335,5 @@ proof fn same_clusters_stay(
 
   if changes.retired.size > 0 { prove changes.retired.has(changes.retired[0]) }
   prove changes.retired.size == 0
-  prove not after.is_retired(after.last_number) or before.is_retired(after.last_number)
+  prove not after.is_retired(after.highest) or before.is_retired(after.highest)
 }

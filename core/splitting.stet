@@ -61,7 +61,7 @@ pub spec fn is_split(split: Split<Slot>, before: Partition, after: Partition) ->
     and split.parts.size > 0
     and are_in_order(split.parts)
     and every part in split.parts {
-      part.cluster > before.last_number
+      part.cluster > before.highest
         and after.lists(part.cluster, part.records)
         and after.outranks(split.cluster, part.cluster)
         and every record in part.records { before.number(record) == split.cluster }
@@ -387,9 +387,9 @@ fn split(edit partition: Partition, cluster: Int, take parts: List<List<Slot>>) 
   var groups = List<Group<Slot>>()
   for at, records in take leaving {
     invariant retires_for_good(old partition, partition) and partition.keeps_records(old partition)
-    invariant groups.size == at and partition.last_number == old partition.last_number + at
+    invariant groups.size == at and partition.highest == old partition.highest + at
     invariant every i in 0..at {
-      groups[i].cluster == old partition.last_number + 1 + i and groups[i].records == all[i]
+      groups[i].cluster == old partition.highest + 1 + i and groups[i].records == all[i]
     }
 
     invariant every i in 0..at {

@@ -126,7 +126,7 @@ fn Pair.compare(self, identifier_count: Size) {
     expect not @retired.has(number)
   }
 
-  for number in 0..=@model.last_number + 1 {
+  for number in 0..=@model.highest + 1 {
     expect @real.is_retired(number) == @retired.has(number)
     if numbers.has(number) { continue }
     expect @real.members(number) is none and @real.size_of(number) is none

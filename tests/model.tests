@@ -7,7 +7,7 @@ import clusters { Changes, Group, Limit, Merge, Record, Refusal, Snapshot, Split
 pub data Model {
   limit: Limit,
   records: List<Record<Int, Int>> = [],
-  last_number: Int = 0,
+  highest: Int = 0,
   ignored: List<Int> = [],
 }
 
@@ -77,14 +77,14 @@ pub fn Model.stop_ignoring(edit self, identifier: Int) -> Changes<Int> {
 pub fn Model.save(self) -> Snapshot<Int, Int> {
   records =
     @records.map(record => Record { ..record, identifiers: Set.of(record.identifiers).keys() })
-  Snapshot { limit: @limit, highest: @last_number, records, ignored: @ignored }
+  Snapshot { limit: @limit, highest: @highest, records, ignored: @ignored }
 }
 
 pub fn Model.restore(snapshot: Snapshot<Int, Int>) -> (Model, Changes<Int>) {
   var model = Model {
     limit: snapshot.limit,
     records: snapshot.records,
-    last_number: snapshot.highest,
+    highest: snapshot.highest,
     ignored: Set.of(snapshot.ignored).keys(),
   }
 
@@ -172,6 +172,6 @@ fn Model.assign(edit self, keys: [Int], cluster: Int) {
 }
 
 fn Model.fresh_number(edit self) -> Int {
-  @last_number += 1
-  @last_number
+  @highest += 1
+  @highest
 }

@@ -41,69 +41,69 @@ proof fn Collection.clusters_have_chains(self, a: K, b: K) {
 
 proof fn Collection.is_reported(
   self,
-  made: Changes<K>,
-  changed: Changes<Slot>,
+  by_key: Changes<K>,
+  by_slot: Changes<Slot>,
   before: Collection<K, I>,
 ) {
-  require @has_keys(made, changed), @keeps_slots(before)
-  require is_true_report(changed, before.clustering.partition, @clustering.partition)
-  require reports.lists_retired(changed.retired, before.clustering.partition, @clustering.partition)
-  require retires_real_clusters(changed, before.clustering.partition)
-  claim @reports(made, before)
+  require @has_keys(by_key, by_slot), @keeps_slots(before)
+  require is_true_report(by_slot, before.clustering.partition, @clustering.partition)
+  require reports.lists_retired(by_slot.retired, before.clustering.partition, @clustering.partition)
+  require retires_real_clusters(by_slot, before.clustering.partition)
+  claim @reports(by_key, before)
 }
 
-proof fn Collection.follows_by_slot(self, made: Changes<K>, before: Collection<K, I>, key: K) {
-  require @reports(made, before)
+proof fn Collection.follows_by_slot(self, by_key: Changes<K>, before: Collection<K, I>, key: K) {
+  require @reports(by_key, before)
 
-  spec goal = made.can_be_followed(key, before.number(key), @number(key))
+  spec goal = by_key.can_be_followed(key, before.number(key), @number(key))
   claim goal
 
-  prove every changed: Changes<Slot> {
-    if @has_keys(made, changed)
-        and is_true_report(changed, before.clustering.partition, @clustering.partition) {
+  prove every by_slot: Changes<Slot> {
+    if @has_keys(by_key, by_slot)
+        and is_true_report(by_slot, before.clustering.partition, @clustering.partition) {
       goal
     }
   } by {
     if @keys.find(key) is some(record) {
       reports.true_reports_can_be_followed(
-        changed, before.clustering.partition, @clustering.partition, record,
+        by_slot, before.clustering.partition, @clustering.partition, record,
       )
-      @follows_by_key(made, changed, key, record, before.number(key), @number(key))
+      @follows_by_key(by_key, by_slot, key, record, before.number(key), @number(key))
     }
   }
 }
 
 proof fn Collection.follows_by_key(
   self,
-  made: Changes<K>,
-  changed: Changes<Slot>,
+  by_key: Changes<K>,
+  by_slot: Changes<Slot>,
   key: K,
   record: Slot,
   before: Int?,
   after: Int?,
 ) {
-  require @has_keys(made, changed), @keys.find(key) == record
-  require changed.can_be_followed(record, before, after)
-  claim made.can_be_followed(key, before, after)
+  require @has_keys(by_key, by_slot), @keys.find(key) == record
+  require by_slot.can_be_followed(record, before, after)
+  claim by_key.can_be_followed(key, before, after)
 
-  prove every at, split in made.splits {
+  prove every at, split in by_key.splits {
     every i, part in split.parts {
-      part.records.has(key) == changed.splits[at].parts[i].records.has(record)
+      part.records.has(key) == by_slot.splits[at].parts[i].records.has(record)
     }
   }
 
-  prove every at, merge in made.merges {
+  prove every at, merge in by_key.merges {
     every i, part in merge.absorbed {
-      part.records.has(key) == changed.merges[at].absorbed[i].records.has(record)
+      part.records.has(key) == by_slot.merges[at].absorbed[i].records.has(record)
     }
   }
 
-  prove made.splits_off(key) == changed.splits_off(record)
-  prove made.absorbs(key) == changed.absorbs(record)
+  prove by_key.splits_off(key) == by_slot.splits_off(record)
+  prove by_key.absorbs(key) == by_slot.absorbs(record)
 }
 
-proof fn Restored.is_reported(self, changed: Changes<Slot>, snapshot: Snapshot<K, I>) {
-  require @reports_by_slot(changed, snapshot)
+proof fn Restored.is_reported(self, by_slot: Changes<Slot>, snapshot: Snapshot<K, I>) {
+  require @reports_by_slot(by_slot, snapshot)
   claim @reports(snapshot)
   claim every number: Int {
     if snapshot.has_retired(number) {
@@ -116,7 +116,7 @@ proof fn Restored.is_reported(self, changed: Changes<Slot>, snapshot: Snapshot<K
   numbers = snapshot.records.map(record => record.cluster)
 
   reports.keeps_numbers_retired(
-    changed, numbers, snapshot.highest, @collection.clustering.partition,
+    by_slot, numbers, snapshot.highest, @collection.clustering.partition,
   )
 }
 
@@ -127,16 +127,16 @@ proof fn Restored.follows_by_slot(self, snapshot: Snapshot<K, I>, at: Size) {
   spec goal = @changes().can_be_followed(record.key, record.cluster, @collection.number(record.key))
   claim goal
 
-  prove every changed: Changes<Slot> {
-    if @reports_by_slot(changed, snapshot) { goal }
+  prove every by_slot: Changes<Slot> {
+    if @reports_by_slot(by_slot, snapshot) { goal }
   } by {
     numbers = snapshot.records.map(each => each.cluster)
     reports.restoring_can_be_followed(
-      changed, numbers, snapshot.highest, @collection.clustering.partition, at,
+      by_slot, numbers, snapshot.highest, @collection.clustering.partition, at,
     )
     @collection.follows_by_key(
       @changes(),
-      changed,
+      by_slot,
       record.key,
       at,
       record.cluster,
@@ -156,8 +156,8 @@ proof fn Restored.keeps_fitting_numbers(self, snapshot: Snapshot<K, I>) {
   spec goal = @changes().is_empty() and @collection.is_saved_as(snapshot)
   claim goal
 
-  prove every changed: Changes<Slot> {
-    if @reports_by_slot(changed, snapshot) { goal }
+  prove every by_slot: Changes<Slot> {
+    if @reports_by_slot(by_slot, snapshot) { goal }
   } by {
     numbers = snapshot.records.map(record => record.cluster)
     partition = @collection.clustering.partition
@@ -173,7 +173,7 @@ proof fn Restored.keeps_fitting_numbers(self, snapshot: Snapshot<K, I>) {
       prove @collection.has(@collection.keys.held(record))
     }
 
-    reports.fitting_numbers_stay(changed, numbers, snapshot.highest, partition)
+    reports.fitting_numbers_stay(by_slot, numbers, snapshot.highest, partition)
   }
 }
 

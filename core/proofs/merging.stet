@@ -119,22 +119,22 @@ proof fn roots_make_sets(
 }
 
 // Merges of other clusters don't affect which of these should survive.
-proof fn stays_fair(merge: Merge<Slot>, now: Partition, before: Partition, last_known: Int) {
-  require is_fair(merge, now, last_known), now.keeps_records(before)
+proof fn stays_fair(merge: Merge<Slot>, now: Partition, before: Partition, highest_known: Int) {
+  require is_fair(merge, now, highest_known), now.keeps_records(before)
   require every cluster: Int {
     if takes_part(merge, cluster) {
       before.members.has(cluster) and now.keeps_cluster(before, cluster)
     }
   }
 
-  claim is_fair(merge, before, last_known)
+  claim is_fair(merge, before, highest_known)
 
   prove takes_part(merge, merge.cluster)
 
   now.same_rank(before, merge.cluster)
   prove every group in merge.absorbed {
     before.lists(group.cluster, group.records)
-      and prevails(before, merge.cluster, group.cluster, last_known)
+      and prevails(before, merge.cluster, group.cluster, highest_known)
   } by {
     prove takes_part(merge, group.cluster)
     now.same_rank(before, group.cluster)
@@ -145,10 +145,10 @@ spec fn are_unsorted_merges(
   merges: [Merge<Slot>],
   before: Partition,
   after: Partition,
-  last_known: Int,
+  highest_known: Int,
 ) -> Bool {
   (every merge in merges {
-    is_fair(merge, before, last_known) and is_made(merge, before, after)
+    is_fair(merge, before, highest_known) and is_made(merge, before, after)
   })
     and merges.all_distinct(merge => merge.cluster)
     and (every record: Slot {
@@ -168,12 +168,12 @@ proof fn sets_are_merged(
   before: Partition,
   after: Partition,
   new_links: [(Slot, Slot)],
-  last_known: Int,
+  highest_known: Int,
 ) {
   require are_sets_of(sets, before, new_links),
     merges.size == sets.size,
     after.keeps_records(before)
-  require every merge in merges { is_fair(merge, before, last_known) }
+  require every merge in merges { is_fair(merge, before, highest_known) }
   require every i in 0..sets.size {
     every cluster: Int { takes_part(merges[i], cluster) == sets[i].has(cluster) }
   }
@@ -189,7 +189,7 @@ proof fn sets_are_merged(
       or any set in sets { has_record(set, before, record) }
   }
 
-  claim are_unsorted_merges(merges, before, after, last_known)
+  claim are_unsorted_merges(merges, before, after, highest_known)
   claim every pair in new_links { after.number(pair.0) == after.number(pair.1) }
   claim every a: Slot {
     every b: Slot {

@@ -147,9 +147,9 @@ proof fn losers_have_left(
   require are_losers(parts, before, split.cluster),
     after.keeps_records(before),
     retires_for_good(before, after)
-  require split.parts.size == parts.size, after.last_number == before.last_number + parts.size
+  require split.parts.size == parts.size, after.highest == before.highest + parts.size
   require every i in 0..parts.size {
-    split.parts[i].cluster == before.last_number + 1 + i and split.parts[i].records == parts[i]
+    split.parts[i].cluster == before.highest + 1 + i and split.parts[i].records == parts[i]
   }
 
   require every i in 0..parts.size {
@@ -180,8 +180,8 @@ proof fn losers_have_left(
     prove after.serial(parts[i][0]) == after.first_serial(split.parts[i].cluster)
   }
 
-  prove every number in before.last_number + 1..after.last_number + 1 {
-    split.parts[number - before.last_number - 1].cluster == number and after.members.has(number)
+  prove every number in before.highest + 1..after.highest + 1 {
+    split.parts[number - before.highest - 1].cluster == number and after.members.has(number)
   }
 
   prove every number, roster in before.members { after.members.has(number) } by {
@@ -652,7 +652,7 @@ proof fn one_more_split(
     after.number(record) == now.number(record)
       or (now.number(record) == split.cluster
         and after.number(record) is some(number)
-        and number > now.last_number
+        and number > now.highest
         and has_part(split, number))
   }
 
@@ -674,12 +674,12 @@ proof fn stays_split(
   require is_split(split, before, now),
     after.keeps_records(now),
     other != split.cluster,
-    other <= before.last_number
+    other <= before.highest
   require every record: Slot {
     after.number(record) == now.number(record)
       or (now.number(record) == other
         and after.number(record) is some(number)
-        and number > now.last_number)
+        and number > now.highest)
   }
 
   claim is_split(split, before, after)
