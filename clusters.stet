@@ -7,7 +7,7 @@ pub module
 part core/proofs/clusters
 
 import ./core/chains
-import ./core/changes
+import ./core/changes { no_cluster }
 import ./core/clustering { Clustering }
 import ./core/grouping { Path }
 import ./core/links { Links }
@@ -20,6 +20,9 @@ pub type Limit = links.Limit
 
 // The most that a snapshot's highest can be, if it's to be restored.
 pub const max_highest = snapshots.max_highest
+
+// Users are told that a change to no one record has 0 for its `cluster`.
+claim no_cluster == 0
 
 pub type Changes<K> = changes.Changes<K>
 pub type Split<K> = changes.Split<K>
@@ -274,7 +277,7 @@ pub fn Collection.remove(edit self, key: K) -> Changes<K> fails Problem {
 // carry it yet. If it's already ignored, nothing changes.
 pub fn Collection.ignore(edit self, identifier: I) -> Changes<K> {
   claim @is_ignored(identifier) and @keeps_all_but_ignoring(old self, identifier)
-  claim result.cluster == 0 and @reports(result, old self)
+  claim result.cluster == no_cluster and @reports(result, old self)
   claim if (old self).is_ignored(identifier) { result.is_empty() and identical(self, old self) }
 
   if @is_ignored(identifier) { return @no_changes() }
@@ -287,7 +290,7 @@ pub fn Collection.ignore(edit self, identifier: I) -> Changes<K> {
 // Lets an identifier link again, if it's within the limit. If it isn't ignored, nothing changes.
 pub fn Collection.stop_ignoring(edit self, identifier: I) -> Changes<K> {
   claim not @is_ignored(identifier) and @keeps_all_but_ignoring(old self, identifier)
-  claim result.cluster == 0 and @reports(result, old self)
+  claim result.cluster == no_cluster and @reports(result, old self)
   claim if not (old self).is_ignored(identifier) { result.is_empty() and identical(self, old self) }
 
   if not @is_ignored(identifier) { return @no_changes() }
@@ -601,7 +604,7 @@ spec fn Restored.reports_by_slot(self, by_slot: Changes<Slot>, snapshot: Snapsho
 }
 
 pub spec fn Restored.changes(self) -> Changes<K> {
-  Changes { cluster: 0, splits: @splits, merges: @merges, retired: @retired }
+  Changes { cluster: no_cluster, splits: @splits, merges: @merges, retired: @retired }
 }
 
 // A slot that's used both before and after is the same record's.
@@ -701,10 +704,10 @@ fn forget_unused<I: Key + Copy + Owned>(edit known: Slots<I>, links: Links, iden
 }
 
 fn Collection.no_changes(self) -> Changes<K> {
-  claim result.cluster == 0 and result.is_empty() and @reports(result, self)
+  claim result.cluster == no_cluster and result.is_empty() and @reports(result, self)
 
-  by_key = Changes<K> { cluster: 0 }
-  spec by_slot = Changes<Slot> { cluster: 0 }
+  by_key = Changes<K> { cluster: no_cluster }
+  spec by_slot = Changes<Slot> { cluster: no_cluster }
   proof reports.is_reported(
     by_slot, @clustering.partition, @clustering.partition, @clustering.partition,
   )

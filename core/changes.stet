@@ -1,5 +1,8 @@
 // What a change did to the clusters. K is the type of a record's key.
 
+// Numbers start at 1, so this is no cluster's.
+pub const no_cluster = 0
+
 // Some records, oldest first, and the number of the cluster that they made up.
 pub data Group<K> { cluster: Int, records: List<K> }
 
@@ -13,7 +16,7 @@ pub data Merge<K> { cluster: Int, absorbed: List<Group<K>> }
 // and an inserted one arrives after both, so neither is ever listed in them.
 pub data Changes<K> {
   // The cluster that the record is in now, or for a removal, the one that it was in. It's 0,
-  // which no cluster has, if the change was to ignore an identifier or to stop ignoring it.
+  // which is `no_cluster`, if the change was to ignore an identifier or to stop ignoring it.
   cluster: Int,
   splits: List<Split<K>> = [],
   merges: List<Merge<K>> = [],

@@ -1,6 +1,6 @@
 // Keeps the clusters in step with the links, for records and identifiers that are known by slot.
 
-import ./changes { Changes, Merge, Split }
+import ./changes { Changes, Merge, Split, no_cluster }
 import ./grouping { component, is_grouped }
 import ./leaders { are_leaders }
 import ./links { Limit, Links }
@@ -32,7 +32,7 @@ pub fn Clustering.new(limit: Limit) -> Clustering {
 }
 
 // Regroups records that had these numbers, as one change. A record's position is its slot, and
-// gives its age. No one record has changed, so the changes' `cluster` is 0.
+// gives its age. No one record has changed, so the changes' `cluster` is `no_cluster`.
 pub fn Clustering.restore(
   take links: Links,
   numbers: [Int?],
@@ -48,7 +48,8 @@ pub fn Clustering.restore(
     result.0.partition.serial(record) == if record < numbers.size { record } else { none }
   }
 
-  claim result.1.cluster == 0 and is_restored(result.1, numbers, highest, result.0.partition)
+  claim result.1.cluster == no_cluster
+    and is_restored(result.1, numbers, highest, result.0.partition)
 
   var partition = Partition.restore(numbers, highest)
   spec saved = partition
@@ -84,7 +85,7 @@ pub fn Clustering.restore(
   }
 
   add_unnumbered(edit partition, links, led_by)
-  changes = Changes { cluster: 0, splits, merges, retired: absorbed(merges).sorted() }
+  changes = Changes { cluster: no_cluster, splits, merges, retired: absorbed(merges).sorted() }
   proof reports.ignores_new_records(changes, saved, between, regrouped, partition)
   prove lists_retired(changes.retired, saved, partition)
   prove retires_real_clusters(changes, saved)
@@ -180,11 +181,11 @@ pub fn Clustering.remove(edit self, record: Slot) -> Changes<Slot> {
   changes
 }
 
-// No one record has changed, so the changes' `cluster` is 0.
+// No one record has changed, so the changes' `cluster` is `no_cluster`.
 pub fn Clustering.set_ignored(edit self, identifier: Slot, is_ignored: Bool) -> Changes<Slot> {
   claim @links.has_set_ignored(old @links, identifier, is_ignored)
   claim @partition.keeps_records(old @partition)
-  claim result.cluster == 0
+  claim result.cluster == no_cluster
   claim is_true_report(result, old @partition, @partition)
   claim lists_retired(result.retired, old @partition, @partition)
   claim retires_real_clusters(result, old @partition)
@@ -196,7 +197,7 @@ pub fn Clustering.set_ignored(edit self, identifier: Slot, is_ignored: Bool) -> 
   proof cause.leaves_it_repairable(@links, @partition, disturbance.loose_ends, disturbance.revived)
 
   (splits, merges) = regroup(edit @partition, @links, disturbance.loose_ends, disturbance.revived)
-  changes = Changes { cluster: 0, splits, merges, retired: absorbed(merges).sorted() }
+  changes = Changes { cluster: no_cluster, splits, merges, retired: absorbed(merges).sorted() }
   proof reports.ignores_a_record(changes, 0, old @partition, old @partition, @partition, @partition)
   changes
 }

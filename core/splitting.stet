@@ -2,7 +2,7 @@
 
 part proofs/splitting
 
-import ./changes { Group, Split, are_in_order }
+import ./changes { Group, Split, are_in_order, no_cluster }
 import ./disjoint_sets { DisjointSets }
 import ./fragments { are_disjoint, are_fragments, are_whole, is_listed }
 import ./grouping { are_real, component }

@@ -2,6 +2,7 @@
 
 import clusters { Changes, Collection, Limit, Record, Restored, Snapshot }
 import random
+import ./helpers { no_cluster }
 import ./model { Model }
 
 type Pair {
@@ -16,7 +17,7 @@ fn Pair.new(limit: Limit) -> Pair { Pair { real: Collection.new(limit), model: M
 
 fn changes_of(restored: Restored<Int, Int>) -> Changes<Int> {
   Changes {
-    cluster: 0,
+    cluster: no_cluster,
     splits: restored.splits,
     merges: restored.merges,
     retired: restored.retired,
@@ -45,7 +46,7 @@ fn Pair.restore(snapshot: Snapshot<Int, Int>) -> Pair {
 // Saves and restores the real collection. The model isn't told, so it stands for the original.
 fn Pair.restart(edit self) {
   restored = Collection.restore(@real.save())
-  expect changes_of(restored) == Changes<Int> { cluster: 0 }
+  expect changes_of(restored) == Changes<Int> { cluster: no_cluster }
   @real = restored.collection
 }
 

@@ -5,6 +5,9 @@ import clusters { Collection, Group, Limit, Merge, Record, Snapshot, Split }
 
 pub type Records = Collection<Text, Text>
 
+// The `cluster` of a change that's to no one record.
+pub const no_cluster = 0
+
 // Each line is a record's key and then its identifiers, as in "a x y". They're inserted in order.
 pub fn collection_of(limit: Limit, lines: [Str]) -> Records {
   var records = Records.new(limit)

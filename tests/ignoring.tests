@@ -1,13 +1,13 @@
 // Ignoring identifiers, in cases that are worked out by hand.
 
 import clusters { Changes, Collection, Link }
-import ./helpers { Records, collection_of, merge, split }
+import ./helpers { Records, collection_of, merge, no_cluster, split }
 
-const nothing = Changes<Text> { cluster: 0 }
+const nothing = Changes<Text> { cluster: no_cluster }
 
 test "an ignored identifier links nothing, and its records keep it" {
   var records = collection_of(5, ["a x", "b x y", "c y", "d x"])
-  expect records.ignore("x") == Changes { cluster: 0, splits: [split(1, ["2 a", "3 d"])] }
+  expect records.ignore("x") == Changes { cluster: no_cluster, splits: [split(1, ["2 a", "3 d"])] }
   expect records.members(1) == ["b", "c"]
   expect records.identifiers_of("a") == ["x"] and records.carriers("x") == ["a", "b", "d"]
   expect records.is_ignored("x") and not records.is_placeholder("x")
@@ -18,8 +18,8 @@ test "ceasing to ignore merges the parts, and ignoring again gives them new numb
   var records = collection_of(5, ["a x", "b x y", "c y", "d x"])
   _ = records.ignore("x")
   expect records.stop_ignoring("x")
-    == Changes { cluster: 0, merges: [merge(1, ["2 a", "3 d"])], retired: [2, 3] }
-  expect records.ignore("x") == Changes { cluster: 0, splits: [split(1, ["4 a", "5 d"])] }
+    == Changes { cluster: no_cluster, merges: [merge(1, ["2 a", "3 d"])], retired: [2, 3] }
+  expect records.ignore("x") == Changes { cluster: no_cluster, splits: [split(1, ["4 a", "5 d"])] }
 }
 
 test "another identifier holds a cluster together, and explains it" {
@@ -73,7 +73,7 @@ test "an ignored placeholder doesn't link when it comes back within the limit" {
   expect records.remove("c") == Changes<Text> { cluster: 3, retired: [3] }
   expect not records.is_placeholder("x")
   expect records.stop_ignoring("x")
-    == Changes { cluster: 0, merges: [merge(1, ["2 b"])], retired: [2] }
+    == Changes { cluster: no_cluster, merges: [merge(1, ["2 b"])], retired: [2] }
 }
 
 test "an identifier that's no longer ignored only links once it's within the limit" {

@@ -2,6 +2,7 @@
 // from scratch after each change, and shares no logic with the real one.
 
 import clusters { Changes, Group, Limit, Merge, Record, Refusal, Snapshot, Split }
+import ./helpers { no_cluster }
 
 // The records are oldest first.
 pub data Model {
@@ -44,14 +45,14 @@ pub fn Model.distances(self, start: Int) -> Map<Int, Int> {
 
 pub fn Model.insert(edit self, key: Int, identifiers: [Int]) -> Changes<Int> {
   @records.push(Record { key, identifiers })
-  changes = @regroup(0)
+  changes = @regroup(no_cluster)
   Changes { ..changes, cluster: @admit(key) }
 }
 
 pub fn Model.update(edit self, key: Int, identifiers: [Int]) -> Changes<Int> {
   at = @position(key)
   @records[at].identifiers = identifiers
-  changes = @regroup(0)
+  changes = @regroup(no_cluster)
   Changes { ..changes, cluster: @cluster_of(key) }
 }
 
@@ -66,12 +67,12 @@ pub fn Model.remove(edit self, key: Int) -> Changes<Int> {
 
 pub fn Model.ignore(edit self, identifier: Int) -> Changes<Int> {
   if not @ignored.has(identifier) { @ignored.push(identifier) }
-  @regroup(0)
+  @regroup(no_cluster)
 }
 
 pub fn Model.stop_ignoring(edit self, identifier: Int) -> Changes<Int> {
   @ignored.retain(other => other != identifier)
-  @regroup(0)
+  @regroup(no_cluster)
 }
 
 pub fn Model.save(self) -> Snapshot<Int, Int> {
@@ -88,7 +89,7 @@ pub fn Model.restore(snapshot: Snapshot<Int, Int>) -> (Model, Changes<Int>) {
     ignored: Set.of(snapshot.ignored).keys(),
   }
 
-  changes = model.regroup(0)
+  changes = model.regroup(no_cluster)
   for record in snapshot.records {
     if record.cluster is none { _ = model.admit(record.key) }
   }

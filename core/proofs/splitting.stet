@@ -276,7 +276,7 @@ spec fn piece_in(found: [List<Slot>], rest: Fragment, record: Slot) -> Fragment 
 }
 
 spec fn piece(broken: [Broken], partition: Partition, record: Slot) -> Fragment {
-  cluster = partition.number(record) else 0
+  cluster = partition.number(record) else no_cluster
   piece_in(fragments_of(broken, cluster), :rest_of(cluster), record)
 }
 
@@ -476,7 +476,7 @@ proof fn pieces_are_whole(
       }
     }
   } by {
-    cluster = partition.number(a) else 0
+    cluster = partition.number(a) else no_cluster
     found = fragments_of(broken, cluster)
     unfold is_searched(links, partition, loose_ends, cluster, found)
     prove are_together(found, a, b)
