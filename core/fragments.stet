@@ -51,7 +51,8 @@ pub spec fn is_followed(
   cluster: Int,
   identifier: Slot,
 ) -> Bool {
-  2 <= links.carrier_count(identifier) <= links.limit_of(identifier)
+  2 <= links.carrier_count(identifier) <= links.limit
+    and not links.ignored.has(identifier)
     and (partition.number(links.carriers[identifier].records.key_at(0)) == cluster
       or partition.number(links.carriers[identifier].records.key_at(1)) == cluster)
 }

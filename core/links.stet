@@ -1,6 +1,8 @@
 // Which records carry which identifiers, and which of those identifiers link them. It knows nothing
 // of clusters.
 
+part proofs/links
+
 import ./ordered_set { OrderedSet }
 import ./roster { Roster }
 import ./slots { Slot }
@@ -72,6 +74,11 @@ pub spec fn Links.connects(self, a: Slot, identifier: Slot, b: Slot) -> Bool {
     and not @ignored.has(identifier)
 }
 
+// Whether the identifier would link these records, if they were its carriers.
+pub spec fn Links.would_link(self, identifier: Slot, carriers: Set<Slot>) -> Bool {
+  carriers.size <= @limit and not @ignored.has(identifier)
+}
+
 // Whether this is true of every two records that are linked.
 pub spec fn Links.all(self, holds: fn(Slot, Slot) -> Bool) -> Bool {
   every a: Slot {
@@ -96,36 +103,30 @@ pub data Disturbance {
 // The disturbance covers all that a change did to the links, and each new link that it reports is
 // real. The change altered the identifiers of no record but this one.
 pub spec fn Disturbance.describes(self, before: Links, after: Links, record: Slot) -> Bool {
-  (every identifier: Slot {
-    @covers(
-      record,
-      records_at(before.carriers, identifier),
-      records_at(after.carriers, identifier),
-      before.limit_of(identifier),
-      after.limit_of(identifier),
-    )
-  }) and @is_real(after, record)
+  @is_real(after, record) and every identifier: Slot {
+    (was, now) = (records_at(before.carriers, identifier), records_at(after.carriers, identifier))
+    @covers(was, now, before.would_link(identifier, was), after.would_link(identifier, now))
+  }
 }
 
 // It covers what happened to one identifier, whose carriers went from `before` to `after`.
 pub spec fn Disturbance.covers(
   self,
-  record: Slot,
   before: Set<Slot>,
   after: Set<Slot>,
-  limit_before: Limit,
-  limit_after: Limit,
+  was_linking: Bool,
+  is_linking: Bool,
 ) -> Bool {
-  if before.size > limit_before {
-    after.size > limit_after or every other in after {
-      other == after.key_at(0) or @revived.has((after.key_at(0), other))
+  if not was_linking {
+    not is_linking or every record in after {
+      record == after.key_at(0) or @revived.has((after.key_at(0), record))
     }
-  } else if after.size > limit_after {
-    every other in before { @loose_ends.has(other) }
-  } else if before.has(record) and not after.has(record) {
-    after.size == 0 or (@loose_ends.has(record) and @loose_ends.has(after.key_at(0)))
-  } else if after.has(record) and not before.has(record) {
-    before.size == 0 or @new_neighbors.has(before.key_at(0))
+  } else if not is_linking {
+    every record in before { @loose_ends.has(record) }
+  } else if before.size > 0 and after.size > 0 {
+    (every record in before {
+      after.has(record) or (@loose_ends.has(record) and @loose_ends.has(after.key_at(0)))
+    }) and every record in after { before.has(record) or @new_neighbors.has(before.key_at(0)) }
   } else {
     true
   }
@@ -144,13 +145,6 @@ pub spec fn records_at(carriers: [Roster], identifier: Slot) -> Set<Slot> {
   if identifier < carriers.size { carriers[identifier].records } else { Set() }
 }
 
-// It has all that it had before.
-spec fn Disturbance.includes(self, before: Disturbance) -> Bool {
-  (every end in before.loose_ends { @loose_ends.has(end) })
-    and (every other in before.new_neighbors { @new_neighbors.has(other) })
-    and every pair in before.revived { @revived.has(pair) }
-}
-
 pub fn Links.new(limit: Limit) -> Links {
   Links { limit, carried: [], carriers: [], ignored: OrderedSet.new() }
 }
@@ -159,16 +153,9 @@ pub fn Links.is_placeholder(self, identifier: Slot) -> Bool {
   @carriers[identifier].records.size > @limit
 }
 
-// The most records that this identifier can be on and still link them.
-pub fn Links.limit_of(self, identifier: Slot) -> Limit { limit_for(@limit, @ignored, identifier) }
-
-fn limit_for(limit: Limit, ignored: OrderedSet, identifier: Slot) -> Limit {
-  if ignored.has(identifier) { 0 } else { limit }
-}
-
 // Whether an identifier links all of its carriers.
 pub fn Links.is_linking(self, identifier: Slot) -> Bool {
-  @carriers[identifier].records.size <= @limit_of(identifier)
+  not @is_placeholder(identifier) and not @ignored.has(identifier)
 }
 
 // Ignores an identifier or stops ignoring it, which disturbs its carriers as crossing the limit
@@ -195,103 +182,39 @@ pub fn Links.set_ignored(edit self, identifier: Slot, is_ignored: Bool) -> Distu
 }
 
 // Replaces a record's identifiers. A record that's new had none, and one that's removed gets none.
+// An ignored identifier links nothing before or after, so gaining or dropping it disturbs nothing.
 pub fn Links.set(edit self, record: Slot, take identifiers: Set<Slot>) -> Disturbance {
   claim @stores(old self, record, old identifiers)
   claim result.describes(old self, self, record)
   claim every pair in result.revived { pair.0 != record and pair.1 != record }
 
   @carried.grow_to(record + 1, Set())
+  had = replace(edit @carried[record], Set())
   var disturbance = Disturbance {}
-  spec carriers_before = @carriers
-  before = replace(edit @carried[record], Set())
 
-  for identifier in before {
-    invariant every other: Slot {
-      every key: Slot {
-        lists(@carriers, key, other)
-          == (lists(carriers_before, key, other)
-            and (other != record or identifiers.has(key) or _rest.has(key)))
-      }
-    }
-
-    invariant every key: Slot {
-      if before.has(key) and not identifiers.has(key) and not _rest.has(key) {
-        disturbance.covers(
-          record,
-          records_at(carriers_before, key),
-          records_at(@carriers, key),
-          (old self).limit_of(key),
-          (old self).limit_of(key),
-        )
-      } else {
-        identical(records_at(@carriers, key), records_at(carriers_before, key))
-      }
-    }
-
-    invariant every pair in disturbance.revived {
-      pair.0 != record and pair.1 != record and any key in before {
-        not identifiers.has(key)
-          and not _rest.has(key)
-          and lists(@carriers, key, pair.0)
-          and lists(@carriers, key, pair.1)
-          and @carriers[key].records.size <= (old self).limit_of(key)
-      }
-    }
+  for identifier in had {
+    invariant disturbance.describes_so_far(old self, @carriers, record, identifiers, each => {
+      had.has(each) and not identifiers.has(each) and not _rest.has(each)
+    })
 
     if identifiers.has(identifier) { continue }
     @carriers[identifier].remove(record)
-    limit = limit_for(@limit, @ignored, identifier)
-    disturbance.note_dropped(record, @carriers[identifier].records, limit)
+    if not @ignored.has(identifier) {
+      disturbance.note_dropped(record, @carriers[identifier].records, @limit)
+    }
   }
 
   for identifier in identifiers {
-    invariant every other: Slot {
-      every key: Slot {
-        lists(@carriers, key, other)
-          == if other == record {
-            identifiers.has(key) and (before.has(key) or not _rest.has(key))
-          } else {
-            lists(carriers_before, key, other)
-          }
-      }
-    }
+    invariant disturbance.describes_so_far(old self, @carriers, record, identifiers, each => {
+      had.has(each) != identifiers.has(each) and not _rest.has(each)
+    })
 
-    invariant every key: Slot {
-      if identifiers.has(key) and not before.has(key) and _rest.has(key) {
-        records_at(@carriers, key).size == records_at(carriers_before, key).size
-          and identical(records_at(@carriers, key), records_at(carriers_before, key))
-      } else {
-        disturbance.covers(
-          record,
-          records_at(carriers_before, key),
-          records_at(@carriers, key),
-          (old self).limit_of(key),
-          (old self).limit_of(key),
-        )
-      }
-    }
-
-    invariant every pair in disturbance.revived {
-      pair.0 != record and pair.1 != record and any key in before {
-        not identifiers.has(key)
-          and lists(@carriers, key, pair.0)
-          and lists(@carriers, key, pair.1)
-          and @carriers[key].records.size <= (old self).limit_of(key)
-      }
-    }
-
-    invariant every other in disturbance.new_neighbors {
-      other != record and any key in identifiers {
-        not _rest.has(key)
-          and lists(@carriers, key, other)
-          and @carriers[key].records.size <= (old self).limit_of(key)
-      }
-    }
-
-    if before.has(identifier) { continue }
+    if had.has(identifier) { continue }
     @carriers.grow_to(identifier + 1, Roster.new())
-    limit = limit_for(@limit, @ignored, identifier)
-    disturbance.note_gained(@carriers[identifier].records, limit)
+    if not @ignored.has(identifier) {
+      disturbance.note_gained(@carriers[identifier].records, @limit)
+    }
+
     @carriers[identifier].add(record)
   }
 

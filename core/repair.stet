@@ -361,15 +361,14 @@ proof fn Cause.ties_a_link<T: Exact>(
   (before, after) =
     (records_at(@before.carriers, identifier), records_at(links.carriers, identifier))
   prove @disturbance.covers(
-    @record,
     before,
     after,
-    @before.limit_of(identifier),
-    links.limit_of(identifier),
+    @before.would_link(identifier, before),
+    links.would_link(identifier, after),
   )
   prove after.has(a) and after.has(b)
   @links_its_neighbors(links, partition)
-  if before.size > @before.limit_of(identifier) {
+  if not @before.would_link(identifier, before) {
     prove every other in after {
       other == after.key_at(0)
         or (new_links.has((after.key_at(0), other))
@@ -408,14 +407,13 @@ proof fn Cause.leaves_an_end(
   (before, after) =
     (records_at(@before.carriers, identifier), records_at(links.carriers, identifier))
   prove @disturbance.covers(
-    @record,
     before,
     after,
-    @before.limit_of(identifier),
-    links.limit_of(identifier),
+    @before.would_link(identifier, before),
+    links.would_link(identifier, after),
   )
   prove before.has(a) and before.has(b)
-  if after.size <= links.limit_of(identifier) {
+  if links.would_link(identifier, after) {
     end = after.key_at(0)
     @keeps_inner(links, partition, end, identifier, b)
   }
