@@ -15,8 +15,8 @@ import ./slots { Slot }
 // A fragment that a search found is known by its first record.
 type Fragment = detached(Slot) | rest_of(Int)
 
-// A cluster, and the fragments that have come off it.
-type Broken = (Int, List<List<Slot>>)
+// A way to divide a cluster: into these parts, and the rest of it. With no parts, it stays whole.
+type Division { cluster: Int, parts: List<List<Slot>> }
 
 // These splits, and no others, took the records of `after` from where they were in `before`.
 pub spec fn are_splits(splits: [Split<Slot>], before: Partition, after: Partition) -> Bool {
@@ -79,47 +79,17 @@ internal fn split_all(
 ) -> List<Split<Slot>> {
   proved require is_repairable(links, partition, loose_ends, new_links)
   claim retires_for_good(old partition, partition) and partition.keeps_records(old partition)
-  claim are_splits(result, old partition, partition)
-  claim every number: Int {
-    partition.is_retired(number) == (old partition).is_retired(number)
-  }
+  claim is_split_into_components(result, links, old partition, partition)
 
-  // Two records stay together exactly when they're still connected.
-  claim every a: Slot {
-    every b: Slot {
-      if partition.has(a) and partition.has(b) {
-        (partition.number(a) == partition.number(b))
-          == ((old partition).number(a) == (old partition).number(b)
-            and component(links, a) == component(links, b))
-      }
-    }
-  }
-
-  broken = broken_clusters(partition, links, loose_ends)
-  var joined = join_fragments(partition, broken, new_links)
-  proof roots_are_components(joined, broken, links, partition, loose_ends, new_links)
-
+  var divisions = broken_clusters(partition, links, loose_ends)
+  var joined = join_fragments(partition, divisions, new_links)
+  spec broken = divisions
   spec known = joined
-  var splits = List<Split<Slot>>()
-  for at, (cluster, found) in broken {
-    invariant every fragment: Fragment { joined.root(fragment) == known.root(fragment) }
-    invariant is_split_but_for(broken[at..], splits, links, old partition, partition)
+  proof roots_are_components(known, broken, links, partition, loose_ends, new_links)
 
-    spec before = partition
-    spec earlier = splits
-    parts = parts_of(edit joined, :rest_of(cluster), found)
-    proof parts_are_components(parts, broken, at, known, earlier, links, old partition, partition)
-    if parts.is_empty() {
-      proof one_is_whole(broken[at..], splits, links, old partition, partition)
-      continue
-    }
-
-    made = split(edit partition, cluster, parts)
-    proof one_more_split(made, broken[at..], earlier, links, old partition, before, partition)
-    splits.push(made)
-  }
-
-  splits
+  put_together(edit divisions, edit joined)
+  proof parts_are_components(divisions, broken, known, links, partition)
+  split_each(edit partition, links, divisions)
 }
 
 // Splits each cluster whose records don't all have the same leader. It reads every record.
@@ -136,33 +106,42 @@ internal fn split_by_leader(
   claim partition.last_serial == old partition.last_serial
   claim is_split_into_components(result, links, old partition, partition)
 
-  broken = partition.members.keys()
+  divisions = partition.members.keys()
     .sorted()
-    .map(cluster => { (cluster, strays(partition, cluster, led_by)) })
+    .map(cluster => Division { cluster, parts: strays(partition, cluster, led_by) })
 
-  prove is_rising(broken)
-  prove every entry in broken {
-    partition.members.has(entry.0)
-      and are_parts(entry.1, partition, entry.0)
-      and are_components(entry.1, links, partition, entry.0)
-  }
+  prove is_rising(divisions)
+  prove every division in divisions { divides_into_components(division, links, partition) }
+  prove every cluster, _ in partition.members { is_pending(divisions, cluster) }
+  split_each(edit partition, links, divisions)
+}
 
-  prove every cluster, _ in partition.members { is_pending(broken, cluster) }
+// Carries out the divisions, in order.
+fn split_each(
+  edit partition: Partition,
+  links: Links,
+  take divisions: List<Division>,
+) -> List<Split<Slot>> {
+  proved require are_by_component(divisions, links, partition)
+  claim retires_for_good(old partition, partition) and partition.keeps_records(old partition)
+  claim partition.last_serial == old partition.last_serial
+  claim is_split_into_components(result, links, old partition, partition)
 
+  spec all = divisions
   var splits = List<Split<Slot>>()
-  for at, (cluster, parts) in broken {
-    invariant is_split_but_for(broken[at..], splits, links, old partition, partition)
+  for at, division in take divisions {
+    invariant is_split_but_for(all[at..], splits, links, old partition, partition)
 
     spec before = partition
     spec earlier = splits
-    prove broken[at..][0] == broken[at] and is_pending(broken[at..], cluster)
-    if parts.is_empty() {
-      proof one_is_whole(broken[at..], splits, links, old partition, partition)
+    prove all[at..][0] == all[at] and is_pending(all[at..], division.cluster)
+    if division.parts.is_empty() {
+      proof one_is_whole(all[at..], splits, links, old partition, partition)
       continue
     }
 
-    made = split(edit partition, cluster, parts)
-    proof one_more_split(made, broken[at..], earlier, links, old partition, before, partition)
+    made = split(edit partition, division.cluster, take division.parts)
+    proof one_more_split(made, all[at..], earlier, links, old partition, before, partition)
     splits.push(made)
   }
 
@@ -209,16 +188,17 @@ fn strays(partition: Partition, cluster: Int, led_by: [Slot]) -> List<List<Slot>
   listed
 }
 
-// Returns the clusters that fragments have come off, in order of their numbers.
-fn broken_clusters(partition: Partition, links: Links, loose_ends: [Slot]) -> List<Broken> {
+// Divides each cluster that has come apart into its fragments. They're in order of their numbers.
+fn broken_clusters(partition: Partition, links: Links, loose_ends: [Slot]) -> List<Division> {
   claim are_broken(result, links, partition, loose_ends)
 
-  var broken = List<Broken>()
+  var broken = List<Division>()
   by_cluster = ends_by_cluster(partition, loose_ends)
   for cluster, ends in by_cluster {
-    invariant broken.all_distinct(entry => entry.0)
-    invariant every entry in broken {
-      not _rest.has(entry.0) and is_searched(links, partition, loose_ends, entry.0, entry.1)
+    invariant broken.all_distinct(division => division.cluster)
+    invariant every division in broken {
+      not _rest.has(division.cluster)
+        and is_searched(links, partition, loose_ends, division.cluster, division.parts)
     }
 
     invariant every other, _ in by_cluster {
@@ -230,11 +210,11 @@ fn broken_clusters(partition: Partition, links: Links, loose_ends: [Slot]) -> Li
     found = fragments.detached(links, partition, cluster, ends)
     prove is_searched(links, partition, loose_ends, cluster, found)
 
-    if not found.is_empty() { broken.push((cluster, found)) }
+    if not found.is_empty() { broken.push(Division { cluster, parts: found }) }
   }
 
   spec unsorted = broken
-  broken.sort_by(((cluster, _)) => cluster)
+  broken.sort_by(division => division.cluster)
   proof sorting_keeps_broken(broken, unsorted, by_cluster, links, partition, loose_ends)
   broken
 }
@@ -254,11 +234,11 @@ fn ends_by_cluster(partition: Partition, loose_ends: [Slot]) -> Map<Int, List<Sl
 
 fn join_fragments(
   partition: Partition,
-  broken: [Broken],
+  broken: [Division],
   new_links: [(Slot, Slot)],
 ) -> DisjointSets<Fragment> {
   proved require is_rising(broken)
-    and every entry in broken { are_parts(entry.1, partition, entry.0) }
+    and every division in broken { are_parts(division.parts, partition, division.cluster) }
   claim every pair in new_links {
     root(result, broken, partition, pair.0) == root(result, broken, partition, pair.1)
   }
@@ -294,9 +274,9 @@ fn join_fragments(
 }
 
 // Returns the fragment of each record that's in one.
-fn index_of(broken: [Broken]) -> Map<Slot, Fragment> {
-  claim every entry in broken {
-    every fragment in entry.1 {
+fn index_of(broken: [Division]) -> Map<Slot, Fragment> {
+  claim every division in broken {
+    every fragment in division.parts {
       every record in fragment { result.has(record) }
     }
   }
@@ -304,9 +284,9 @@ fn index_of(broken: [Broken]) -> Map<Slot, Fragment> {
   claim every record, known in result { is_known_as(broken, record, known) }
 
   var detached = Map<Slot, Fragment>()
-  for (_, found) in broken {
-    for j, fragment in found {
-      invariant every done in found[..j] {
+  for division in broken {
+    for j, fragment in division.parts {
+      invariant every done in division.parts[..j] {
         every record in done { detached.has(record) }
       }
 
@@ -321,6 +301,25 @@ fn index_of(broken: [Broken]) -> Map<Slot, Fragment> {
   }
 
   detached
+}
+
+// Each part is a fragment at first. Afterward, the fragments that have been joined are one part.
+fn put_together(edit divisions: List<Division>, edit joined: DisjointSets<Fragment>) {
+  proved require every division in divisions { are_disjoint(division.parts) }
+  claim divisions.size == old divisions.size and every at, division in divisions {
+    is_put_together(division, (old divisions)[at], old joined)
+  }
+
+  for at, edit division in divisions {
+    invariant every fragment: Fragment { joined.root(fragment) == (old joined).root(fragment) }
+    invariant every i in 0..at {
+      is_put_together(divisions[i], (old divisions)[i], old joined)
+    }
+
+    invariant every i in at..divisions.size { divisions[i] == (old divisions)[i] }
+
+    division.parts = parts_of(edit joined, :rest_of(division.cluster), division.parts)
+  }
 }
 
 // Puts together the fragments that have been joined, and leaves out those joined to the rest.

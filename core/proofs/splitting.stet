@@ -189,14 +189,14 @@ proof fn losers_have_left(
   }
 }
 
-spec fn is_rising(broken: [Broken]) -> Bool {
-  every j in 0..broken.size {
-    every i in 0..j { broken[i].0 < broken[j].0 }
+spec fn is_rising(divisions: [Division]) -> Bool {
+  every j in 0..divisions.size {
+    every i in 0..j { divisions[i].cluster < divisions[j].cluster }
   }
 }
 
-spec fn is_pending(broken: [Broken], cluster: Int) -> Bool {
-  any entry in broken { entry.0 == cluster }
+spec fn is_pending(divisions: [Division], cluster: Int) -> Bool {
+  any division in divisions { division.cluster == cluster }
 }
 
 spec fn are_by_cluster(
@@ -229,32 +229,36 @@ spec fn is_searched(
 }
 
 spec fn are_broken(
-  broken: [Broken],
+  broken: [Division],
   links: Links,
   partition: Partition,
   loose_ends: [Slot],
 ) -> Bool {
   is_rising(broken)
-    and (every entry in broken { are_parts(entry.1, partition, entry.0) })
+    and (every division in broken { are_parts(division.parts, partition, division.cluster) })
     and every cluster: Int {
       is_searched(links, partition, loose_ends, cluster, fragments_of(broken, cluster))
     }
 }
 
-spec fn fragments_of(broken: [Broken], cluster: Int) -> [List<Slot>] {
+spec fn fragments_of(broken: [Division], cluster: Int) -> [List<Slot>] {
   opaque
 
   claim if is_pending(broken, cluster) {
-    any entry in broken { entry.0 == cluster and entry.1 == result }
+    any division in broken { division.cluster == cluster and division.parts == result }
   } else {
     result == []
   }
 
   claim if is_rising(broken) {
-    every entry in broken { entry.0 != cluster or entry.1 == result }
+    every division in broken { division.cluster != cluster or division.parts == result }
   }
 
-  if broken.find_where(entry => entry.0 == cluster) is some(at) { broken[at].1 } else { [] }
+  if broken.find_where(division => division.cluster == cluster) is some(at) {
+    broken[at].parts
+  } else {
+    []
+  }
 }
 
 // The fragment that has a record, or else the rest of its cluster.
@@ -275,27 +279,27 @@ spec fn piece_in(found: [List<Slot>], rest: Fragment, record: Slot) -> Fragment 
   }
 }
 
-spec fn piece(broken: [Broken], partition: Partition, record: Slot) -> Fragment {
+spec fn piece(broken: [Division], partition: Partition, record: Slot) -> Fragment {
   cluster = partition.number(record) else no_cluster
   piece_in(fragments_of(broken, cluster), :rest_of(cluster), record)
 }
 
 spec fn root(
   joined: DisjointSets<Fragment>,
-  broken: [Broken],
+  broken: [Division],
   partition: Partition,
   record: Slot,
 ) -> Fragment {
   joined.root(piece(broken, partition, record))
 }
 
-spec fn is_known_as(broken: [Broken], record: Slot, known: Fragment) -> Bool {
-  any entry in broken {
-    any fragment in entry.1 { fragment.has(record) and known == :detached(fragment[0]) }
+spec fn is_known_as(broken: [Division], record: Slot, known: Fragment) -> Bool {
+  any division in broken {
+    any fragment in division.parts { fragment.has(record) and known == :detached(fragment[0]) }
   }
 }
 
-spec fn are_pieces_connected(broken: [Broken], links: Links, partition: Partition) -> Bool {
+spec fn are_pieces_connected(broken: [Division], links: Links, partition: Partition) -> Bool {
   every a: Slot {
     every b: Slot {
       if partition.has(a)
@@ -309,7 +313,7 @@ spec fn are_pieces_connected(broken: [Broken], links: Links, partition: Partitio
 
 spec fn joins_connected(
   joined: DisjointSets<Fragment>,
-  broken: [Broken],
+  broken: [Division],
   links: Links,
   partition: Partition,
 ) -> Bool {
@@ -326,7 +330,7 @@ spec fn joins_connected(
 
 spec fn joins_components(
   joined: DisjointSets<Fragment>,
-  broken: [Broken],
+  broken: [Division],
   links: Links,
   partition: Partition,
 ) -> Bool {
@@ -360,7 +364,7 @@ spec fn are_by_root(
 
 // Each cluster but those that are pending has been split into its components.
 spec fn is_split_but_for(
-  pending: [Broken],
+  pending: [Division],
   splits: [Split<Slot>],
   links: Links,
   before: Partition,
@@ -369,7 +373,7 @@ spec fn is_split_but_for(
   are_splits(splits, before, now)
     and (every number: Int { now.is_retired(number) == before.is_retired(number) })
     and (every split in splits {
-      every entry in pending { split.cluster < entry.0 }
+      every division in pending { split.cluster < division.cluster }
     })
     and (every record: Slot {
       if before.number(record) is some(cluster) and is_pending(pending, cluster) {
@@ -388,19 +392,22 @@ spec fn is_split_but_for(
 }
 
 proof fn sorting_keeps_broken(
-  broken: [Broken],
-  unsorted: [Broken],
+  broken: [Division],
+  unsorted: [Division],
   by_cluster: Map<Int, List<Slot>>,
   links: Links,
   partition: Partition,
   loose_ends: [Slot],
 ) {
-  require is_permutation(broken, unsorted), unsorted.all_distinct(entry => entry.0)
+  require is_permutation(broken, unsorted), unsorted.all_distinct(division => division.cluster)
   require every j in 0..broken.size {
-    every i in 0..j { broken[i].0 <= broken[j].0 }
+    every i in 0..j { broken[i].cluster <= broken[j].cluster }
   }
 
-  require every entry in unsorted { is_searched(links, partition, loose_ends, entry.0, entry.1) }
+  require every division in unsorted {
+    is_searched(links, partition, loose_ends, division.cluster, division.parts)
+  }
+
   require every end in loose_ends {
     if partition.number(end) is some(cluster) { by_cluster.has(cluster) }
   }
@@ -412,10 +419,11 @@ proof fn sorting_keeps_broken(
   claim are_broken(broken, links, partition, loose_ends)
 }
 
-proof fn index_has_pieces(detached: Map<Slot, Fragment>, broken: [Broken], partition: Partition) {
-  require is_rising(broken), every entry in broken { are_parts(entry.1, partition, entry.0) }
-  require every entry in broken {
-    every fragment in entry.1 {
+proof fn index_has_pieces(detached: Map<Slot, Fragment>, broken: [Division], partition: Partition) {
+  require is_rising(broken),
+    every division in broken { are_parts(division.parts, partition, division.cluster) }
+  require every division in broken {
+    every fragment in division.parts {
       every record in fragment { detached.has(record) }
     }
   }
@@ -434,7 +442,7 @@ proof fn index_has_pieces(detached: Map<Slot, Fragment>, broken: [Broken], parti
 
 // Each piece is connected, and no link that a search would follow leaves one.
 proof fn pieces_are_whole(
-  broken: [Broken],
+  broken: [Division],
   links: Links,
   partition: Partition,
   loose_ends: [Slot],
@@ -485,7 +493,7 @@ proof fn pieces_are_whole(
 
 proof fn roots_are_components(
   joined: DisjointSets<Fragment>,
-  broken: [Broken],
+  broken: [Division],
   links: Links,
   partition: Partition,
   loose_ends: [Slot],
@@ -563,42 +571,68 @@ spec fn are_components(
   }
 }
 
-proof fn parts_are_components(
-  parts: [List<Slot>],
-  broken: [Broken],
-  at: Int,
-  joined: DisjointSets<Fragment>,
-  splits: [Split<Slot>],
-  links: Links,
-  before: Partition,
-  now: Partition,
-) {
-  require 0 <= at < broken.size, is_rising(broken), are_parts(broken[at].1, before, broken[at].0)
-  require joins_components(joined, broken, links, before),
-    are_by_root(parts, joined, :rest_of(broken[at].0), broken[at].1)
-  require is_split_but_for(broken[at..], splits, links, before, now)
-  claim parts.size == 0 or before.members.has(broken[at].0)
-  claim are_parts(parts, now, broken[at].0) and are_components(parts, links, before, broken[at].0)
+spec fn divides_into_components(division: Division, links: Links, partition: Partition) -> Bool {
+  are_parts(division.parts, partition, division.cluster)
+    and are_components(division.parts, links, partition, division.cluster)
+}
 
-  prove broken[at..][0] == broken[at] and is_pending(broken[at..], broken[at].0)
-  prove every record: Slot {
-    if before.number(record) == broken[at].0 {
-      piece(broken, before, record) == piece_in(broken[at].1, :rest_of(broken[at].0), record)
+// Each of these clusters is divided into its components, and each of the others is connected.
+spec fn are_by_component(divisions: [Division], links: Links, partition: Partition) -> Bool {
+  is_rising(divisions)
+    and (every division in divisions { divides_into_components(division, links, partition) })
+    and is_split_but_for(divisions, [], links, partition, partition)
+}
+
+spec fn is_put_together(
+  division: Division,
+  fragments: Division,
+  joined: DisjointSets<Fragment>,
+) -> Bool {
+  division.cluster == fragments.cluster
+    and are_by_root(division.parts, joined, :rest_of(division.cluster), fragments.parts)
+}
+
+proof fn parts_are_components(
+  divisions: [Division],
+  broken: [Division],
+  joined: DisjointSets<Fragment>,
+  links: Links,
+  partition: Partition,
+) {
+  require is_rising(broken),
+    every division in broken { are_parts(division.parts, partition, division.cluster) }
+  require joins_components(joined, broken, links, partition)
+  require is_split_but_for(broken, [], links, partition, partition)
+  require divisions.size == broken.size,
+    every at, division in divisions { is_put_together(division, broken[at], joined) }
+  claim are_by_component(divisions, links, partition)
+
+  prove every cluster: Int {
+    is_pending(divisions, cluster) == is_pending(broken, cluster)
+  }
+
+  prove every at, division in divisions { divides_into_components(division, links, partition) } by {
+    prove every record: Slot {
+      if partition.number(record) == division.cluster {
+        piece(broken, partition, record)
+          == piece_in(broken[at].parts, :rest_of(division.cluster), record)
+      }
     }
   }
 }
 
-proof fn one_less_is_pending(pending: [Broken]) {
+proof fn one_less_is_pending(pending: [Division]) {
   require pending.size > 0, is_rising(pending)
   claim every cluster: Int {
-    is_pending(pending[1..], cluster) == (is_pending(pending, cluster) and cluster != pending[0].0)
+    is_pending(pending[1..], cluster)
+      == (is_pending(pending, cluster) and cluster != pending[0].cluster)
   }
 
-  claim is_pending(pending, pending[0].0)
+  claim is_pending(pending, pending[0].cluster)
 }
 
 proof fn one_is_whole(
-  pending: [Broken],
+  pending: [Division],
   splits: [Split<Slot>],
   links: Links,
   before: Partition,
@@ -607,13 +641,13 @@ proof fn one_is_whole(
   require pending.size > 0,
     is_rising(pending),
     is_split_but_for(pending, splits, links, before, now)
-  require are_components([], links, before, pending[0].0)
+  require are_components([], links, before, pending[0].cluster)
   claim is_split_but_for(pending[1..], splits, links, before, now)
 }
 
 proof fn one_more_split(
   split: Split<Slot>,
-  pending: [Broken],
+  pending: [Division],
   splits: [Split<Slot>],
   links: Links,
   before: Partition,
@@ -628,7 +662,9 @@ proof fn one_more_split(
     retires_for_good(now, after),
     after.keeps_records(now)
   require before.members.has(split.cluster)
-  require split.cluster == pending[0].0, is_split(split, now, after), moves_only(split, now, after)
+  require split.cluster == pending[0].cluster,
+    is_split(split, now, after),
+    moves_only(split, now, after)
   require every a: Slot {
     every b: Slot {
       if before.number(a) == split.cluster and before.number(b) == split.cluster {
