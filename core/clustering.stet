@@ -1,15 +1,17 @@
 // Keeps the clusters in step with the links, for records and identifiers that are known by slot.
+//
+// Each change alters the links, and then has `regroup` split and merge the clusters. A removed
+// record leaves its cluster before that, and an inserted one joins its cluster afterward. Restoring
+// has no earlier links to go by, so it finds its splits and merges from scratch.
 
 import ./changes { Changes, Merge, Split, no_cluster }
 import ./grouping { component, is_grouped }
 import ./leaders { are_leaders }
-import ./links { Limit, Links }
+import ./links { Disturbance, Limit, Links }
 import ./merging { is_absorbed }
 import ./partition { Partition, retires_for_good }
 import ./repair { Cause, is_repairable }
-import ./reports {
-  is_restored, is_true_report, leads_through, lists_retired, retires_real_clusters,
-}
+import ./reports { is_one_change, is_restored }
 import ./slots { Slot }
 import ./splitting
 
@@ -32,7 +34,7 @@ pub fn Clustering.new(limit: Limit) -> Clustering {
 }
 
 // Regroups records that had these numbers, as one change. A record's position is its slot, and
-// gives its age. No one record has changed, so the changes' `cluster` is `no_cluster`.
+// gives its age.
 pub fn Clustering.restore(
   take links: Links,
   numbers: [Int?],
@@ -57,7 +59,7 @@ pub fn Clustering.restore(
   splits = splitting.split_by_leader(edit partition, links, led_by)
   spec between = partition
   pairs = to_leaders(partition, led_by)
-  merges = merging.merge_all(edit partition, pairs, highest)
+  changes = report(splits, merging.merge_all(edit partition, pairs, highest))
   spec regrouped = partition
   proof {
     prove every record: Slot {
@@ -72,23 +74,12 @@ pub fn Clustering.restore(
 
     // The splits left each cluster connected, and the merges put each record with its leader.
     prove is_grouped(links, partition)
-    prove leads_through(splits, merges, saved, between, partition)
-    prove every merge in merges {
-      every part in merge.absorbed { between.members.has(part.cluster) }
-    } by {
-      prove between.number(part.records[0]) == part.cluster
-    }
-
-    prove every number: Int {
-      is_absorbed(merges, number) == (partition.is_retired(number) and not saved.is_retired(number))
-    }
+    reports.splits_and_merges_are_one_change(changes, links, saved, between, partition)
   }
 
   add_unnumbered(edit partition, links, led_by)
-  changes = Changes { cluster: no_cluster, splits, merges, retired: absorbed(merges).sorted() }
-  proof reports.ignores_new_records(changes, saved, between, regrouped, partition)
-  prove lists_retired(changes.retired, saved, partition)
-  prove retires_real_clusters(changes, saved)
+  proof reports.holds_after_additions(changes, saved, regrouped, partition)
+  prove is_one_change(changes, saved, partition)
   (Clustering { links, partition }, changes)
 }
 
@@ -97,33 +88,17 @@ pub fn Clustering.insert(edit self, record: Slot, take identifiers: Set<Slot>) -
   claim @links.stores(old @links, record, old identifiers)
   claim @partition.keeps_records_except(old @partition, record) and @partition.is_youngest(record)
   claim @partition.number(record) == result.cluster
-  claim is_true_report(result, old @partition, @partition)
-  claim lists_retired(result.retired, old @partition, @partition)
-  claim retires_real_clusters(result, old @partition)
+  claim is_one_change(result, old @partition, @partition)
 
-  // The record is in no cluster yet, so its neighbors are connected through the first of them.
   disturbance = @links.set(record, identifiers)
   neighbor = disturbance.new_neighbors.first()
-  hub = neighbor else record
-  new_links = disturbance.new_links(hub)
-  spec cause = Cause { before: old @links, record, disturbance, hub }
+  spec cause = Cause { before: old @links, record, disturbance }
+  proof cause.places_a_new_record(@links, @partition, record)
 
-  // The clusters were right until now, and the disturbance covers all that has changed.
-  proof cause.leaves_it_repairable(@links, @partition, disturbance.loose_ends, new_links)
-  proof cause.places_a_new_record(@links, @partition)
-
-  (splits, merges) = regroup(edit @partition, @links, disturbance.loose_ends, new_links)
+  var changes = regroup(edit @partition, @links, disturbance, record)
   spec regrouped = @partition
-  cluster = @partition.add(record, neighbor.map(other => @partition.cluster_of(other)))
-  changes = Changes { cluster, splits, merges, retired: absorbed(merges).sorted() }
-  proof reports.ignores_a_record(
-    changes,
-    record,
-    old @partition,
-    old @partition,
-    regrouped,
-    @partition,
-  )
+  changes.cluster = @partition.add(record, neighbor.map(other => @partition.cluster_of(other)))
+  proof reports.holds_after_additions(changes, old @partition, regrouped, @partition)
   changes
 }
 
@@ -132,26 +107,11 @@ pub fn Clustering.update(edit self, record: Slot, take identifiers: Set<Slot>) -
   claim @links.stores(old @links, record, old identifiers)
   claim @partition.keeps_records(old @partition)
   claim @partition.number(record) == result.cluster
-  claim is_true_report(result, old @partition, @partition)
-  claim lists_retired(result.retired, old @partition, @partition)
-  claim retires_real_clusters(result, old @partition)
+  claim is_one_change(result, old @partition, @partition)
 
   disturbance = @links.set(record, identifiers)
-  new_links = disturbance.new_links(record)
-  spec cause = Cause { before: old @links, record, disturbance, hub: record }
-  proof cause.leaves_it_repairable(@links, @partition, disturbance.loose_ends, new_links)
-
-  (splits, merges) = regroup(edit @partition, @links, disturbance.loose_ends, new_links)
-  cluster = @partition.cluster_of(record)
-  changes = Changes { cluster, splits, merges, retired: absorbed(merges).sorted() }
-  proof reports.ignores_a_record(
-    changes,
-    record,
-    old @partition,
-    old @partition,
-    @partition,
-    @partition,
-  )
+  var changes = regroup(edit @partition, @links, disturbance, record)
+  changes.cluster = @partition.cluster_of(record)
   changes
 }
 
@@ -159,76 +119,60 @@ pub fn Clustering.remove(edit self, record: Slot) -> Changes<Slot> {
   claim @links.stores(old @links, record, Set())
   claim @partition.keeps_records_except(old @partition, record) and not @partition.has(record)
   claim (old @partition).number(record) == result.cluster
-  claim is_true_report(result, old @partition, @partition)
-  claim lists_retired(result.retired, old @partition, @partition)
-  claim retires_real_clusters(result, old @partition)
+  claim is_one_change(result, old @partition, @partition)
 
   cluster = @partition.cluster_of(record)
   @partition.remove(record)
-  emptied = [cluster].filter(number => @partition.is_retired(number))
+  was_last = @partition.is_retired(cluster)
   spec without = @partition
-  prove lists_retired(emptied, old @partition, without)
 
-  var disturbance = @links.set(record, Set())
-  new_links = disturbance.new_links(record)
-  spec cause = Cause { before: old @links, record, disturbance, hub: record }
-  disturbance.loose_ends.retain(end => end != record)
-  proof cause.leaves_it_repairable(@links, @partition, disturbance.loose_ends, new_links)
+  disturbance = @links.set(record, Set())
+  var changes = regroup(edit @partition, @links, disturbance, record)
+  changes.cluster = cluster
+  if was_last {
+    changes.retired.insert(changes.retired.count(number => number < cluster), cluster)
+  }
 
-  (splits, merges) = regroup(edit @partition, @links, disturbance.loose_ends, new_links)
-  changes = Changes { cluster, splits, merges, retired: (emptied + absorbed(merges)).sorted() }
-  proof reports.ignores_a_record(changes, record, old @partition, without, @partition, @partition)
+  proof reports.holds_after_a_removal(changes, old @partition, without, @partition)
   changes
 }
 
-// No one record has changed, so the changes' `cluster` is `no_cluster`.
 pub fn Clustering.set_ignored(edit self, identifier: Slot, is_ignored: Bool) -> Changes<Slot> {
   claim @links.has_set_ignored(old @links, identifier, is_ignored)
   claim @partition.keeps_records(old @partition)
   claim result.cluster == no_cluster
-  claim is_true_report(result, old @partition, @partition)
-  claim lists_retired(result.retired, old @partition, @partition)
-  claim retires_real_clusters(result, old @partition)
+  claim is_one_change(result, old @partition, @partition)
 
   disturbance = @links.set_ignored(identifier, is_ignored)
-
-  // Every record keeps its identifiers, so any slot will do as the one that might not have.
-  spec cause = Cause { before: old @links, record: 0, disturbance, hub: 0 }
-  proof cause.leaves_it_repairable(@links, @partition, disturbance.loose_ends, disturbance.revived)
-
-  (splits, merges) = regroup(edit @partition, @links, disturbance.loose_ends, disturbance.revived)
-  changes = Changes { cluster: no_cluster, splits, merges, retired: absorbed(merges).sorted() }
-  proof reports.ignores_a_record(changes, 0, old @partition, old @partition, @partition, @partition)
-  changes
+  regroup(edit @partition, @links, disturbance, none)
 }
 
-// Makes the splits and merges that a change calls for.
+// Makes the splits and merges that a disturbance calls for. `record` is the one whose identifiers
+// were replaced, if any.
 fn regroup(
   edit partition: Partition,
   links: Links,
-  loose_ends: [Slot],
-  new_links: [(Slot, Slot)],
-) -> (List<Split<Slot>>, List<Merge<Slot>>) {
-  proved require is_repairable(links, partition, loose_ends, new_links)
-  claim retires_for_good(old partition, partition) and partition.keeps_records(old partition)
-  claim is_grouped(links, partition)
-  claim any between: Partition {
-    leads_through(result.0, result.1, old partition, between, partition)
+  take disturbance: Disturbance,
+  record: Slot?,
+) -> Changes<Slot> {
+  // The clusters were right until now, and the disturbance covers all that has changed.
+  proved require any before: Links {
+    Cause { before, record, disturbance }.upsets(links, partition)
   }
 
-  claim every number: Int {
-    is_absorbed(result.1, number)
-      == (partition.is_retired(number) and not (old partition).is_retired(number))
-  }
+  claim is_grouped(links, partition) and partition.keeps_records(old partition)
+  claim result.cluster == no_cluster and is_one_change(result, old partition, partition)
 
   highest_known = partition.highest
+  (loose_ends, new_links) = among_clustered(disturbance, partition, record)
+  prove is_repairable(links, partition, loose_ends, new_links)
+
   splits = splitting.split_all(edit partition, links, loose_ends, new_links)
   spec between = partition
-  merges = merging.merge_all(edit partition, new_links, highest_known)
+  changes = report(splits, merging.merge_all(edit partition, new_links, highest_known))
   proof {
-    prove every record: Slot {
-      (old partition).has(record) == between.has(record)
-        and between.has(record) == partition.has(record)
+    prove every each: Slot {
+      (old partition).has(each) == between.has(each) and between.has(each) == partition.has(each)
     }
 
     repair.new_links_are_real(links, old partition, loose_ends, new_links)
@@ -238,16 +182,47 @@ fn regroup(
       old partition,
       loose_ends,
       new_links,
-      record => partition.number(record),
+      each => partition.number(each),
     )
-    prove every merge in merges {
-      every part in merge.absorbed { between.members.has(part.cluster) }
-    } by {
-      prove between.number(part.records[0]) == part.cluster
-    }
+    reports.splits_and_merges_are_one_change(changes, links, old partition, between, partition)
   }
 
-  (splits, merges)
+  changes
+}
+
+// Returns the loose ends, and the pairs of records that have been connected. A record that's being
+// inserted or removed is in no cluster, so it's left out, and its first neighbor takes its place.
+fn among_clustered(
+  take disturbance: Disturbance,
+  partition: Partition,
+  record: Slot?,
+) -> (List<Slot>, List<(Slot, Slot)>) {
+  claim every before: Links {
+    Cause { before, record, disturbance: old disturbance }.gives(partition, result.0, result.1)
+  }
+
+  var loose_ends = take disturbance.loose_ends, new_links = take disturbance.revived, hub = record
+  if record is some(absent) and not partition.has(absent) {
+    loose_ends.retain(end => end != absent)
+    hub = disturbance.new_neighbors.first()
+  }
+
+  if hub is some(center) {
+    for neighbor in disturbance.new_neighbors { new_links.push((center, neighbor)) }
+  }
+
+  (loose_ends, new_links)
+}
+
+// Reports splits and merges, and the numbers that the merges retired. It names no record's cluster.
+fn report(take splits: List<Split<Slot>>, take merges: List<Merge<Slot>>) -> Changes<Slot> {
+  claim result.cluster == no_cluster and result.splits == old splits and result.merges == old merges
+  claim every number: Int {
+    result.retired.has(number) == is_absorbed(result.merges, number)
+  }
+
+  retired = merges.flat_map(merge => merge.absorbed.map(group => group.cluster)).sorted()
+  Changes { cluster: no_cluster, splits, merges, retired }
 }
 
 // Pairs each record that's in a cluster with its leader.
@@ -307,10 +282,4 @@ fn add_unnumbered(edit partition: Partition, links: Links, led_by: [Slot]) {
 
     _ = partition.put(record, cluster, serial: record)
   }
-}
-
-fn absorbed(merges: [Merge<Slot>]) -> List<Int> {
-  claim every number: Int { result.has(number) == is_absorbed(merges, number) }
-
-  merges.flat_map(merge => merge.absorbed.map(group => group.cluster))
 }

@@ -101,8 +101,8 @@ pub data Disturbance {
 }
 
 // The disturbance covers all that a change did to the links, and each new link that it reports is
-// real. The change altered the identifiers of no record but this one.
-pub spec fn Disturbance.describes(self, before: Links, after: Links, record: Slot) -> Bool {
+// real. `record` is the one whose identifiers were replaced, if any.
+pub spec fn Disturbance.describes(self, before: Links, after: Links, record: Slot?) -> Bool {
   @is_real(after, record) and every identifier: Slot {
     (was, now) = (records_at(before.carriers, identifier), records_at(after.carriers, identifier))
     @covers(was, now, before.would_link(identifier, was), after.would_link(identifier, now))
@@ -132,9 +132,10 @@ pub spec fn Disturbance.covers(
   }
 }
 
-pub spec fn Disturbance.is_real(self, links: Links, record: Slot) -> Bool {
-  (every other in @new_neighbors { other != record and share(links, record, other) })
-    and every pair in @revived { share(links, pair.0, pair.1) }
+pub spec fn Disturbance.is_real(self, links: Links, record: Slot?) -> Bool {
+  (every other in @new_neighbors {
+    record is some(changed) and other != changed and share(links, changed, other)
+  }) and every pair in @revived { share(links, pair.0, pair.1) }
 }
 
 pub spec fn share(links: Links, a: Slot, b: Slot) -> Bool {
@@ -161,8 +162,8 @@ pub fn Links.is_linking(self, identifier: Slot) -> Bool {
 // Ignores an identifier or stops ignoring it, which disturbs its carriers as crossing the limit
 // does.
 pub fn Links.set_ignored(edit self, identifier: Slot, is_ignored: Bool) -> Disturbance {
-  claim @has_set_ignored(old self, identifier, is_ignored) and result.new_neighbors.size == 0
-  claim every record: Slot { result.describes(old self, self, record) }
+  claim @has_set_ignored(old self, identifier, is_ignored)
+  claim result.describes(old self, self, none)
 
   @carriers.grow_to(identifier + 1, Roster.new())
   was_linking = @is_linking(identifier)
@@ -220,15 +221,6 @@ pub fn Links.set(edit self, record: Slot, take identifiers: Set<Slot>) -> Distur
 
   @carried[record] = identifiers
   disturbance
-}
-
-// Returns pairs of records that the change has connected. Its new neighbors are paired with `hub`.
-pub fn Disturbance.new_links(self, hub: Slot) -> List<(Slot, Slot)> {
-  claim every pair: (Slot, Slot) {
-    result.has(pair) == (@revived.has(pair) or (pair.0 == hub and @new_neighbors.has(pair.1)))
-  }
-
-  @revived + @new_neighbors.map(other => (hub, other))
 }
 
 // The record has dropped an identifier, which the others still carry.

@@ -7,9 +7,15 @@ import ./links { Disturbance, Links, records_at, share }
 import ./partition { Partition }
 import ./slots { Slot }
 
-// A change that altered the identifiers of no record but this one, whose new neighbors are linked
-// to `hub`.
-pub spec data Cause { before: Links, record: Slot, disturbance: Disturbance, hub: Slot }
+// A change to the links. `record` is the one whose identifiers were replaced, if any.
+pub spec data Cause { before: Links, record: Slot?, disturbance: Disturbance }
+
+// The record that the new neighbors are paired with. One that's being inserted is in no cluster
+// yet, so its first neighbor takes its place.
+pub spec fn Cause.hub(self, partition: Partition) -> Slot? {
+  record = try @record
+  if partition.has(record) { record } else { @disturbance.new_neighbors.first() }
+}
 
 // The partition was right before the change. It has every record that carries an identifier, but
 // for one that's being inserted or removed.
@@ -24,12 +30,11 @@ pub spec fn Cause.upsets(self, links: Links, partition: Partition) -> Bool {
             and (partition.has(other) or not links.carries(other, identifier)))
       }
     })
-    and if partition.has(@record) {
-      @hub == @record
+    and if @record is some(record) and not partition.has(record) {
+      (every identifier: Slot { not links.carries(record, identifier) })
+        or every identifier: Slot { not @before.carries(record, identifier) }
     } else {
-      (every identifier: Slot { not links.carries(@record, identifier) })
-        or ((every identifier: Slot { not @before.carries(@record, identifier) })
-          and (@disturbance.new_neighbors.size == 0 or @disturbance.new_neighbors.has(@hub)))
+      true
     }
 }
 
@@ -43,7 +48,7 @@ pub spec fn Cause.gives(
     and every pair: (Slot, Slot) {
       new_links.has(pair)
         == (@disturbance.revived.has(pair)
-          or (pair.0 == @hub and @disturbance.new_neighbors.has(pair.1)))
+          or (pair.0 == @hub(partition) and @disturbance.new_neighbors.has(pair.1)))
     }
 }
 
@@ -246,16 +251,18 @@ pub proof fn rest_is_connected(
 
 // A record that's being inserted isn't in the partition yet, so its hub stands in for it.
 spec fn Cause.stand_in(self, partition: Partition, record: Slot) -> Slot {
-  if partition.has(record) { record } else { @hub }
+  if partition.has(record) { record } else { @hub(partition) else record }
 }
 
 pub proof fn Cause.links_its_neighbors(self, links: Links, partition: Partition) {
   require @upsets(links, partition)
   claim every other in @disturbance.new_neighbors {
-    partition.has(other)
-      and partition.has(@hub)
-      and component(links, other) == component(links, @record)
-      and component(links, @hub) == component(links, @record)
+    @record is some(record)
+      and @hub(partition) is some(hub)
+      and partition.has(other)
+      and partition.has(hub)
+      and component(links, other) == component(links, record)
+      and component(links, hub) == component(links, record)
   }
 
   claim every pair in @disturbance.revived {
@@ -264,25 +271,27 @@ pub proof fn Cause.links_its_neighbors(self, links: Links, partition: Partition)
       and component(links, pair.0) == component(links, pair.1)
   }
 
-  prove every other in @disturbance.new_neighbors {
-    partition.has(other)
-      and component(links, other) == component(links, @record)
-      and any identifier: Slot { links.carries(@record, identifier) }
-  } by {
-    sharing_links(links, @record, other)
+  grouping.linked_records_share_a_component(links)
+  if @record is some(record) {
+    prove every other in @disturbance.new_neighbors {
+      partition.has(other)
+        and component(links, other) == component(links, record)
+        and any identifier: Slot { links.carries(record, identifier) }
+    } by {
+      sharing_links(links, record, other)
+    }
   }
 }
 
-// A new record is in its hub's component, or else it's alone.
-pub proof fn Cause.places_a_new_record(self, links: Links, partition: Partition) {
-  require @upsets(links, partition),
-    not partition.has(@record),
-    every identifier: Slot { not @before.carries(@record, identifier) }
-  claim if @disturbance.new_neighbors.size > 0 {
-    component(links, @hub) == component(links, @record)
+// A new record is in its first neighbor's component, or else it's alone.
+pub proof fn Cause.places_a_new_record(self, links: Links, partition: Partition, record: Slot) {
+  require @upsets(links, partition), @record == record, not partition.has(record)
+  require every identifier: Slot { not @before.carries(record, identifier) }
+  claim if @disturbance.new_neighbors.first() is some(neighbor) {
+    component(links, neighbor) == component(links, record)
   } else {
     every other: Slot {
-      other == @record or component(links, other) != component(links, @record)
+      other == record or component(links, other) != component(links, record)
     }
   }
 
@@ -290,21 +299,21 @@ pub proof fn Cause.places_a_new_record(self, links: Links, partition: Partition)
   if @disturbance.new_neighbors.size == 0 {
     prove every identifier: Slot {
       every other: Slot {
-        if links.connects(@record, identifier, other) { other == @record }
+        if links.connects(record, identifier, other) { other == record }
       }
     } by {
       (before, after) =
         (records_at(@before.carriers, identifier), records_at(links.carriers, identifier))
-      prove after.has(@record) and after.has(other) and not before.has(@record)
+      prove after.has(record) and after.has(other) and not before.has(record)
 
       // Any other carrier was there before, and so would have given the record a new neighbor.
-      prove other == @record or before.has(other)
+      prove other == record or before.has(other)
     }
 
     prove every other: Slot {
-      other == @record or component(links, other) != component(links, @record)
+      other == record or component(links, other) != component(links, record)
     } by {
-      grouping.spreads(links, @record, other, record => record == @record)
+      grouping.spreads(links, record, other, each => each == record)
     }
   }
 }
@@ -378,10 +387,11 @@ proof fn Cause.ties_a_link<T: Exact>(
   } else if @before.connects(a, identifier, b) {
     @keeps_inner(links, partition, a, identifier, b)
   } else if a != b {
-    other = if a == @record { b } else { a }
-    prove (a == @record or b == @record) and before.has(other) and not before.has(@record)
+    (record, other) = if a == @record { (a, b) } else { (b, a) }
+    prove record == @record and before.has(other) and not before.has(record)
     neighbor = before.key_at(0)
-    prove @disturbance.new_neighbors.has(neighbor) and new_links.has((@hub, neighbor))
+    prove @disturbance.new_neighbors.has(neighbor)
+    prove new_links.has((@stand_in(partition, record), neighbor))
     prove @before.connects(neighbor, identifier, other)
       and links.connects(neighbor, identifier, other)
     @keeps_inner(links, partition, neighbor, identifier, other)

@@ -1,17 +1,26 @@
 // What it means for the returned changes to be true. None of this runs.
 
 import ./changes { Changes, Merge, Split }
+import ./grouping { is_grouped }
+import ./links { Links }
 import ./merging { are_merges, is_absorbed }
 import ./partition { Partition, retires_for_good }
 import ./slots { Slot }
-import ./splitting { are_splits }
+import ./splitting { are_splits, is_split_into_components }
 
-// The changes list just the splits, merges and retired numbers that led from `before` to `after`.
+// The changes list just the splits and merges that led from `before` to `after`.
 pub spec fn is_true_report(changes: Changes<Slot>, before: Partition, after: Partition) -> Bool {
+  leads_to(changes.splits, changes.merges, before, after)
+}
+
+pub spec fn leads_to(
+  splits: [Split<Slot>],
+  merges: [Merge<Slot>],
+  before: Partition,
+  after: Partition,
+) -> Bool {
   opaque
-  any between: Partition {
-    leads_through(changes.splits, changes.merges, before, between, after)
-  }
+  any between: Partition { leads_through(splits, merges, before, between, after) }
 }
 
 // The splits lead to `between`, and the merges lead on from there.
@@ -69,19 +78,12 @@ pub spec fn is_restored(
   }
 }
 
+// The changes tell all that happened between the two, and nothing else.
 pub spec fn is_one_change(changes: Changes<Slot>, before: Partition, after: Partition) -> Bool {
   retires_for_good(before, after)
     and is_true_report(changes, before, after)
     and lists_retired(changes.retired, before, after)
     and retires_real_clusters(changes, before)
-}
-
-// It has all the records of `whole` but at most one, and they're as they are there.
-pub spec fn is_all_but(part: Partition, whole: Partition, record: Slot) -> Bool {
-  part.keeps_others(whole, record)
-    and (not part.has(record)
-      or (part.number(record) == whole.number(record)
-        and part.serial(record) == whole.serial(record)))
 }
 
 pub proof fn is_reported(
@@ -94,62 +96,95 @@ pub proof fn is_reported(
   claim is_true_report(changes, before, after)
 }
 
-// Removing a record first, or inserting one afterward, leaves a report true.
-pub proof fn ignores_a_record(
+// Splitting the clusters into their components, and then merging until the clusters are right,
+// makes one change.
+pub proof fn splits_and_merges_are_one_change(
   changes: Changes<Slot>,
-  record: Slot,
+  links: Links,
   before: Partition,
-  start: Partition,
-  end: Partition,
+  between: Partition,
   after: Partition,
 ) {
-  require any between: Partition {
-    leads_through(changes.splits, changes.merges, start, between, end)
+  require is_split_into_components(changes.splits, links, before, between)
+  require retires_for_good(before, between), between.keeps_records(before)
+  require are_merges(changes.merges, between, after, before.highest), is_grouped(links, after)
+  require after.highest == between.highest, after.keeps_records(between)
+  require every number: Int {
+    changes.retired.has(number) == is_absorbed(changes.merges, number)
+      and after.members.has(number)
+        == (between.members.has(number) and not changes.retired.has(number))
   }
 
-  require is_all_but(start, before, record),
-    is_all_but(end, after, record),
-    end.keeps_records(start)
-  require start.highest == before.highest,
-    start.has(record) == (before.has(record) and after.has(record))
+  claim is_one_change(changes, before, after)
+
+  prove every record: Slot {
+    before.has(record) == between.has(record) and between.has(record) == after.has(record)
+  }
+
+  prove leads_through(changes.splits, changes.merges, before, between, after)
+  prove every merge in changes.merges {
+    every part in merge.absorbed { between.members.has(part.cluster) }
+  } by {
+    prove between.number(part.records[0]) == part.cluster
+  }
+}
+
+// Records that are added after the splits and merges are in none of them, so the report still
+// holds.
+pub proof fn holds_after_additions(
+  changes: Changes<Slot>,
+  before: Partition,
+  regrouped: Partition,
+  after: Partition,
+) {
+  require is_true_report(changes, before, regrouped), regrouped.keeps_records(before)
+  require after.extends(regrouped)
   claim is_true_report(changes, before, after)
 
+  unfold leads_to(changes.splits, changes.merges, before, regrouped)
   prove every between: Partition {
-    if leads_through(changes.splits, changes.merges, start, between, end) {
+    if leads_through(changes.splits, changes.merges, before, between, regrouped) {
       is_true_report(changes, before, after)
     }
   } by {
-    prove every other: Slot {
-      if between.has(other) {
-        before.number(other) == start.number(other) and after.number(other) == end.number(other)
+    prove every record: Slot {
+      if between.has(record) {
+        regrouped.has(record) and after.number(record) == regrouped.number(record)
+      }
+    }
+
+    prove is_overlap(between, before, after)
+    is_reported(changes, before, between, after)
+  }
+}
+
+// Nor is a record that was removed before them.
+pub proof fn holds_after_a_removal(
+  changes: Changes<Slot>,
+  before: Partition,
+  without: Partition,
+  after: Partition,
+) {
+  require is_true_report(changes, without, after), after.keeps_records(without)
+  require before.extends(without), before.highest == without.highest
+  claim is_true_report(changes, before, after)
+
+  unfold leads_to(changes.splits, changes.merges, without, after)
+  prove every between: Partition {
+    if leads_through(changes.splits, changes.merges, without, between, after) {
+      is_true_report(changes, before, after)
+    }
+  } by {
+    prove every record: Slot {
+      if between.has(record) {
+        without.has(record) and before.number(record) == without.number(record)
       }
     }
 
     prove is_overlap(between, before, after)
     prove are_splits(changes.splits, before, between)
-    prove are_merges(changes.merges, between, after, before.highest)
+    is_reported(changes, before, between, after)
   }
-}
-
-// Adding any number of records afterward leaves a report true.
-pub proof fn ignores_new_records(
-  changes: Changes<Slot>,
-  before: Partition,
-  between: Partition,
-  end: Partition,
-  after: Partition,
-) {
-  require leads_through(changes.splits, changes.merges, before, between, end)
-  require end.keeps_records(before), after.extends(end)
-  claim is_true_report(changes, before, after)
-
-  prove every record: Slot {
-    if between.has(record) {
-      end.has(record) and after.number(record) == end.number(record)
-    }
-  }
-
-  prove is_overlap(between, before, after)
 }
 
 pub proof fn true_reports_can_be_followed(
@@ -165,7 +200,7 @@ pub proof fn true_reports_can_be_followed(
       or not (changes.splits_off(record) or changes.absorbs(record)))
   claim goal
 
-  unfold is_true_report(changes, before, after)
+  unfold leads_to(changes.splits, changes.merges, before, after)
   prove every between: Partition {
     if leads_through(changes.splits, changes.merges, before, between, after) { goal }
   } by {

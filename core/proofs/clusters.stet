@@ -46,9 +46,7 @@ proof fn Collection.is_reported(
   before: Collection<K, I>,
 ) {
   require @has_keys(by_key, by_slot), @keeps_slots(before)
-  require is_true_report(by_slot, before.clustering.partition, @clustering.partition)
-  require reports.lists_retired(by_slot.retired, before.clustering.partition, @clustering.partition)
-  require retires_real_clusters(by_slot, before.clustering.partition)
+  require reports.is_one_change(by_slot, before.clustering.partition, @clustering.partition)
   claim @reports(by_key, before)
 }
 
