@@ -156,7 +156,7 @@ pub fn Links.is_placeholder(self, identifier: Slot) -> Bool {
 
 // Whether an identifier links all of its carriers.
 pub fn Links.is_linking(self, identifier: Slot) -> Bool {
-  not @is_placeholder(identifier) and not @ignored.has(identifier)
+  not @ignored.has(identifier) and not @is_placeholder(identifier)
 }
 
 // Ignores an identifier or stops ignoring it, which disturbs its carriers as crossing the limit
