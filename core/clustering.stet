@@ -130,7 +130,9 @@ pub fn Clustering.remove(edit self, record: Slot) -> Changes<Slot> {
   var changes = regroup(edit @partition, @links, disturbance, record)
   changes.cluster = cluster
   if was_last {
-    changes.retired.insert(changes.retired.count(number => number < cluster), cluster)
+    // The retired numbers are listed in order.
+    position = changes.retired.count(number => number < cluster)
+    changes.retired.insert(position, cluster)
   }
 
   proof reports.holds_after_a_removal(changes, old @partition, without, @partition)
