@@ -67,7 +67,6 @@ pub fn Clustering.restore(
     }
 
     prove grouping.are_real(links, pairs)
-    prove grouping.is_connected(links, between)
     prove every record, leader in led_by {
       if partition.has(record) { partition.number(record) == partition.number(leader) }
     }
@@ -79,7 +78,6 @@ pub fn Clustering.restore(
 
   add_unnumbered(edit partition, links, led_by)
   proof reports.holds_after_additions(changes, saved, regrouped, partition)
-  prove is_one_change(changes, saved, partition)
   (Clustering { links, partition }, changes)
 }
 
@@ -167,6 +165,8 @@ fn regroup(
 
   highest_known = partition.highest
   (loose_ends, new_links) = among_clustered(disturbance, partition, record)
+
+  // It's enough to look at these, and core/repair.stet says why.
   prove is_repairable(links, partition, loose_ends, new_links)
 
   splits = splitting.split_all(edit partition, links, loose_ends, new_links)

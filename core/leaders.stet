@@ -60,6 +60,7 @@ fn joined_by(links: Links) -> UnionFind {
   proof grouping.linked_records_share_a_component(links)
   var joined = UnionFind.new()
   for identifier, roster in links.carriers {
+    // Only connected records have been joined, and each earlier identifier has joined its carriers.
     invariant joins_connected(joined, links) and joins_below(joined, links, identifier)
 
     if not links.is_linking(identifier) { continue }

@@ -138,7 +138,7 @@ pub spec fn Disturbance.is_real(self, links: Links, record: Slot?) -> Bool {
   }) and every pair in @revived { share(links, pair.0, pair.1) }
 }
 
-pub spec fn share(links: Links, a: Slot, b: Slot) -> Bool {
+spec fn share(links: Links, a: Slot, b: Slot) -> Bool {
   any identifier: Slot { links.connects(a, identifier, b) }
 }
 

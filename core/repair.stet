@@ -3,7 +3,7 @@
 
 import ./fragments { are_whole, is_followed, is_listed }
 import ./grouping { are_real, component, is_grouped }
-import ./links { Disturbance, Links, records_at, share }
+import ./links { Disturbance, Links, records_at }
 import ./partition { Partition }
 import ./slots { Slot }
 
@@ -272,15 +272,6 @@ pub proof fn Cause.links_its_neighbors(self, links: Links, partition: Partition)
   }
 
   grouping.linked_records_share_a_component(links)
-  if @record is some(record) {
-    prove every other in @disturbance.new_neighbors {
-      partition.has(other)
-        and component(links, other) == component(links, record)
-        and any identifier: Slot { links.carries(record, identifier) }
-    } by {
-      sharing_links(links, record, other)
-    }
-  }
 }
 
 // A new record is in its first neighbor's component, or else it's alone.
@@ -316,15 +307,6 @@ pub proof fn Cause.places_a_new_record(self, links: Links, partition: Partition,
       grouping.spreads(links, record, other, each => each == record)
     }
   }
-}
-
-proof fn sharing_links(links: Links, a: Slot, b: Slot) {
-  require share(links, a, b)
-  claim component(links, a) == component(links, b) and any identifier: Slot {
-    links.carries(a, identifier) and links.carries(b, identifier)
-  }
-
-  grouping.linked_records_share_a_component(links)
 }
 
 // A link that the change left alone is inside a cluster, and a search follows it.

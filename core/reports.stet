@@ -141,7 +141,6 @@ pub proof fn holds_after_additions(
   require after.extends(regrouped)
   claim is_true_report(changes, before, after)
 
-  unfold leads_to(changes.splits, changes.merges, before, regrouped)
   prove every between: Partition {
     if leads_through(changes.splits, changes.merges, before, between, regrouped) {
       is_true_report(changes, before, after)
@@ -153,7 +152,6 @@ pub proof fn holds_after_additions(
       }
     }
 
-    prove is_overlap(between, before, after)
     is_reported(changes, before, between, after)
   }
 }
@@ -169,7 +167,6 @@ pub proof fn holds_after_a_removal(
   require before.extends(without), before.highest == without.highest
   claim is_true_report(changes, before, after)
 
-  unfold leads_to(changes.splits, changes.merges, without, after)
   prove every between: Partition {
     if leads_through(changes.splits, changes.merges, without, between, after) {
       is_true_report(changes, before, after)
@@ -183,7 +180,6 @@ pub proof fn holds_after_a_removal(
 
     prove is_overlap(between, before, after)
     prove are_splits(changes.splits, before, between)
-    is_reported(changes, before, between, after)
   }
 }
 

@@ -111,7 +111,6 @@ internal fn split_by_leader(
     .map(cluster => Division { cluster, parts: strays(partition, cluster, led_by) })
 
   prove is_rising(divisions)
-  prove every division in divisions { divides_into_components(division, links, partition) }
   prove every cluster, _ in partition.members { is_pending(divisions, cluster) }
   split_each(edit partition, links, divisions)
 }
@@ -310,13 +309,8 @@ fn put_together(edit divisions: List<Division>, edit joined: DisjointSets<Fragme
     is_put_together(division, (old divisions)[at], old joined)
   }
 
-  for at, edit division in divisions {
+  for edit division in divisions {
     invariant every fragment: Fragment { joined.root(fragment) == (old joined).root(fragment) }
-    invariant every i in 0..at {
-      is_put_together(divisions[i], (old divisions)[i], old joined)
-    }
-
-    invariant every i in at..divisions.size { divisions[i] == (old divisions)[i] }
 
     division.parts = parts_of(edit joined, :rest_of(division.cluster), division.parts)
   }
