@@ -62,10 +62,6 @@ pub fn Clustering.restore(
   changes = report(splits, merging.merge_all(edit partition, pairs, highest))
   spec regrouped = partition
   proof {
-    prove every record: Slot {
-      saved.has(record) == between.has(record) and between.has(record) == partition.has(record)
-    }
-
     prove grouping.are_real(links, pairs)
     prove every record, leader in led_by {
       if partition.has(record) { partition.number(record) == partition.number(leader) }
@@ -173,10 +169,6 @@ fn regroup(
   spec between = partition
   changes = report(splits, merging.merge_all(edit partition, new_links, highest_known))
   proof {
-    prove every each: Slot {
-      (old partition).has(each) == between.has(each) and between.has(each) == partition.has(each)
-    }
-
     repair.new_links_are_real(links, old partition, loose_ends, new_links)
     grouping.linked_records_share_a_component(links)
     repair.ties_span_components(

@@ -115,7 +115,9 @@ pub proof fn Partition.list_size(self, cluster: Int, records: [Slot]) {
 
 // The same records are here, and are the same age.
 pub spec fn Partition.keeps_records(self, before: Partition) -> Bool {
-  every record: Slot { @serial(record) == before.serial(record) }
+  every record: Slot {
+    @has(record) == before.has(record) and @serial(record) == before.serial(record)
+  }
 }
 
 // No record but this one has come, gone, or changed its age.

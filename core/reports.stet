@@ -117,10 +117,6 @@ pub proof fn splits_and_merges_are_one_change(
 
   claim is_one_change(changes, before, after)
 
-  prove every record: Slot {
-    before.has(record) == between.has(record) and between.has(record) == after.has(record)
-  }
-
   prove leads_through(changes.splits, changes.merges, before, between, after)
   prove every merge in changes.merges {
     every part in merge.absorbed { between.members.has(part.cluster) }
