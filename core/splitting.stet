@@ -82,6 +82,11 @@ internal fn split_all(
   claim is_split_into_components(result, links, old partition, partition)
 
   var divisions = broken_clusters(partition, links, loose_ends)
+  if divisions.is_empty() {
+    proof pieces_are_whole(divisions, links, partition, loose_ends, new_links)
+    return []
+  }
+
   var joined = join_fragments(partition, divisions, new_links)
   spec broken = divisions
   spec known = joined
