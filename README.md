@@ -1,8 +1,10 @@
 # clusters
-A Stet package that clusters the records that share any identifier, directly or through a chain, and splits the clusters again when records change. An identifier on more records than your limit is a placeholder, like "n/a", and links nothing. Nor does one that you ignore by hand. Each change returns the merges and splits that it caused, and any link can be explained.
+This Stet package finds the records that describe the same thing. Say that several suppliers list one kettle. One gives its barcode, another gives its part number, and a third gives both. You insert each listing with its identifiers, and the package puts all three in one numbered *cluster*, because a chain of shared identifiers connects them.
+
+The clusters stay right as you insert, edit and remove records. Each change tells you which clusters merged or split, so you can keep your own tables in step, and you can ask why two records are together. An identifier that's on more records than a limit that you choose, as "n/a" might be, is a *placeholder* and links nothing.
 
 ## Getting started
-Add it to your project with `stet add PATH/TO/THIS/FOLDER shop/clusters`, where `shop` is any scope that you like.
+Add the package to your project with `stet add PATH/TO/THIS/FOLDER shop/clusters`, where `shop` is any scope that you like. Then put this program in src/main.stet, and run it with `stet run src/main.stet`.
 
 ```stet
 import shop/clusters { Collection }
@@ -25,11 +27,20 @@ fn main() {
 }
 ```
 
-demo/main.stet is a longer program, which `stet run demo/main.stet` runs. If you have many records to start with, see [A first load](#a-first-load).
+It prints this:
+
+```
+2 merged into 1
+acme/kettle and city/kettle share ean 4006381
+city/kettle and bolt/kettle share part KT-200
+bolt/kettle split off as 3
+```
+
+A `Collection<K, I>` knows each record by a key of type K, and holds only its identifiers, of type I. An identifier that a record lists twice counts once. Identifiers are compared with `==`, so tidy their spelling first. To keep barcodes apart from part numbers, make I a variant, as demo/main.stet does.
+
+A collection is kept in memory, and a new one numbers its clusters from 1, so [save it](#saving-and-restoring) if the numbers have to last. If you have many records to start with, read [A first load](#a-first-load).
 
 ## Calls
-`Collection<K, I>` knows a record by a key of type K, and holds only its identifiers, of type I. Identifiers are compared with `==`, so tidy their spelling first, and use a variant, as the demo does, to keep barcodes apart from part numbers. One that a record lists twice counts once. The collection is kept in memory, and a new one numbers its clusters from 1, so save it if the numbers have to last.
-
 | Call | What it does |
 |-|-|
 | `insert(key, identifiers)` | Adds a record. It fails with `:duplicate_record` if the key is there. |
@@ -38,18 +49,21 @@ demo/main.stet is a longer program, which `stet run demo/main.stet` runs. If you
 | `explain(from, to)` | Returns a shortest chain of links, or none if the two are in different clusters. |
 | `ignore(identifier)`, `stop_ignoring(identifier)` | Make an identifier link nothing, or let it link again if it's within the limit. Repeating either changes nothing. |
 | `has(key)`, `cluster_of(key)`, `identifiers_of(key)` | Look up a record. One that's linked to nothing is a cluster of its own. |
-| `members(number)`, `size_of(number)`, `is_retired(number)` | Look up a cluster. Members are listed oldest first. |
-| `carriers(identifier)`, `is_placeholder(identifier)`, `is_ignored(identifier)` | Look up an identifier. |
+| `members(number)`, `size_of(number)`, `is_retired(number)` | Look up a cluster. Members are listed oldest first, which is the order that they were inserted. |
+| `carriers(identifier)`, `is_placeholder(identifier)`, `is_ignored(identifier)` | Look up an identifier. Its carriers are the records that have it. |
 | `record_count()`, `cluster_count()`, `cluster_numbers()`, `placeholders()`, `ignored()` | Look at the whole collection. Ignored identifiers are listed in the order that you ignored them. |
-| `save()`, `Collection.restore(snapshot)` | Keep a collection from one run to the next, as shown below. |
+| `save()`, `Collection.restore(snapshot)` | Keep a collection from one run to the next. |
 
-The first three return `Changes`, as do `ignore` and `stop_ignoring`. Any of the three can both split and merge, since it can take an identifier over the limit or bring it back.
+## Following the changes
+When a cluster splits, its largest part keeps the number, and the others get new ones. When clusters merge, the largest keeps its number, and the other numbers are *retired*, never to be used again. In both, a tie goes to the one with the oldest record. But a part that has only just split off never takes over an older cluster.
+
+`insert`, `update`, `remove`, `ignore` and `stop_ignoring` each return `Changes`. A change to a record can both split and merge, since it can take an identifier over the limit or bring it back.
 
 | Field | What it holds |
 |-|-|
 | `cluster` | The cluster that the record is in now, or for a removal, the one that it was in. For `ignore` and `stop_ignoring` it's 0, which is no cluster's number. |
-| `splits` | For each `cluster` that split, the `parts` that left it, each with its new `cluster` number and its `records`. The largest part keeps the number and isn't listed. A tie goes to the part with the oldest record. |
-| `merges` | For each `cluster` that survived a merge, the clusters that it `absorbed`, each with its old `cluster` number and its `records`. The survivor is chosen in the same way, except that a part that has only just split off never takes over an older cluster. |
+| `splits` | For each `cluster` that split, the `parts` that left it, each with its new `cluster` number and its `records`. |
+| `merges` | For each `cluster` that survived a merge, the clusters that it `absorbed`, each with its old `cluster` number and its `records`. |
 | `retired` | The numbers that the change retired, by a merge or by removing a cluster's last record. |
 
 To keep a table of your own in step, delete a removed record, apply the splits, then the merges, and then add an inserted record. A record that's edited out of one cluster and into another shows as a split and then a merge. NOTES.md has the finer rules.
@@ -76,7 +90,7 @@ fn main() {
 Records keep an ignored identifier, and gain or drop it as usual. Its carriers are still listed, and their count alone decides whether it's a placeholder. You can ignore one that no record carries yet, and it stays ignored when its last carrier goes, and when you save and restore.
 
 ## Saving and restoring
-This program adds one listing each time it's run, as in `main acme/kettle "ean 4006381"`, and keeps the collection in a file between runs. `stet needs src/main.stet --fix` allows it to write that file. Start the file with `main --new`, which is refused if anything already has its name.
+This program keeps a collection in a file, and adds one listing each time it's run, as in `main acme/kettle "ean 4006381"`. Allow it to write that file with `stet needs src/main.stet --fix`, and start the file with `main --new`, which is refused if anything already has its name. With no arguments, it prints its usage on standard error and exits with 0.
 
 A run that's refused says why, exits with 1 and leaves the file alone. Runs that overlap wait their turn, and one that's killed holds up no other. Your editor doesn't wait, so alter or move the file only between runs.
 
@@ -156,25 +170,27 @@ fn main() {
 }
 ```
 
-**If numbers were given out after the last save, raise the snapshot's `highest` past them before you restore it.** Otherwise they'll be given out again, to other clusters. If you don't know how far they got, add more than could have been used, since a gap takes no time or memory. **But stay well below 10^18,** which is `max_highest`. A snapshot whose highest is above that can't be restored, so the example refuses a run that would pass it. The changes since the save are still lost, so a cluster that they retired is back until you make them again.
+**If numbers were given out after the last save, raise the snapshot's `highest` past them before you restore it.** Otherwise they'll be given out again, to other clusters. If you don't know how far they got, add more than could have been used, since a gap takes no time or memory. The changes since the save are still lost, so a cluster that they retired is back until you make them again.
 
+**But stay well below 10^18,** which is `max_highest`. A snapshot whose highest is above that can't be restored, even if the collection counted up to there by itself, so the example refuses a run that would pass it.
+
+### Altering a snapshot
 A `Snapshot` is plain data, which you can read, alter or build yourself.
 
 | Field | What it holds |
 |-|-|
-| `limit` | The limit. Its type doesn't allow a negative one. |
+| `limit` | The limit, which can't be negative. |
 | `highest` | The highest cluster number ever given out, or 0. New numbers go on from it, and each number from 1 up to it that no record has is retired. |
 | `records` | Each `Record`, oldest first, with its `key`, its `identifiers` in order, and its `cluster` number, which you can leave as none. |
-| `ignored` | The ignored identifiers, in order. One that's listed twice counts once. You can leave the field out, as older files do, and then nothing is ignored. |
+| `ignored` | The ignored identifiers, in order. One that's listed twice counts once. If you leave the field out, nothing is ignored. |
 
-`restore` returns the `collection`, with the `splits`, `merges` and `retired` numbers that restoring caused. An unaltered snapshot causes none, and its collection behaves just as the original would, but for the choice among equally short chains and the order of `placeholders`. If you've changed the limit or what's ignored, corrected identifiers or dropped records, the numbers may no longer fit, and the records are regrouped as one change, by the usual rules. A record with no number links and counts toward the limit, but counts toward no size or tie, and is listed in no split or merge. Look up its number with `cluster_of`.
+`restore` returns the `collection`, with the `splits`, `merges` and `retired` numbers that restoring caused. An unaltered snapshot causes none, and its collection behaves just as the original would, but for the choice among equally short chains and the order of `placeholders`. If you've altered it so that the numbers no longer fit, the records are regrouped as one change, by the usual rules. A record with no number links and counts toward the limit, but counts toward no size or tie, and is listed in no split or merge. Look up its number with `cluster_of`.
 
 `restore` fails with a `Refusal`, in which `at` is the position in `records` of the first record at fault, counting from 0.
 
 | Refusal | Why |
 |-|-|
-| `:negative_highest` | `highest` is below 0. |
-| `:too_few_numbers_left` | `highest` is above 10^18, so refusals begin at 1,000,000,000,000,000,001. That goes for a collection that has counted up to there by itself, too. |
+| `:negative_highest`, `:too_few_numbers_left` | `highest` is below 0, or above 10^18. |
 | `:duplicate_key(at)` | An earlier record has the same key. |
 | `:number_below_one(at)`, `:number_above_highest(at)` | The record's number is out of range. |
 
@@ -204,67 +220,61 @@ fn main() {
 }
 ```
 
-**The clusters are the same as inserting gives, but their numbers can differ.** Here they count up from 1 in order of their oldest records, and none is retired. Inserting uses up numbers on clusters that later merge, so it would put the rake in cluster 3. Once anyone has seen your numbers, don't load afresh. Add the new records, with no numbers, to the end of your saved snapshot, and restore that.
+**The clusters are the same as inserting gives, but their numbers can differ.** Here they count up from 1 in order of their oldest records, and none is retired. Inserting uses up numbers on clusters that later merge, so it would put the rake in cluster 3. **Once anyone has seen your numbers, don't load afresh.** Add the new records, with no numbers, to the end of your saved snapshot, and restore that.
 
 ## Speed
-A change doesn't regroup everything. It searches outward from the links that it broke, and stops once it knows what has come off. These times are for a million records, from test/scale.stet, which peaks at 950 MB.
+A change searches outward from the links that it broke, and stops once it knows what has come off. So its time depends on how many records it reaches, and on how many identifiers they have. These times are for a million records with a few identifiers each. They come from test/scale.stet, which peaks at 950 MB, and test/first_load.sh.
 
-| Shape | Time |
+| Work | Time |
 |-|-|
-| Clusters that stay small throughout, with Text keys | 1 to 2 µs a change |
-| Cutting a few records off a huge cluster | 1 to 2 µs a change |
-| One giant cluster, tangled at random | 3 ms an edit, and 1.3 ms an explanation |
-| The worst case, in which a change reads its whole cluster, as when it cuts a ring | 0.4 s |
-| The worst case for an explanation, which reads the whole cluster even though its chain is short, as when one record is linked to all the others | 0.3 s |
+| A change in a small cluster, or one that cuts a few records off a huge one | 1 to 2 µs |
+| An edit or an explanation in one giant cluster that's tangled at random | 1 to 3 ms |
+| An edit or an explanation that has to read the whole cluster, as cutting a ring does | 0.3 to 0.4 s |
 | One change that splits or merges a million clusters | 1 s |
-| Ignoring an identifier, or ceasing to | As for an edit that takes it over the limit or back: 1 µs in small clusters, however many are ignored |
 | Saving | 0.1 to 0.3 s |
-| Restoring, however large or sparse the numbers | 0.6 to 1.4 s, or 3 to 4 s if nearly every record both splits off and merges |
-| A first load, with Text identifiers in random order (timed by test/first_load.sh's program) | 3 to 4 s |
+| Restoring | 0.6 to 1.4 s, or 3 to 4 s if nearly every record moves |
+| A first load | 3 to 4 s |
 
-**Changes made one at a time are slow when they break links inside a large cluster,** since each may have to search much of it. At milliseconds each, a batch can take minutes. Edits, removals and ignoring can all break links, and so does an insertion that takes an identifier over the limit. What counts is how large the clusters are at the time, and not how they end up. If many identifiers will pass the limit, they chain records into a giant cluster until they do. For example, at limit 10, inserting a million records that each have one of 250,000 barcodes and one of 40,000 part numbers takes over a minute, though no cluster ends up with more than 57. Restoring them, as in "A first load", takes 3 to 4 s.
+Ignoring an identifier, or ceasing to, costs as much as an edit that takes it over the limit or back.
+
+**Changes are slow when they break links inside a large cluster,** since each may have to search much of it, and a batch of them can take minutes. Edits, removals and ignoring can all break links, and so does an insertion that takes an identifier over the limit. What counts is how large the clusters are at the time, and junk can chain records into a giant one until it passes the limit. For example, at limit 10, inserting a million records that each have one of 250,000 barcodes and one of 40,000 part numbers takes over a minute, though no cluster ends up with more than 57.
+
+**Identifiers count too, so even a small cluster is slow if its records have very many.** With two records that each had 40,000 identifiers of their own and then 40,000 shared ones, ignoring the shared ones in turn took a minute or more.
 
 Memory depends on the most records and identifiers that the collection has held at once, and doesn't grow with the number of changes.
 
-## What's proved
-These hold for every call that returns. The claims are in clusters.stet, and the last column says where to read on.
+## What's proved and what's only tested
+Stet's compiler proves these rules for every call that returns:
+- The clusters are exactly those that regrouping the records from scratch would find.
+- In a split or a merge, the number is kept as "Following the changes" says.
+- A retired number never comes back, unless you restore a save from before it was retired.
+- Every split, merge and retired number is reported, and nothing else is.
+- A change stores what you gave it and leaves the other records' identifiers alone. One that's refused changes nothing.
+- Any two records in one cluster have an explanation, and each of its links is real.
+- Restoring obeys the same rules, and refuses only a snapshot that has a fault. An unaltered one gives back the same records and numbers.
 
-| Rule | Where |
-|-|-|
-| Two records are in the same cluster exactly when a chain of shared identifiers connects them, leaving out any identifier that's ignored or is on more records than the limit. | `Collection.is_regrouped`. core/repair.stet has the argument. |
-| When a cluster splits, its largest part keeps the number, and a tie goes to the part with the oldest record. The other parts get new numbers. A record that's being inserted counts toward no size, here or in a merge. | `is_split` in core/splitting.stet |
-| When clusters merge, the largest keeps its number, and a tie goes to the one with the oldest record. But a part that has only just split off never takes over an older cluster. Merges come after splits, so one can retire a number that was kept in a split. | `is_fair` in core/merging.stet |
-| The changes list every split and merge, once, and no others. Each part or absorbed cluster lists just its records, oldest first. Nothing is split only to be merged back. | core/reports.stet |
-| No record changes its number without being listed, and none is listed unless it does, so a table that follows the changes stays right. | `Collection.can_be_followed` |
-| A change's `cluster` is the one that the record is in now, or for a removal, the one that it was in. For `ignore` and `stop_ignoring` it's 0. | Each of the five changes |
-| `retired` has just the numbers that the change retired. A number that falls out of use is retired, stays retired, and is never a record's cluster again in that collection. Restoring an earlier save can bring it back, as described above. | `Collection.reports`, and the claims on `Collection` |
-| After `insert` or `update`, the record is there with just the identifiers that were given, and after `remove` it's gone. Every other record stays, and keeps its identifiers. The limit is always the one that was given. | `Collection.stores`, `Collection.keeps_others` and `Collection.new` |
-| After `ignore` the identifier is ignored, and after `stop_ignoring` it isn't. If that was so already, nothing changes. Every record stays, and keeps its identifiers. No other change alters whether an identifier is ignored, and a new collection ignores none. | `ignore`, `stop_ignoring` and `Collection.keeps_ignored` |
-| An inserted record is the youngest, and no change alters which of two records is older. | `Collection.insert` and `Collection.keeps_ages` |
-| A change is refused exactly when its key is a duplicate or unknown, and then it changes nothing. | `insert`, `update` and `remove` |
-| `explain` returns a chain exactly when the two records are in one cluster. The chain leads from one to the other without a gap, and each link is an identifier that both of its records carry, and that's neither a placeholder nor ignored. | `Collection.explain` |
-| `members` and `carriers` list just the right records, oldest first, and `size_of` counts the members. `identifiers_of`, `cluster_numbers`, `placeholders` and `ignored` leave nothing out and add nothing. `cluster_numbers` is in order, `cluster_count` counts it, and `is_placeholder` goes by the true count. | Each of those calls |
-| A snapshot has the limit, the highest number, just the ignored identifiers, and just the collection's records, oldest first, each with its identifiers and its number. | `Collection.save` |
-| A snapshot is refused exactly when it has one of the faults above. The refusal names a fault that it has, and if that's in a record, no earlier record has one. A saved snapshot has no fault, unless its highest has passed 10^18. | `Collection.restore`, `Collection.save` and core/snapshots.stet |
-| A restored collection has the snapshot's limit, ignored identifiers, records, identifiers and ages, and the clusters that regrouping from scratch gives. Its splits and merges obey the rules above, and list just the numbered records whose numbers changed. | `Collection.restore` and `Restored.can_be_followed` |
-| A number that was retired in a snapshot is retired in the restored collection, and so never comes back. `retired` lists just the numbers that restoring itself retired. | `Collection.restore` |
-| Restoring an unaltered snapshot causes nothing, and gives a collection with the same limit, ignored identifiers, highest number, records, identifiers, ages and cluster numbers. | `Collection.is_restored_alike` |
+The proofs are for keys and identifiers that are Ints. The clustering is the same for any type, but the code that looks up others, such as Text, is only partly proved. The proofs take the claims of Stet's own libraries as given, and say nothing about your files.
 
-The proofs stop in three places:
-- **Your types.** Every rule is proved for keys and identifiers that are Ints. The clustering itself is the same for any type, but the code that looks up your keys and identifiers is only partly proved for others, such as Text.
-- **Your files.** The rules for saving and restoring are about the `Snapshot` value. Writing it to a file, reading it back and keeping two runs from using that file at once are up to your program.
-- **Stet's libraries.** Their claims are taken as given, such as those of the sorts and `UnionFind`.
-
-## What's only tested
-- A valid call returns: it doesn't panic or run forever. That includes restoring any snapshot. Indexes, arithmetic and a few assumptions, such as that a split leaves some records behind, are checked at run time.
+The rest is only tested:
+- A valid call returns, and doesn't panic or run forever.
 - An explanation is a shortest chain.
-- Which new number each part gets, or each cluster of records that had none, and that numbers count up without gaps.
-- That a restored collection goes on to give the very same answers as the original. It's proved to start out alike, and to obey the same rules.
-- Which failure a refused change gives, and which fault is reported when a snapshot's highest and a record both have one, or one record has two.
-- The order of `retired`, `identifiers_of` and a saved record's identifiers, that `retired` and `placeholders` have no repeats, and `record_count`.
-- That the ignored identifiers are listed, saved and restored in order, and without repeats.
-- The speed and the memory, including that an identifier is forgotten once it's neither carried nor ignored.
+- New numbers count up without gaps, and go to the parts in the order that NOTES.md gives.
+- A restored collection goes on to give the very same answers as the original.
+- A refusal gives the right reason, where a change is refused or a snapshot has several faults.
+- The lists of identifiers and of retired numbers have the right order and no repeats, and `record_count` is right.
+- The speed and the memory are as described, and so is all that the saving example does.
 
-All but the speed and the memory are compared with a plain model (tests/model.tests), as the proved rules are too. That's done after every change to every four records of three identifiers, at limits of 2 and 3, with one identifier ignored and with none, and in generated runs of up to 40 records, which also check the chains. Restoring is compared for every snapshot of four records, three identifiers and two numbers or none, at those limits and with nothing ignored. It's also compared for numbers at the edges of their range, and in generated runs that save, alter, restore and carry on. tests/memory.tests compares a collection that has had a long history with one that hasn't. test/scale.stet regroups 100,000 records from scratch, and saves and restores a million. The shell scripts in test/ release the four examples above from projects of their own, and run them, with a million records for the first load.
+The tests compare the package with a slow, plain model (tests/model.tests), on every collection of four records and three identifiers at limits of 2 and 3, and in random runs of up to 40 records. tests/memory.tests checks the memory. demo/catalog.tests runs the saving example on a simulated machine, which pauses or kills it at each file operation. The scripts in test/ run large collections, and release and run the four examples above. `stet prove --thorough` and `stet test --thorough --scripts` check it all.
 
-The saving example is only tested. demo/catalog.tests runs a copy of it on a simulated machine, where one run is paused or killed at each of its file operations, and the catalog is moved, misspelled or nearly out of numbers. test/saving.sh starts twenty real runs at once.
+### Where to find the claims
+These are in clusters.stet, unless another file is named.
+
+| What is claimed | Where |
+|-|-|
+| Which records are in one cluster | `Collection.is_regrouped`, with the argument in core/repair.stet |
+| Which cluster keeps its number | `is_split` in core/splitting.stet, and `is_fair` in core/merging.stet |
+| What a change reports | `Collection.reports`, `Collection.can_be_followed` and core/reports.stet |
+| That retired numbers, the limit and the records' ages are kept | The claims below the type `Collection` |
+| What a change stores, and when it's refused | `insert`, `update`, `remove`, `ignore` and `stop_ignoring` |
+| What explanations and lookups return | `explain`, `members`, `carriers` and the other lookups |
+| What is saved, restored and refused | `save`, `restore`, `Restored.can_be_followed`, `Collection.is_restored_alike` and core/snapshots.stet |
