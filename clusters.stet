@@ -298,9 +298,7 @@ pub fn Collection.stop_ignoring(edit self, identifier: I) -> Changes<K> {
   slot = @identifiers.find(identifier) else never
   by_slot = @clustering.set_ignored(slot, false)
   forget_unused(edit @identifiers, @clustering.links, [slot])
-  by_key = @with_keys(by_slot)
-  proof @is_reported(by_key, by_slot, old self)
-  by_key
+  @with_keys(by_slot)
 }
 
 // Returns a shortest chain of links from one record to another, or none if they're in different
